@@ -1,0 +1,76 @@
+// What all of the pages share.
+import error
+import markup
+import server/http { Anyone, Request, Response }
+import server/page
+import server/verbs { Verbs }
+
+pub const page_size = 50
+
+// The query of a page with a long list. `from` is where its part of the list begins.
+pub data Paging is http.Query { from: Text = "" }
+
+const style: Literal = embed "assets/style.css"
+
+pub fn add_routes(edit router: http.Router<Text>) {
+  router.read("GET /style.css", (_: Anyone) => http.asset("text/css; charset=utf-8", style))
+}
+
+fn document(title: Str, menu: Html, content: Html) -> Html {
+  """
+    <!doctype html>
+    <html lang="en">
+    <head>
+    <meta charset="utf-8">
+    <meta name="viewport" content="width=device-width, initial-scale=1">
+    <title>{title} · Rollback Floor Tracker</title>
+    <link rel="stylesheet" href="/style.css">
+    </head>
+    <body>
+    <header><a class="brand" href="/">Rollback Floor Tracker</a>{menu}</header>
+    <main>
+    <h1>{title}</h1>
+    {content}
+    </main>
+    </body>
+    </html>
+    """
+}
+
+pub fn public_page(status: u16, title: Str, content: Html) -> Response {
+  page.html(status, document(title, "", content))
+}
+
+pub fn staff_page(title: Str, content: Html) -> Response {
+  menu: Html = """
+    <nav>
+    <a href="/devices">Devices</a>
+    </nav>
+    <form method="post" action="/logout"><button>Log out</button></form>
+    """
+
+  page.html(200, document(title, menu, content))
+}
+
+// A table of these rows, or the sentence `if_empty`.
+pub fn listing(headings: [Str], rows: [Html], if_empty: Str) -> Html {
+  if rows.is_empty() { return "<p class='quiet'>{if_empty}</p>" }
+  cells = headings.map<Html>(heading => "<th>{heading}</th>")
+  "<table><thead><tr>{cells}</tr></thead><tbody>{Html.join(rows)}</tbody></table>"
+}
+
+// A link to the rest of a list on the same page, given the cursor for it.
+pub fn next_link(next: Text?) -> Html {
+  cursor = next else return ""
+  "<p><a rel='next' href='?from={cursor}'>Next page</a></p>"
+}
+
+// Makes the response to every failure.
+pub fn errors(request: Request, failure: error.Error) -> Response {
+  if failure.status == 401 and request.method == "GET" { return http.redirect("/login") }
+  public_page(
+    failure.status,
+    "That didn't work",
+    "<p>{failure.public_message()}</p><p>Go back to try again, or <a href='/login'>log in</a>.</p>",
+  )
+}

@@ -1,0 +1,57 @@
+// Keeps each device's highest reported security version for each component, and flags any lower
+// report as a rollback. NOTES.md lists the rules that must always hold.
+
+import cores
+import settings
+import system
+import server/auth
+import server/config
+import server/http
+import server/members
+import server/saved_state
+import ./access
+import ./accounts
+import ./devices
+import ./layout
+import ./state { database }
+
+const store_options = saved_state.Options { members: members.Options { token_transport: :cookie } }
+
+fn add_routes(edit router: http.Router<Text>) {
+  accounts.add_routes(edit router)
+  devices.add_routes(edit router)
+  layout.add_routes(edit router)
+  router.health("/healthz", () => true)
+}
+
+fn sign_in(request: http.SignInRequest) -> auth.SignIn<Text> {
+  members.identify_caller(request, database.members())
+}
+
+fn main() {
+  system.private_file_modes()  // so that this machine's other users can't read what it saves
+  host = settings.host("HOST") else "127.0.0.1"
+  port = settings.port("PORT") else 8080
+  http_config = http.Config {
+    max_body: 65_536,
+    staff_role: access.staff_role,
+    logged_params: ["id"],  // The log shows each write's :id, so it mustn't be a secret.
+  }
+
+  // Check the settings first, since opening the data may upgrade it, and that can't be undone.
+  http_config.validate(host)
+  with saved_state.Store = database.open(store_options) {
+    members.add_admin_from_env("ADMIN_NAME", "ADMIN_PASSWORD", database, access.admin_role)
+    cores.each(config.core_count(port), _ => {
+      http.serve(
+        host,
+        port,
+        http_config,
+        sign_in,
+        layout.errors,
+        add_routes,
+        store: database.upkeep(),
+      )
+    })
+  }
+}
