@@ -65,8 +65,16 @@ pub fn next_link(next: Text?) -> Html {
   "<p><a rel='next' href='?from={cursor}'>Next page</a></p>"
 }
 
+pub fn time(moment: Moment) -> Html { "<time>{Moment.from_seconds(moment.seconds())}</time>" }
+
+// Whether the caller is a script that has asked for JSON in place of a page.
+pub fn wants_json(request: Request) -> Bool {
+  request.accepts(["text/html", "application/json"]) == "application/json"
+}
+
 // Makes the response to every failure.
 pub fn errors(request: Request, failure: error.Error) -> Response {
+  if wants_json(request) catch _ { false } { return http.coded_errors(request, failure) }
   if failure.status == 401 and request.method == "GET" { return http.redirect("/login") }
   public_page(
     failure.status,

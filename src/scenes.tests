@@ -1,5 +1,5 @@
 // Helpers for the tests that run the real server on a simulated network, disk and clock.
-import server/scenarios { TestClient, anonymous, as_user }
+import server/scenarios { Reply, TestClient, anonymous, as_user }
 import ./main
 
 pub fn with_server(scene: fn()) {
@@ -9,4 +9,22 @@ pub fn with_server(scene: fn()) {
 pub fn log_in(name: Str) -> TestClient {
   as_user(name)
     .with_login(anonymous().post("/login", "name={name}&password={name}-password", :form))
+}
+
+pub fn as_script(client: TestClient) -> TestClient {
+  client.with_header("accept", "application/json")
+}
+
+// Returns a client that holds the new device's key.
+pub fn new_device(staff: TestClient, id: Str) -> TestClient {
+  with_key(id, as_script(staff).post("/devices", "id={id}", :form))
+}
+
+pub fn with_key(name: Str, issued: Reply) -> TestClient {
+  as_user(name).with_header("authorization", "Bearer {issued.text_at("key")}")
+}
+
+// The address of the page after this one, from its query on.
+pub fn next_page(page: Reply) -> Text? {
+  (try page.body.cut_text("<a rel='next' href='").1).cut('\'').0.replace("&amp;", "&")
 }

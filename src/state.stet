@@ -12,7 +12,8 @@ fn is_device_id(text: Str) -> Bool {
     and text.bytes.all(c => c.is_letter() or c.is_digit() or c is '-' | '_' | '.' | ':')
 }
 
-pub data Device { enrolled_at: Moment }
+// `key_id` names the device's one key, and is none once that's revoked.
+pub data Device { enrolled_at: Moment, key_id: Text? }
 
 pub type State { pub devices: store.Table<Text, Device> = store.Table() }
 pub State is store.Tables

@@ -26,3 +26,4 @@ input, button { padding: 0.3rem 0.6rem; font: inherit; }
 table { width: 100%; border-collapse: collapse; font-variant-numeric: tabular-nums; }
 th, td { padding: 0.4rem 0.6rem; border-bottom: 1px solid var(--line); text-align: left; }
 th { color: var(--quiet); font-weight: 500; }
+output { padding: 0.5rem; border: 1px solid var(--line); font-family: monospace; user-select: all; }
