@@ -50,3 +50,15 @@ spec fn agree_before(a: Version, b: Version, end: Int) -> Bool {
 pub spec fn is_lower(a: Version, b: Version) -> Bool {
   any at in 0..max_parts { agree_before(a, b, at) and part_at(a, at) < part_at(b, at) }
 }
+
+// ## Laws of the order
+
+pub proof fn never_both_lower(a: Version, b: Version) {
+  claim not (is_lower(a, b) and is_lower(b, a))
+}
+
+// If `a` is lower than `c`, then any version is above `a` or below `c`. So there's no way to get
+// from `c` down to `a` by steps of which none goes down.
+pub proof fn no_way_around(a: Version, b: Version, c: Version) {
+  claim if is_lower(a, c) { is_lower(a, b) or is_lower(b, c) }
+}

@@ -1,4 +1,4 @@
-pub fn version(text: Str) -> Version { Version.read(text) else panic("not a version") }
+import ./version_samples { version }
 
 test "versions compare part by part as whole numbers" {
   rising = [
