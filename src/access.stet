@@ -1,8 +1,27 @@
 // Who may do what. A handler's first parameter is one of the callers here.
+import error
+import server/api_keys
 import server/http
+import server/verbs
+import ./state { database }
 
 pub const staff_role = 1
 pub const admin_role = 2
 
 // Staff share the whole fleet.
 pub type Staff = http.Staff<Text>
+
+// A device that has sent its key. Its routes go under `device_routes`.
+pub check DeviceCaller { pub caller: http.SignedIn<Text>, pub id: Text }
+
+// Device keys work on these routes alone, and staff sessions don't.
+pub const device_routes = http.Options { caller_kinds: ["team_key"] }
+
+pub DeviceCaller is verbs.Caller<Text> {
+  checks = ["device key"]
+
+  fn admit(take by: http.SignedIn<Text>, _given: (), edit _tx: verbs.NoDatabase) -> DeviceCaller {
+    id = api_keys.team_of(database.members(), by) else fail error.new(401, code: "unauthorized")
+    DeviceCaller { caller: by, id }
+  }
+}

@@ -9,7 +9,8 @@ import server/members
 import server/verbs { Verbs }
 import ./access { Staff }
 import ./layout
-import ./state { database, Device, DeviceId, State }
+import ./names { DeviceId }
+import ./state { database, Device, State }
 
 pub fn add_routes(edit router: http.Router<Text>) {
   router.read("GET /devices", list)

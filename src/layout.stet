@@ -74,7 +74,8 @@ pub fn wants_json(request: Request) -> Bool {
 
 // Makes the response to every failure.
 pub fn errors(request: Request, failure: error.Error) -> Response {
-  if wants_json(request) catch _ { false } { return http.coded_errors(request, failure) }
+  is_for_program = request.target().starts_with("/api/") or (wants_json(request) catch _ { false })
+  if is_for_program { return http.coded_errors(request, failure) }
   if failure.status == 401 and request.method == "GET" { return http.redirect("/login") }
   public_page(
     failure.status,

@@ -1,4 +1,5 @@
 // Helpers for the tests that run the real server on a simulated network, disk and clock.
+import json
 import server/scenarios { Reply, TestClient, anonymous, as_user }
 import ./main
 
@@ -28,3 +29,15 @@ pub fn with_key(name: Str, issued: Reply) -> TestClient {
 pub fn next_page(page: Reply) -> Text? {
   (try page.body.cut_text("<a rel='next' href='").1).cut('\'').0.replace("&amp;", "&")
 }
+
+pub fn boot(device: TestClient, versions: [(Str, Str)]) -> Reply {
+  var members = json.object()
+  for (component, version) in versions { members = members.put(component, version) }
+  device.post("/api/reports", json.object().object("versions", members).finish())
+}
+
+pub fn report(device: TestClient, component: Str, version: Str) -> Reply {
+  boot(device, [(component, version)])
+}
+
+pub fn is_flagged(reply: Reply) -> Bool { reply.json_at("reports.0.rollback") == "true" }

@@ -1,33 +1,127 @@
 // The stored data, and the rules that every change to it has to follow.
 import server/saved_state { Tx }
 import server/store
-
-pub type DeviceId = Text
-  where is_device_id(it),
-    "must be 1 to 64 letters, digits or any of -_.: and start with a letter or a digit"
-
-fn is_device_id(text: Str) -> Bool {
-  1 <= text.size <= 64
-    and (text[0].is_letter() or text[0].is_digit())
-    and text.bytes.all(c => c.is_letter() or c.is_digit() or c is '-' | '_' | '.' | ':')
-}
+import ./judging
+import ./versions { Version }
 
 // `key_id` names the device's one key, and is none once that's revoked.
 pub data Device { enrolled_at: Moment, key_id: Text? }
 
-pub type State { pub devices: store.Table<Text, Device> = store.Table() }
+// Where one device stands with one component: its floor, and its latest report.
+pub data Standing { floor: Version, report_id: Text, version: Version, reported_at: Moment }
+
+// One component's version at one boot, with the floor as it was when that arrived. The verdict is
+// worked out from those, so it can't disagree with them.
+pub data Report {
+  device: Text,
+  component: Text,
+  version: Version,
+  floor: Version?,
+  received_at: Moment,
+}
+
+pub fn Report.is_rollback(self) -> Bool { judging.is_rollback(@version, @floor) }
+
+pub type State {
+  pub devices: store.Table<Text, Device> = store.Table(),
+
+  // By device and component.
+  pub readonly standings: store.Table<(Text, Text), Standing> = store.Table(),
+
+  // By id, which is the order of arrival. These pile up for good, so they're kept on disk.
+  pub readonly reports: store.Table<Text, Report, store.OnDisk> = store.Table(),
+}
+
 pub State is store.Tables
 
 pub const database = saved_state.Database<State>.new()
+
+const max_components_per_device = 64
+
+// Saves one component's report, and moves the floor if that's called for.
+pub fn State.record(
+  edit self,
+  edit tx: Tx,
+  device: Str,
+  component: Str,
+  version: Version,
+) -> (Text, Report) {
+  id = tx.new_id()
+  floor = @standings.get((device, component))?.floor
+  report = Report { device, component, version, floor, received_at: tx.now }
+  @reports.insert(id, report)
+  @standings.put((device, component), Standing {
+    floor: judging.floor_after(version, floor),
+    report_id: id,
+    version,
+    reported_at: tx.now,
+  })
+
+  (id, report)
+}
 
 pub State is saved_state.Stored {
   keeps_members = true
 
   // This runs after every change. If a rule is broken, nothing is saved.
   fn rules(before: State, after: State, edit tx: Tx) {
-    State { devices } = after  // A new table won't compile until it's listed here.
+    // A new table won't compile until it's listed here.
+    State { devices, standings, reports } = after
 
     devices_stay = devices.all_changes(before.devices, (_, _, device) => device is not none)
     tx.guard_rule("a device is never removed", devices_stay)
+
+    floors_hold = standings.all_changes(before.standings, (_, old_row, new_row) => {
+      was = old_row else return true
+      new_row is some(now) and not now.floor.is_below(was.floor)
+    })
+
+    tx.guard_rule("a floor never goes down, and is never forgotten", floors_hold)
+
+    reports_stay = reports.all_old_rows(before.reports, _ => false)
+    tx.guard_rule("a report is never changed or removed", reports_stay)
+
+    judged_by_own_floor = reports.all_changes(before.reports, (_, _, row) => {
+      report = row else return true
+      key = (report.device, report.component)
+      report.floor == before.standings.get(key)?.floor
+        and standings.get(key)?.floor == judging.floor_after(report.version, report.floor)
+    })
+
+    tx.guard_rule(
+      "a report is judged by its device's floor, and sets it unless it's below",
+      judged_by_own_floor,
+    )
+
+    moved_by_reports = standings.all_changes(before.standings, (key, _, row) => {
+      standing = row else return true
+      not before.reports.has(standing.report_id)
+        and reports.get(standing.report_id) is some(report)
+        and (report.device, report.component) == key
+    })
+
+    tx.guard_rule("only a new report moves a floor", moved_by_reports)
+
+    // server/api_keys gives the caller this id.
+    sent_by_own_key = reports.all_new_values(
+      before.reports,
+      report => report.device,
+      id => {
+        before.devices.get(id)?.key_id is some(key_id) and tx.user_id == "key:{key_id}"
+      },
+    )
+
+    tx.guard_rule("only a device's own key reports for it", sent_by_own_key)
+
+    // A request may break this rule. It has a message, so that gets 409 and not 500.
+    within_quota = standings.all_changes(before.standings, ((device, _), _, _) => {
+      standings.count_under(device) <= max_components_per_device
+    })
+
+    tx.guard_rule(
+      "a device has at most 64 components",
+      within_quota,
+      message: "A device may have at most 64 components.",
+    )
   }
 }

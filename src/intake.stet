@@ -1,0 +1,42 @@
+// The route that devices report to after each boot.
+import error
+import json { Json }
+import server/http { Request, Response }
+import server/rate
+import server/verbs { Verbs }
+import ./access { DeviceCaller }
+import ./names { ComponentName }
+import ./state { database }
+import ./versions { Version }
+import ./judging
+
+pub fn add_routes(edit router: http.Router<Text>) {
+  // A device may hang up and never try again, so its report is saved even then.
+  router.with(http.Options { ..access.device_routes, slow: :finish }, group => {
+    group.write("POST /api/reports", receive)
+  })
+}
+
+data Boot is Json { versions: Map<ComponentName, Version> }
+
+data Verdict { id: Text, component: Text, version: Version, floor: Version, rollback: Bool }
+data Receipt { device: Text, reports: List<Verdict> }
+Receipt is Json { writes_null = true }
+
+// Reports are kept for good, so one device mustn't be able to fill the disk quickly.
+const boots = rate.Rate { name: "boots", n: 600, per: 1h, burst: 600 }
+
+fn receive(device: DeviceCaller, request: Request, boot: Boot) -> Response {
+  error.check(1 <= boot.versions.size <= 64, "Report 1 to 64 components.")
+  rate.enforce(boots, device.id)
+  database.write(request, device.caller, (state, tx) => {
+    var reports = List<Verdict>()
+    for component, version in boot.versions {
+      (id, report) = state.record(edit tx, device.id, component, version)
+      floor = judging.floor_after(report.version, report.floor)
+      reports.push(Verdict { id, component, version, floor, rollback: report.is_rollback() })
+    }
+
+    http.json_of(201, Receipt { device: device.id, reports })
+  })
+}

@@ -1,0 +1,109 @@
+import tasks
+import server/scenarios { anonymous, power_loss, start, wait }
+import ./scenes { as_script, boot, is_flagged, log_in, new_device, report, with_key, with_server }
+
+with scenarios
+
+test "a floor outlasts a power loss, and a rollback doesn't lower it" {
+  with_server(() => {
+    device = new_device(log_in("admin"), "d1")
+    expect not is_flagged(report(device, "radio", "2.9"))
+    expect not is_flagged(report(device, "radio", "2.10"))
+    power_loss()
+    start([])
+    for version in ["2.8", "2.9", "2.9"] {
+      reply = report(device, "radio", version)
+      expect reply.status() == 201 and is_flagged(reply)
+      expect reply.text_at("reports.0.floor") == "2.10"
+    }
+
+    expect not is_flagged(report(device, "radio", "2.10.0"))
+  })
+}
+
+test "each device has its own floor for each component" {
+  with_server(() => {
+    admin = log_in("admin")
+    (first, second) = (new_device(admin, "d1"), new_device(admin, "d2"))
+    _ = boot(first, [("radio", "5"), ("main", "1")])
+    expect not is_flagged(report(second, "radio", "4"))
+
+    mixed = boot(first, [("radio", "4"), ("main", "2")])
+    expect is_flagged(mixed) and mixed.json_at("reports.1.rollback") == "false"
+    expect mixed.text_at("reports.1.floor") == "2"
+  })
+}
+
+test "a boot report with anything wrong in it saves nothing" {
+  with_server(() => {
+    device = new_device(log_in("admin"), "d1")
+
+    // As a JSON number, 2.10 may already have become 2.1.
+    for wrong in [
+      `"radio":2.10`,
+      `"radio":"2.x"`,
+      `"radio":null`,
+      `"Radio":"1"`,
+      `"":"1"`,
+      `"main":"8"`,
+    ] {
+      expect device.post("/api/reports", `{"versions":{"main":"9",` + wrong + "}}").status() == 400
+    }
+
+    expect boot(device, []).status() == 400
+    expect device.post("/api/reports", `{"device":"d2","versions":{"main":"9"}}`).status() == 400
+    expect not is_flagged(report(device, "main", "1"))
+  })
+}
+
+test "only a device's current key reports, and a new key keeps the floors" {
+  with_server(() => {
+    admin = log_in("admin")
+    first_key = new_device(admin, "d1")
+    _ = report(first_key, "radio", "5")
+    second_key = with_key("d1", as_script(admin).post("/devices/d1/key", "", :form))
+    for stranger in [first_key, admin, anonymous()] {
+      expect report(stranger, "radio", "9").status() == 401
+    }
+
+    expect report(second_key, "radio", "4").text_at("reports.0.floor") == "5"
+    expect as_script(second_key).get("/devices").status() == 401
+
+    _ = admin.post("/devices/d1/revoke", "", :form)
+    expect report(second_key, "radio", "9").status() == 401
+  })
+}
+
+test "a retry under the same idempotency key isn't taken for a rollback" {
+  with_server(() => {
+    device = new_device(log_in("admin"), "d1")
+    first_boot = device.with_header("idempotency-key", "boot-1")
+    first = report(first_boot, "radio", "1")
+    _ = report(device, "radio", "2")
+    expect report(first_boot, "radio", "1").body == first.body
+  })
+}
+
+test "reports that race leave the highest as the floor, and are judged in the order they're saved" {
+  with_server(() => {
+    device = new_device(log_in("admin"), "d1")
+    replies = simulate(only: [], () => tasks.map_index(3, i => report(device, "radio", "{i + 1}")))
+    for i, reply in replies {
+      id = reply.text_at("reports.0.id")
+      expect is_flagged(reply)
+        == replies[i + 1..].any(higher => higher.text_at("reports.0.id") < id)
+    }
+
+    expect report(device, "radio", "0").text_at("reports.0.floor") == "3"
+  })
+}
+
+test "a device at its quota of components can still report those" {
+  with_server(() => {
+    device = new_device(log_in("admin"), "d1")
+    components = List.filled_by(64, i => "c{i}")
+    expect boot(device, components.map(name => (name[..], "2"))).status() == 201
+    expect report(device, "extra", "1").status() == 409
+    expect is_flagged(report(device, "c0", "1"))
+  })
+}
