@@ -1,0 +1,83 @@
+// These tests break each rule in `State.rules` on purpose. The routes never do, so nothing else
+// would notice if a rule were weakened.
+import ./version_samples { version }
+
+// Returns the rule that refuses this edit by `user_id`, or "" if none does. It starts from one
+// device, d1, whose key is k1 and whose radio is at 2.10.
+fn broken_rule(user_id: Str, make_edit: fn(edit State, edit Tx)) -> Text {
+  var before = State {}, tx = saved_state.fake_tx(user_id, Moment.epoch())
+  before.devices.insert("d1", Device { enrolled_at: tx.now, key_id: "k1" })
+  _ = before.record(edit tx, "d1", "radio", version("2.10"))
+  var after = copy before
+  make_edit(edit after, edit tx)
+  saved_state.run_rules(before, after, edit tx)
+  if tx.broken_rule is some(rule) { "{rule}" } else { "" }
+}
+
+// Records a radio at `reported`, and then tampers with the floor.
+fn State.report_and_set_floor(edit self, edit tx: Tx, reported: Str, floor: Str) {
+  _ = @record(edit tx, "d1", "radio", version(reported))
+  @set_floor(floor)
+}
+
+fn State.set_floor(edit self, floor: Str) {
+  expect @standings.update(("d1", "radio"), standing => { standing.floor = version(floor) })
+}
+
+test "an honest report breaks no rule" {
+  reported = version(each("2.9", "2.10", "3"))
+  expect broken_rule("key:k1", (state, tx) => {
+    _ = state.record(edit tx, "d1", "radio", reported)
+  }) == ""
+}
+
+test "a device is never removed" {
+  expect broken_rule("ann", (state, _) => state.devices.remove("d1")).contains("never removed")
+}
+
+test "a floor never goes down, and is never forgotten" {
+  expect broken_rule("key:k1", (state, tx) => state.report_and_set_floor(edit tx, "2.9", "2.9"))
+    .contains("never goes down")
+  expect broken_rule("key:k1", (state, _) => state.standings.remove(("d1", "radio")))
+    .contains("never forgotten")
+}
+
+test "a report is never changed or removed" {
+  should_remove = each(true, false)
+  rule = broken_rule("key:k1", (state, _) => {
+    id = state.reports.all().keys()[0]
+    if should_remove {
+      state.reports.remove(id)
+    } else {
+      _ = state.reports.update(id, report => { report.version = version("1") })
+    }
+  })
+
+  expect rule.contains("never changed or removed")
+}
+
+test "a report is judged by its device's floor, and sets it unless it's below" {
+  expect broken_rule("key:k1", (state, tx) => state.report_and_set_floor(edit tx, "3", "2.10"))
+    .contains("is judged by")
+
+  // This one hides a rollback, by judging it against some other floor.
+  rule = broken_rule("key:k1", (state, tx) => {
+    var (id, report) = state.record(edit tx, "d1", "radio", version("2.10"))
+    report.floor = none
+    state.reports.put(id, report)
+  })
+
+  expect rule.contains("is judged by")
+}
+
+test "only a new report moves a floor" {
+  expect broken_rule("key:k1", (state, _) => state.set_floor("3")).contains("only a new report")
+}
+
+test "only a device's own key reports for it" {
+  rule = broken_rule(each("key:k2", "ann", ""), (state, tx) => {
+    _ = state.record(edit tx, "d1", "radio", version("3"))
+  })
+
+  expect rule.contains("own key")
+}
