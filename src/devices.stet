@@ -8,6 +8,7 @@ import server/http { Request, Response }
 import server/members
 import server/verbs { Verbs }
 import ./access { Staff }
+import ./cells
 import ./layout
 import ./names { DeviceId }
 import ./state { database, Device, State }
@@ -32,9 +33,9 @@ fn list(_: Staff, request: Request, search: Search) -> Response {
   database.read(request, state => {
     found = state.devices.all().with_prefix(search.starts)
     rows = found.page<Html>(search.from, layout.page_size, (id, device) => {
-      """
-        <tr><td><a href="/devices/{id}">{id}</a></td><td>{layout.time(device.enrolled_at)}</td></tr>
-        """
+      standings = state.standings.all().under(id).values()
+      rolled_back = cells.alarm_count(standings.count(standing => standing.is_rolled_back()))
+      "<tr>{cells.device(id)}<td>{standings.size}</td>{rolled_back}{cells.time(device.enrolled_at)}</tr>"
     })
 
     next: Html = match rows.next {
@@ -48,7 +49,7 @@ fn list(_: Staff, request: Request, search: Search) -> Response {
       <label>Id starts with <input name="starts" value="{search.starts}"></label>
       <button>Find</button>
       </form>
-      {layout.listing(["Device", "Enrolled"], rows.items, "No devices.")}
+      {layout.listing(["Device", "Components", "Rolled back now", "Enrolled"], rows.items, "No devices.")}
       {next}
       <h2>Enroll a device</h2>
       <form method="post" action="/devices">
@@ -65,7 +66,16 @@ fn list(_: Staff, request: Request, search: Search) -> Response {
 fn show(_: Staff, request: Request, id: DeviceId) -> Response {
   database.read(request, state => {
     device = error.found(state.devices.get(id))
-    layout.staff_page("Device {id}", key_section(id, device))
+    rows = state.standings.all().under(id).to_list().map<Html>((((_, component), standing)) => {
+      "<tr>{cells.component(component)}{cells.standing(standing, state.baseline(component))}</tr>"
+    })
+
+    content: Html = """
+      {layout.listing(["Component"] + cells.standing_headings, rows, "It hasn't reported yet.")}
+      {key_section(id, device)}
+      """
+
+    layout.staff_page("Device {id}", content)
   })
 }
 

@@ -6,7 +6,7 @@ import server/rate
 import server/verbs { Verbs }
 import ./access { DeviceCaller }
 import ./names { ComponentName }
-import ./state { database }
+import ./state { database, Report }
 import ./versions { Version }
 import ./judging
 
@@ -19,9 +19,20 @@ pub fn add_routes(edit router: http.Router<Text>) {
 
 data Boot is Json { versions: Map<ComponentName, Version> }
 
-data Verdict { id: Text, component: Text, version: Version, floor: Version, rollback: Bool }
-data Receipt { device: Text, reports: List<Verdict> }
-Receipt is Json { writes_null = true }
+// `floor` is the floor from now on.
+data Verdict {
+  id: Text,
+  component: Text,
+  version: Version,
+  floor: Version,
+  rollback: Bool,
+  baseline: Version?,
+  meets_baseline: Bool?,
+}
+
+Verdict is Json { writes_null = true }
+
+data Receipt is Json { device: Text, reports: List<Verdict> }
 
 // Reports are kept for good, so one device mustn't be able to fill the disk quickly.
 const boots = rate.Rate { name: "boots", n: 600, per: 1h, burst: 600 }
@@ -33,10 +44,21 @@ fn receive(device: DeviceCaller, request: Request, boot: Boot) -> Response {
     var reports = List<Verdict>()
     for component, version in boot.versions {
       (id, report) = state.record(edit tx, device.id, component, version)
-      floor = judging.floor_after(report.version, report.floor)
-      reports.push(Verdict { id, component, version, floor, rollback: report.is_rollback() })
+      reports.push(verdict(id, report))
     }
 
     http.json_of(201, Receipt { device: device.id, reports })
   })
+}
+
+fn verdict(id: Str, report: Report) -> Verdict {
+  Verdict {
+    id,
+    component: report.component,
+    version: report.version,
+    floor: judging.floor_after(report.version, report.floor),
+    rollback: report.is_rollback(),
+    baseline: report.baseline,
+    meets_baseline: report.meets_baseline(),
+  }
 }

@@ -45,6 +45,7 @@ pub fn staff_page(title: Str, content: Html) -> Response {
   menu: Html = """
     <nav>
     <a href="/devices">Devices</a>
+    <a href="/components">Components</a>
     </nav>
     <form method="post" action="/logout"><button>Log out</button></form>
     """
@@ -53,7 +54,7 @@ pub fn staff_page(title: Str, content: Html) -> Response {
 }
 
 // A table of these rows, or the sentence `if_empty`.
-pub fn listing(headings: [Str], rows: [Html], if_empty: Str) -> Html {
+pub fn listing(headings: [Text], rows: [Html], if_empty: Str) -> Html {
   if rows.is_empty() { return "<p class='quiet'>{if_empty}</p>" }
   cells = headings.map<Html>(heading => "<th>{heading}</th>")
   "<table><thead><tr>{cells}</tr></thead><tbody>{Html.join(rows)}</tbody></table>"
@@ -64,8 +65,6 @@ pub fn next_link(next: Text?) -> Html {
   cursor = next else return ""
   "<p><a rel='next' href='?from={cursor}'>Next page</a></p>"
 }
-
-pub fn time(moment: Moment) -> Html { "<time>{Moment.from_seconds(moment.seconds())}</time>" }
 
 // Whether the caller is a script that has asked for JSON in place of a page.
 pub fn wants_json(request: Request) -> Bool {

@@ -12,6 +12,7 @@ import server/saved_state
 import server/saved_state_disk
 import ./access
 import ./accounts
+import ./components
 import ./devices
 import ./intake
 import ./layout
@@ -21,6 +22,7 @@ const store_options = saved_state.Options { members: members.Options { token_tra
 
 fn add_routes(edit router: http.Router<Text>) {
   accounts.add_routes(edit router)
+  components.add_routes(edit router)
   devices.add_routes(edit router)
   intake.add_routes(edit router)
   layout.add_routes(edit router)

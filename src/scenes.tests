@@ -41,3 +41,19 @@ pub fn report(device: TestClient, component: Str, version: Str) -> Reply {
 }
 
 pub fn is_flagged(reply: Reply) -> Bool { reply.json_at("reports.0.rollback") == "true" }
+
+pub fn set_baseline(staff: TestClient, component: Str, baseline: Str) {
+  expect staff.post("/baselines", "component={component}&baseline={baseline}", :form).status()
+    == 303
+}
+
+// The text of each table row that has data, with a | between its cells.
+pub fn rows_of(page: Reply) -> List<Text> {
+  rows = page.body.split_text("<tr>").filter(row => row.starts_with("<td"))
+  rows.map(row => {
+    pieces = row.cut_text("</td></tr>").0.replace("</td>", "|").split('<').list()
+    pieces.map(piece => piece.cut('>').1 else "").join("")
+  })
+}
+
+pub fn has_row(page: Reply, start: Str) -> Bool { rows_of(page).any(row => row.starts_with(start)) }

@@ -1,32 +1,52 @@
 // The stored data, and the rules that every change to it has to follow.
 import server/saved_state { Tx }
 import server/store
+import ./access
 import ./judging
 import ./versions { Version }
 
 // `key_id` names the device's one key, and is none once that's revoked.
 pub data Device { enrolled_at: Moment, key_id: Text? }
 
+pub data Component { baseline: Version? }
+
 // Where one device stands with one component: its floor, and its latest report.
 pub data Standing { floor: Version, report_id: Text, version: Version, reported_at: Moment }
 
-// One component's version at one boot, with the floor as it was when that arrived. The verdict is
-// worked out from those, so it can't disagree with them.
+pub fn Standing.is_rolled_back(self) -> Bool { judging.is_rollback(@version, @floor) }
+
+// `rolled_back` has the component too, but only while the latest report is a rollback.
+pub data StandingIndexes { component: store.Index<Text>, rolled_back: store.Index<Text> }
+
+pub StandingIndexes is store.Indexes<(Text, Text), Standing> {
+  fn add_keys(edit self, key: (Text, Text), standing: Standing) {
+    (_, component) = key
+    @component.add(component)
+    if standing.is_rolled_back() { @rolled_back.add(component) }
+  }
+}
+
+// One component's version at one boot, with the floor and the baseline as they were when that
+// arrived. The verdicts are worked out from those, so they can't disagree with them.
 pub data Report {
   device: Text,
   component: Text,
   version: Version,
   floor: Version?,
+  baseline: Version?,
   received_at: Moment,
 }
 
 pub fn Report.is_rollback(self) -> Bool { judging.is_rollback(@version, @floor) }
+pub fn Report.meets_baseline(self) -> Bool? { judging.meets_baseline(@version, @baseline) }
 
 pub type State {
   pub devices: store.Table<Text, Device> = store.Table(),
+  pub components: store.Table<Text, Component> = store.Table(),
 
   // By device and component.
-  pub readonly standings: store.Table<(Text, Text), Standing> = store.Table(),
+  pub readonly standings: store.Table<(Text, Text), Standing, store.InMemory, StandingIndexes> =
+    store.Table(),
 
   // By id, which is the order of arrival. These pile up for good, so they're kept on disk.
   pub readonly reports: store.Table<Text, Report, store.OnDisk> = store.Table(),
@@ -38,6 +58,8 @@ pub const database = saved_state.Database<State>.new()
 
 const max_components_per_device = 64
 
+pub fn State.baseline(self, component: Str) -> Version? { @components.get(component)?.baseline }
+
 // Saves one component's report, and moves the floor if that's called for.
 pub fn State.record(
   edit self,
@@ -46,9 +68,19 @@ pub fn State.record(
   component: Str,
   version: Version,
 ) -> (Text, Report) {
+  if not @components.has(component) { @components.insert(component, Component { baseline: none }) }
+
   id = tx.new_id()
   floor = @standings.get((device, component))?.floor
-  report = Report { device, component, version, floor, received_at: tx.now }
+  report = Report {
+    device,
+    component,
+    version,
+    floor,
+    baseline: @baseline(component),
+    received_at: tx.now,
+  }
+
   @reports.insert(id, report)
   @standings.put((device, component), Standing {
     floor: judging.floor_after(version, floor),
@@ -66,7 +98,7 @@ pub State is saved_state.Stored {
   // This runs after every change. If a rule is broken, nothing is saved.
   fn rules(before: State, after: State, edit tx: Tx) {
     // A new table won't compile until it's listed here.
-    State { devices, standings, reports } = after
+    State { devices, components, standings, reports } = after
 
     devices_stay = devices.all_changes(before.devices, (_, _, device) => device is not none)
     tx.guard_rule("a device is never removed", devices_stay)
@@ -101,6 +133,19 @@ pub State is saved_state.Stored {
     })
 
     tx.guard_rule("only a new report moves a floor", moved_by_reports)
+
+    judged_by_baseline = reports.all_changes(before.reports, (_, _, row) => {
+      report = row else return true
+      report.baseline == before.components.get(report.component)?.baseline
+    })
+
+    tx.guard_rule("a report is judged by its component's baseline", judged_by_baseline)
+
+    set_by_staff = components.all_changes(before.components, (_, old_row, new_row) => {
+      old_row?.baseline == new_row?.baseline or tx.role >= access.staff_role
+    })
+
+    tx.guard_rule("only staff change a baseline", set_by_staff)
 
     // server/api_keys gives the caller this id.
     sent_by_own_key = reports.all_new_values(

@@ -81,3 +81,19 @@ test "only a device's own key reports for it" {
 
   expect rule.contains("own key")
 }
+
+test "a report is judged by its component's baseline" {
+  rule = broken_rule("key:k1", (state, tx) => {
+    var (id, report) = state.record(edit tx, "d1", "radio", version("3"))
+    report.baseline = version("1")
+    state.reports.put(id, report)
+  })
+
+  expect rule.contains("its component's baseline")
+}
+
+test "only staff change a baseline" {
+  radio = Component { baseline: version("1") }
+  expect broken_rule("key:k1", (state, _) => state.components.put("radio", radio))
+    .contains("only staff")
+}

@@ -2,6 +2,8 @@
   color-scheme: light dark;
   --line: #8884;
   --quiet: light-dark(#59636e, #9aa4af);
+  --bad: light-dark(#b3261e, #ff8a80);
+  --warning: light-dark(#8a5a00, #f0c060);
   --link: light-dark(#0b5cad, #79b8ff);
 }
 
@@ -18,6 +20,8 @@ h2 { font-size: 1.1rem; margin-top: 2rem; }
 a { color: var(--link); text-decoration: none; }
 a:hover { text-decoration: underline; }
 .brand { color: inherit; font-weight: 600; }
+.bad { color: var(--bad); font-weight: 600; }
+.warning { color: var(--warning); }
 .quiet { color: var(--quiet); }
 
 label { display: grid; color: var(--quiet); }

@@ -1,0 +1,46 @@
+// The table cells that several pages show.
+import markup
+import ./judging
+import ./state { Standing }
+import ./versions { Version }
+
+pub fn device(id: Str) -> Html { "<td><a href='/devices/{id}'>{id}</a></td>" }
+pub fn component(name: Str) -> Html { "<td><a href='/components/{name}'>{name}</a></td>" }
+pub fn time(moment: Moment) -> Html { "<td>{Moment.from_seconds(moment.seconds())}</td>" }
+
+pub fn version(shown: Version?) -> Html {
+  if shown is some(known) { "<td>{known}</td>" } else { "<td class='quiet'>none</td>" }
+}
+
+// A count that stands out unless it's 0.
+pub fn alarm_count(count: Int) -> Html {
+  if count == 0 { "<td class='quiet'>0</td>" } else { "<td class='bad'>{count}</td>" }
+}
+
+fn floor_verdict(is_rollback: Bool) -> Html {
+  if is_rollback { "<td class='bad'>Rollback</td>" } else { "<td>OK</td>" }
+}
+
+fn baseline_verdict(meets_baseline: Bool?) -> Html {
+  match meets_baseline {
+    some(true) => "<td>Meets</td>"
+    some(false) => "<td class='warning'>Below</td>"
+    none => "<td class='quiet'>n/a</td>"
+  }
+}
+
+pub const standing_headings: List<Text> = [
+  "Latest version", "Floor", "Floor check", "Baseline", "Baseline check", "Reported",
+]
+
+// A device's latest report of a component, against today's baseline.
+pub fn standing(row: Standing, baseline: Version?) -> Html {
+  Html.join([
+    version(row.version),
+    version(row.floor),
+    floor_verdict(row.is_rolled_back()),
+    version(baseline),
+    baseline_verdict(judging.meets_baseline(row.version, baseline)),
+    time(row.reported_at),
+  ])
+}
