@@ -34,7 +34,7 @@ data Credentials is http.Form { name: Text, password: account.Password }
 // server/members slows down wrong guesses itself.
 fn log_in(_: Anyone<NoLimit>, request: Request, form: Credentials) -> Response {
   login = members.Login(form.name, form.password)
-  members.log_in(request, login, database, (_, _) => http.redirect("/devices"))
+  members.log_in(request, login, database, (_, _) => http.redirect("/"))
 }
 
 fn log_out(staff: Staff, request: Request) -> Response {

@@ -1,7 +1,7 @@
 // The table cells that several pages show.
 import markup
 import ./judging
-import ./state { Standing }
+import ./state { Report, Standing }
 import ./versions { Version }
 
 pub fn device(id: Str) -> Html { "<td><a href='/devices/{id}'>{id}</a></td>" }
@@ -43,4 +43,25 @@ pub fn standing(row: Standing, baseline: Version?) -> Html {
     baseline_verdict(judging.meets_baseline(row.version, baseline)),
     time(row.reported_at),
   ])
+}
+
+pub const report_headings: List<Text> = [
+  "Received", "Device", "Component", "Version", "Floor then", "Floor check", "Baseline then",
+  "Baseline check",
+]
+
+// A whole row for a report, as it was judged when it arrived.
+pub fn report_row(report: Report) -> Html {
+  row = Html.join([
+    time(report.received_at),
+    device(report.device),
+    component(report.component),
+    version(report.version),
+    version(report.floor),
+    floor_verdict(report.is_rollback()),
+    version(report.baseline),
+    baseline_verdict(report.meets_baseline()),
+  ])
+
+  "<tr>{row}</tr>"
 }

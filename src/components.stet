@@ -55,6 +55,7 @@ fn show(_: Staff, request: Request, name: ComponentName, paging: Paging) -> Resp
       <label>Baseline, or blank for none <input name="baseline" value="{current}"></label>
       <button>Set</button>
       </form>
+      <p><a href="/components/{name}/reports">All of its reports</a></p>
       {layout.listing(["Device"] + cells.standing_headings, rows.items, "No device has reported it.")}
       {layout.next_link(rows.next)}
       """

@@ -72,6 +72,7 @@ fn show(_: Staff, request: Request, id: DeviceId) -> Response {
 
     content: Html = """
       {layout.listing(["Component"] + cells.standing_headings, rows, "It hasn't reported yet.")}
+      <p><a href="/devices/{id}/reports">All of its reports</a></p>
       {key_section(id, device)}
       """
 

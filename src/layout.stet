@@ -44,8 +44,10 @@ pub fn public_page(status: u16, title: Str, content: Html) -> Response {
 pub fn staff_page(title: Str, content: Html) -> Response {
   menu: Html = """
     <nav>
+    <a href="/">Rollbacks</a>
     <a href="/devices">Devices</a>
     <a href="/components">Components</a>
+    <a href="/reports">Reports</a>
     </nav>
     <form method="post" action="/logout"><button>Log out</button></form>
     """

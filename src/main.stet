@@ -16,6 +16,8 @@ import ./components
 import ./devices
 import ./intake
 import ./layout
+import ./reports
+import ./rollbacks
 import ./state { database }
 
 const store_options = saved_state.Options { members: members.Options { token_transport: :cookie } }
@@ -26,6 +28,8 @@ fn add_routes(edit router: http.Router<Text>) {
   devices.add_routes(edit router)
   intake.add_routes(edit router)
   layout.add_routes(edit router)
+  reports.add_routes(edit router)
+  rollbacks.add_routes(edit router)
   router.health("/healthz", () => true)
 }
 

@@ -57,3 +57,14 @@ pub fn rows_of(page: Reply) -> List<Text> {
 }
 
 pub fn has_row(page: Reply, start: Str) -> Bool { rows_of(page).any(row => row.starts_with(start)) }
+
+// The rows of a list of reports, from all of its pages, without their times.
+pub fn listed_reports(staff: TestClient, path: Str) -> List<Text> {
+  var rows = List<Text>(), query = ""
+  loop {
+    page = staff.get("{path}{query}")
+    expect page.status() == 200
+    for row in rows_of(page) { rows.push(row.cut('|').1 else "") }
+    query = next_page(page) else return rows
+  }
+}

@@ -40,6 +40,21 @@ pub data Report {
 pub fn Report.is_rollback(self) -> Bool { judging.is_rollback(@version, @floor) }
 pub fn Report.meets_baseline(self) -> Bool? { judging.meets_baseline(@version, @baseline) }
 
+// `rollback` has only the flagged reports, under their own ids.
+pub data ReportIndexes {
+  device: store.Index<Text>,
+  component: store.Index<Text>,
+  rollback: store.Index<Text>,
+}
+
+pub ReportIndexes is store.Indexes<Text, Report> {
+  fn add_keys(edit self, id: Text, report: Report) {
+    @device.add(report.device)
+    @component.add(report.component)
+    if report.is_rollback() { @rollback.add(id) }
+  }
+}
+
 pub type State {
   pub devices: store.Table<Text, Device> = store.Table(),
   pub components: store.Table<Text, Component> = store.Table(),
@@ -49,7 +64,7 @@ pub type State {
     store.Table(),
 
   // By id, which is the order of arrival. These pile up for good, so they're kept on disk.
-  pub readonly reports: store.Table<Text, Report, store.OnDisk> = store.Table(),
+  pub readonly reports: store.Table<Text, Report, store.OnDisk, ReportIndexes> = store.Table(),
 }
 
 pub State is store.Tables
