@@ -55,11 +55,11 @@ pub fn staff_page(title: Str, content: Html) -> Response {
   page.html(200, document(title, menu, content))
 }
 
-// A table of these rows, or the sentence `if_empty`.
+// A table of these rows, with the sentence `if_empty` below it if there are none.
 pub fn listing(headings: [Text], rows: [Html], if_empty: Str) -> Html {
-  if rows.is_empty() { return "<p class='quiet'>{if_empty}</p>" }
+  note: Html = if rows.is_empty() { "<p class='quiet empty'>{if_empty}</p>" } else { "" }
   cells = headings.map<Html>(heading => "<th>{heading}</th>")
-  "<table><thead><tr>{cells}</tr></thead><tbody>{Html.join(rows)}</tbody></table>"
+  "<table><thead><tr>{cells}</tr></thead><tbody>{Html.join(rows)}</tbody></table>{note}"
 }
 
 // A link to the rest of a list on the same page, given the cursor for it.

@@ -31,3 +31,6 @@ table { width: 100%; border-collapse: collapse; font-variant-numeric: tabular-nu
 th, td { padding: 0.4rem 0.6rem; border-bottom: 1px solid var(--line); text-align: left; }
 th { color: var(--quiet); font-weight: 500; }
 output { padding: 0.5rem; border: 1px solid var(--line); font-family: monospace; user-select: all; }
+
+.new { animation: arrive 4s; }
+@keyframes arrive { from { background: #f443; } }
