@@ -11,6 +11,12 @@ pub const admin_role = 2
 // Staff share the whole fleet.
 pub type Staff = http.Staff<Text>
 
+pub fn is_still_staff(staff: Staff) -> Bool {
+  database.members().get(staff.id) is some(member)
+    and member.role >= staff_role
+    and not member.disabled
+}
+
 // A device that has sent its key. Its routes go under `device_routes`.
 pub check DeviceCaller { pub caller: http.SignedIn<Text>, pub id: Text }
 

@@ -14,6 +14,7 @@ import ./access
 import ./accounts
 import ./components
 import ./devices
+import ./incidents
 import ./intake
 import ./layout
 import ./reports
@@ -26,6 +27,7 @@ fn add_routes(edit router: http.Router<Text>) {
   accounts.add_routes(edit router)
   components.add_routes(edit router)
   devices.add_routes(edit router)
+  incidents.add_routes(edit router)
   intake.add_routes(edit router)
   layout.add_routes(edit router)
   reports.add_routes(edit router)

@@ -26,6 +26,7 @@ fn dashboard(_: Staff, request: Request, paging: Paging) -> Response {
     live: Html = if paging.from == "" { live_status(state) } else { "" }
     content: Html = """
       <p class="quiet">Reports below the device's own floor, whether or not they meet the baseline.</p>
+      <p><a href="/rollbacks.csv">Download them all as CSV</a></p>
       {live}
       {layout.listing(cells.report_headings, rows.items, "No rollbacks have been reported.")}
       {layout.next_link(rows.next)}

@@ -1,4 +1,5 @@
 // Helpers for the tests that run the real server on a simulated network, disk and clock.
+import csv
 import json
 import server/scenarios { Reply, TestClient, anonymous, as_user }
 import ./main
@@ -67,4 +68,11 @@ pub fn listed_reports(staff: TestClient, path: Str) -> List<Text> {
     for row in rows_of(page) { rows.push(row.cut('|').1 else "") }
     query = next_page(page) else return rows
   }
+}
+
+// The rows of the incident desk's file, after its headings.
+pub fn exported(staff: TestClient) -> List<List<Text>> {
+  file = staff.get("/rollbacks.csv")
+  expect file.status() == 200
+  csv.rows(file.body, ',')[1..]
 }

@@ -1,0 +1,30 @@
+import server/scenarios
+import ./scenes { exported, log_in, new_device, report, set_baseline, with_server }
+
+with scenarios
+
+test "with no rollbacks, the file has just its headings" {
+  with_server(() => {
+    file = log_in("admin").get("/rollbacks.csv")
+    expect file.header("content-type") == "text/csv; charset=utf-8"
+    expect file.header("content-disposition").contains("rollbacks.csv")
+    expect file.body
+      == "\u{feff}report_id,received_at,device,component,version,floor,baseline,meets_baseline\r\n"
+  })
+}
+
+test "the file has the flagged reports alone, oldest first, with versions that a spreadsheet keeps" {
+  with_server(() => {
+    admin = log_in("admin")
+    device = new_device(admin, "d1")
+    _ = report(device, "radio", "2.10")
+    first_id = report(device, "radio", "2.9").text_at("reports.0.id")
+    set_baseline(admin, "radio", "2.5")
+    for version in ["2.8", "2.20", "1"] { _ = report(device, "radio", version) }
+
+    rows = exported(admin)
+    expect rows[0][0] == first_id and rows[0][1].starts_with("2027-03-01T09:00:")
+    expect rows.map(row => row[2..].join("|"))
+      == ["d1|radio|'2.9|'2.10||", "d1|radio|'2.8|'2.10|'2.5|yes", "d1|radio|1|'2.20|'2.5|no"]
+  })
+}
