@@ -17,6 +17,18 @@ pub fn is_still_staff(staff: Staff) -> Bool {
     and not member.disabled
 }
 
+// An admin also says who is on the staff.
+pub check Admin { pub staff: Staff }
+
+pub Admin is verbs.Caller<Text> {
+  checks = ["admin"]
+
+  fn admit(take by: Staff, _given: (), edit _tx: verbs.NoDatabase) -> Admin {
+    if by.role < admin_role { fail error.forbidden("Only an admin can manage staff.") }
+    Admin { staff: by }
+  }
+}
+
 // A device that has sent its key. Its routes go under `device_routes`.
 pub check DeviceCaller { pub caller: http.SignedIn<Text>, pub id: Text }
 

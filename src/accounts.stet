@@ -1,4 +1,5 @@
-// Logging in and out. Nobody can sign themselves up.
+// Logging in and out, and changing your password. Nobody can sign themselves up.
+import markup
 import server/account
 import server/http { Anyone, NoLimit, Request, Response }
 import server/members
@@ -9,10 +10,14 @@ import ./state { database }
 
 pub fn add_routes(edit router: http.Router<Text>) {
   router.read("GET /login", show_login)
+  router.read("GET /account", show_account)
   router.write("POST /logout", log_out)
 
   // Hashing a password needs a longer time limit.
-  router.with(members.slow, group => { group.write("POST /login", log_in) })
+  router.with(members.slow, group => {
+    group.write("POST /login", log_in)
+    group.write("POST /account/password", change_password)
+  })
 }
 
 fn show_login(_: Anyone) -> Response {
@@ -39,4 +44,33 @@ fn log_in(_: Anyone<NoLimit>, request: Request, form: Credentials) -> Response {
 
 fn log_out(staff: Staff, request: Request) -> Response {
   members.log_out(request, http.caller_of_staff(staff), database, http.redirect("/login"))
+}
+
+fn show_account(_: Staff) -> Response {
+  content: Html = """
+    <h2>Change your password</h2>
+    <form method="post" action="/account/password">
+    <label>Current password <input name="current" type="password" autocomplete="current-password" required></label>
+    <label>New password <input name="password" type="password" autocomplete="new-password" required></label>
+    <button>Change</button>
+    </form>
+    <h2>For admins</h2>
+    <p><a href="/staff">Add or remove staff</a></p>
+    """
+
+  layout.staff_page("Account", content)
+}
+
+data NewPassword is http.Form { current: account.Password, password: account.Password }
+
+fn change_password(staff: Staff, request: Request, form: NewPassword) -> Response {
+  caller = http.caller_of_staff(staff)
+  members.new_password(
+    request,
+    caller,
+    form.current,
+    form.password,
+    database,
+    (_, _) => http.redirect("/"),
+  )
 }

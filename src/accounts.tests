@@ -16,3 +16,18 @@ test "a browser is sent to log in, and sees the fleet only until it logs out" {
     expect browser.path == "/login"
   })
 }
+
+test "a new password needs the current one, and ends other sessions" {
+  with_server(() => {
+    (admin, elsewhere) = (scenes.log_in("admin"), scenes.log_in("admin"))
+    expect admin.post("/account/password", "current=wrong-password&password=better-password", :form)
+        .status()
+      == 403
+    expect admin.post("/account/password", "current=admin-password&password=better-password", :form)
+        .status()
+      == 303
+    expect elsewhere.get("/").header("location") == "/login"
+    expect anonymous().post("/login", "name=admin&password=admin-password", :form).status() == 401
+    expect anonymous().post("/login", "name=admin&password=better-password", :form).status() == 303
+  })
+}

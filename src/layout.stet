@@ -49,6 +49,7 @@ pub fn staff_page(title: Str, content: Html) -> Response {
     <a href="/components">Components</a>
     <a href="/reports">Reports</a>
     </nav>
+    <a href="/account">Account</a>
     <form method="post" action="/logout"><button>Log out</button></form>
     """
 

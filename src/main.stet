@@ -19,6 +19,7 @@ import ./intake
 import ./layout
 import ./reports
 import ./rollbacks
+import ./staff
 import ./state { database }
 
 const store_options = saved_state.Options { members: members.Options { token_transport: :cookie } }
@@ -32,6 +33,7 @@ fn add_routes(edit router: http.Router<Text>) {
   layout.add_routes(edit router)
   reports.add_routes(edit router)
   rollbacks.add_routes(edit router)
+  staff.add_routes(edit router)
   router.health("/healthz", () => true)
 }
 

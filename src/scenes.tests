@@ -76,3 +76,14 @@ pub fn exported(staff: TestClient) -> List<List<Text>> {
   expect file.status() == 200
   csv.rows(file.body, ',')[1..]
 }
+
+pub fn new_staff(admin: TestClient, name: Str) -> TestClient {
+  expect admin.post("/staff", "name={name}&password={name}-password", :form).status() == 303
+  log_in(name)
+}
+
+// The address of the button that removes a member of staff.
+pub fn removal_address(admin: TestClient, name: Str) -> Text {
+  after_name = admin.get("/staff").body.cut_text("<td>{name}</td>").1 else ""
+  (after_name.cut_text("action='").1 else "").cut('\'').0
+}

@@ -14,6 +14,7 @@ header { align-items: center; border-bottom: 1px solid var(--line); }
 nav { flex: 1; }
 main { overflow-x: auto; }
 main form { align-items: end; margin: 1rem 0; }
+td form { margin: 0; }
 
 h1 { font-size: 1.5rem; }
 h2 { font-size: 1.1rem; margin-top: 2rem; }

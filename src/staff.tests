@@ -1,0 +1,30 @@
+import server/scenarios
+import ./scenes {
+  log_in, new_device, new_staff, removal_address, report, set_baseline, with_server,
+}
+
+with scenarios
+
+test "staff run the fleet, but only an admin manages staff" {
+  with_server(() => {
+    admin = log_in("admin")
+    (ann, _) = (new_staff(admin, "ann"), new_staff(admin, "bo"))
+    set_baseline(ann, "radio", "2")
+    expect report(new_device(ann, "d1"), "radio", "2").status() == 201
+    expect ann.get("/staff").status() == 403
+    expect ann.post("/staff", "name=cy&password=cy-password", :form).status() == 403
+    expect ann.post(removal_address(admin, "bo"), "", :form).status() == 403
+    expect admin.post("/staff", "name=ann&password=other-password", :form).status() == 409
+  })
+}
+
+test "someone who is removed loses access, and the devices that they enrolled keep reporting" {
+  with_server(() => {
+    admin = log_in("admin")
+    ann = new_staff(admin, "ann")
+    device = new_device(ann, "d1")
+    expect admin.post(removal_address(admin, "ann"), "", :form).status() == 303
+    expect ann.get("/devices").header("location") == "/login"
+    expect report(device, "radio", "1").status() == 201
+  })
+}
