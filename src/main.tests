@@ -1,0 +1,133 @@
+// Tests of the server as a whole.
+import tasks
+import server/access_test { Customer }
+import server/request_search
+import server/scenarios { Reply, TestClient, anonymous, power_loss, start }
+import ./scenes {
+  as_script, boot, exported, is_flagged, listed_reports, log_in, new_device, new_staff,
+  removal_address, report, set_baseline, with_server,
+}
+
+with scenarios
+
+// ## Against a model
+
+// A version's rank is its place in the spec's order, written out by hand.
+table Build | written: Str | rank: Int {
+  two       | "2"          | 0
+  two_0_0   | "2.0.0"      | 0
+  two_0_1   | "2.0.1"      | 1
+  two_9     | "2.9"        | 2
+  two_10    | "2.10"       | 3
+  ten       | "10"         | 4
+}
+
+type Unit = d1 | d2
+type Part = radio | loader
+type Step = reports(Unit, Part, Build) | baseline(Part, Build?) | outage
+
+test "the server agrees with a plain list of everything that was reported" (steps: List<Step>) {
+  with_server(() => {
+    admin = log_in("admin")
+    devices = Unit.all.map(unit => new_device(admin, unit.name))
+    var history = List<(Unit, Part, Build)>()
+    var baselines = Map<Part, Build?>()
+    var flagged = List<Text>()
+    for step in steps {
+      match step {
+        :reports(unit, part, build) => {
+          reply = report(devices[Int(unit)], part.name, build.written)
+          ran_higher =
+            history.any(((u, p, earlier)) => u == unit and p == part and earlier.rank > build.rank)
+          meets = if baselines.get(part) is some(some(least)) {
+            "{build.rank >= least.rank}"
+          } else {
+            "null"
+          }
+
+          expect is_flagged(reply) == ran_higher
+            and reply.json_at("reports.0.meets_baseline") == meets
+          history.push((unit, part, build))
+          if ran_higher { flagged.push(reply.text_at("reports.0.id")) }
+        }
+        :baseline(part, build) => {
+          set_baseline(admin, part.name, build?.written else "")
+          baselines[part] = build
+        }
+        :outage => {
+          power_loss()
+          start([])
+        }
+      }
+    }
+
+    expect exported(admin).map<Text>(row => row[0]) == flagged
+    expect listed_reports(admin, "/").size == flagged.size
+    expect listed_reports(admin, "/reports").size == history.size
+  })
+}
+
+// ## Faults
+
+// The radio rolls back, and the main image moves up.
+fn send_boot(device: TestClient) -> Reply {
+  boot(device.with_header("idempotency-key", "boot-2"), [("radio", "4"), ("main", "6")])
+}
+
+// This runs many times, with a crash, a power loss, a full disk or a failed sync at each write.
+test "whatever fails, an acknowledged report is kept, and a retry doesn't save it twice" {
+  with_server(() => {
+    admin = log_in("admin")
+    devices = [new_device(admin, "d1"), new_device(admin, "d2")]
+    for device in devices { _ = boot(device, [("radio", "5"), ("main", "5")]) }
+    replies = simulate(() => tasks.map_index(2, i => send_boot(devices[i])))
+
+    saved = exported(admin)
+    for reply in replies {
+      if reply.end is :status(201) {
+        expect saved.any(row => row[0] == reply.text_at("reports.0.id"))
+      }
+    }
+
+    for device in devices { expect is_flagged(send_boot(device)) }
+    expect exported(admin).size == 2 and listed_reports(admin, "/reports").size == 8
+    for device in devices { expect is_flagged(report(device, "main", "5")) }
+  })
+}
+
+// ## Every route
+
+// This sends each write once, so that the next two tests know a request that works.
+fn set_up_fleet(name: Str) -> Customer {
+  admin = log_in("admin")
+  (member, leaver) = (new_staff(admin, name), new_staff(admin, "{name}-leaver"))
+  device = new_device(member, "{name}-device")
+  set_baseline(member, "radio", "2")
+  for version in ["3", "2"] { _ = report(device, "radio", version) }
+  _ = new_device(member, "{name}-spare")
+  _ = member.post("/devices/{name}-spare/key", "", :form)
+  _ = member.post("/devices/{name}-spare/revoke", "", :form)
+  leaver_form = "current={name}-leaver-password&password={name}-other-password"
+  _ = leaver.post("/account/password", leaver_form, :form)
+  _ = admin.post(removal_address(admin, "{name}-leaver"), "", :form)
+  Customer {
+    people: [admin, member, device],
+    refused: [
+      (member, "/staff/*"),
+      (member, "/api/*"),
+      (device, "/* except /api/reports /login /style.css /live.js /healthz"),
+    ],
+  }
+}
+
+// This finds each route by itself, including any that's added later.
+test "guests see nothing of the fleet, devices only report, and only admins manage staff" {
+  set_time_limit(5m)
+  access_test.run(with_server, set_up_fleet, [:shared("/*")])
+}
+
+// This sends thousands of generated requests, and fails if one breaks a rule or gets a 500.
+test "no sequence of requests breaks a rule" (seed: request_search.Seed) {
+  set_time_limit(10m)
+  request_search.run(with_server, seed, set_up_fleet)
+}
