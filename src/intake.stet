@@ -41,12 +41,8 @@ fn receive(device: DeviceCaller, request: Request, boot: Boot) -> Response {
   error.check(1 <= boot.versions.size <= 64, "Report 1 to 64 components.")
   rate.enforce(boots, device.id)
   database.write(request, device.caller, (state, tx) => {
-    var reports = List<Verdict>()
-    for component, version in boot.versions {
-      (id, report) = state.record(edit tx, device.id, component, version)
-      reports.push(verdict(id, report))
-    }
-
+    saved = state.record_boot(edit tx, device.id, boot.versions)
+    reports = saved.map(((id, report)) => verdict(id, report))
     http.json_of(201, Receipt { device: device.id, reports })
   })
 }

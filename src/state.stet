@@ -3,7 +3,8 @@ import server/saved_state { Tx }
 import server/store
 import ./access
 import ./judging
-import ./versions { Version }
+import ./names { ComponentName }
+import ./versions { is_lower, Version }
 
 // `key_id` names the device's one key, and is none once that's revoked.
 pub data Device { enrolled_at: Moment, key_id: Text? }
@@ -37,8 +38,17 @@ pub data Report {
   received_at: Moment,
 }
 
-pub fn Report.is_rollback(self) -> Bool { judging.is_rollback(@version, @floor) }
-pub fn Report.meets_baseline(self) -> Bool? { judging.meets_baseline(@version, @baseline) }
+pub fn Report.is_rollback(self) -> Bool {
+  claim result == (@floor is some(floor) and is_lower(@version, floor))
+
+  judging.is_rollback(@version, @floor)
+}
+
+pub fn Report.meets_baseline(self) -> Bool? {
+  claim result == @baseline.map(baseline => not is_lower(@version, baseline))
+
+  judging.meets_baseline(@version, @baseline)
+}
 
 // `rollback` has only the flagged reports, under their own ids.
 pub data ReportIndexes {
@@ -75,8 +85,59 @@ const max_components_per_device = 64
 
 pub fn State.baseline(self, component: Str) -> Version? { @components.get(component)?.baseline }
 
+// Saves a report for each component, and returns them with their ids.
+pub fn State.record_boot(
+  edit self,
+  edit tx: Tx,
+  device: Str,
+  versions: Map<ComponentName, Version>,
+) -> List<(Text, Report)> {
+  // Nothing is left out, and what's returned is what was saved.
+  claim result.size == versions.size
+  claim every name, _ in versions {
+    any (_, report) in result { report.component == name }
+  }
+
+  claim every (id, report) in result {
+    @reports.row(id) == report
+      and report.device == device
+      and versions.get(report.component) == report.version
+  }
+
+  spec before = self
+  var saved = List<(Text, Report)>()
+  for component, version in versions {
+    // Each component comes once, so each report meets the floor as it was before this boot.
+    invariant every name: ComponentName {
+      if _rest.has(name) {
+        @standings.row((device, name)) == before.standings.row((device, name))
+      }
+    }
+
+    invariant every name: Text { @baseline(name) == before.baseline(name) }
+    invariant every id: Text {
+      if before.reports.row(id) is not none { @reports.row(id) == before.reports.row(id) }
+    }
+
+    invariant every id: Text {
+      if before.reports.row(id) is none and @reports.row(id) is some(report) {
+        report.device == device
+          and not _rest.has(report.component)
+          and report.baseline == before.baseline(report.component)
+          and report.floor == before.standings.row((device, report.component))?.floor
+          and @standings.row((device, report.component))?.floor
+            == judging.floor_after(report.version, report.floor)
+      }
+    }
+
+    saved.push(@record(edit tx, device, component, version))
+  }
+
+  saved
+}
+
 // Saves one component's report, and moves the floor if that's called for.
-pub fn State.record(
+fn State.record(
   edit self,
   edit tx: Tx,
   device: Str,
@@ -116,17 +177,20 @@ pub State is saved_state.Stored {
     State { devices, components, standings, reports } = after
 
     devices_stay = devices.all_changes(before.devices, (_, _, device) => device is not none)
-    tx.guard_rule("a device is never removed", devices_stay)
+    kept_devices_stay = tx.keeps_rule("a device is never removed", devices_stay)
+    proved require kept_devices_stay
 
     floors_hold = standings.all_changes(before.standings, (_, old_row, new_row) => {
       was = old_row else return true
       new_row is some(now) and not now.floor.is_below(was.floor)
     })
 
-    tx.guard_rule("a floor never goes down, and is never forgotten", floors_hold)
+    kept_floors_hold = tx.keeps_rule("a floor never goes down, and is never forgotten", floors_hold)
+    proved require kept_floors_hold
 
     reports_stay = reports.all_old_rows(before.reports, _ => false)
-    tx.guard_rule("a report is never changed or removed", reports_stay)
+    kept_reports_stay = tx.keeps_rule("a report is never changed or removed", reports_stay)
+    proved require kept_reports_stay
 
     judged_by_own_floor = reports.all_changes(before.reports, (_, _, row) => {
       report = row else return true
@@ -135,10 +199,11 @@ pub State is saved_state.Stored {
         and standings.get(key)?.floor == judging.floor_after(report.version, report.floor)
     })
 
-    tx.guard_rule(
+    kept_judged_by_own_floor = tx.keeps_rule(
       "a report is judged by its device's floor, and sets it unless it's below",
       judged_by_own_floor,
     )
+    proved require kept_judged_by_own_floor
 
     moved_by_reports = standings.all_changes(before.standings, (key, _, row) => {
       standing = row else return true
@@ -147,14 +212,17 @@ pub State is saved_state.Stored {
         and (report.device, report.component) == key
     })
 
-    tx.guard_rule("only a new report moves a floor", moved_by_reports)
+    kept_moved_by_reports = tx.keeps_rule("only a new report moves a floor", moved_by_reports)
+    proved require kept_moved_by_reports
 
     judged_by_baseline = reports.all_changes(before.reports, (_, _, row) => {
       report = row else return true
       report.baseline == before.components.get(report.component)?.baseline
     })
 
-    tx.guard_rule("a report is judged by its component's baseline", judged_by_baseline)
+    kept_judged_by_baseline =
+      tx.keeps_rule("a report is judged by its component's baseline", judged_by_baseline)
+    proved require kept_judged_by_baseline
 
     set_by_staff = components.all_changes(before.components, (_, old_row, new_row) => {
       old_row?.baseline == new_row?.baseline or tx.role >= access.staff_role
