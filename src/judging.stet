@@ -48,9 +48,7 @@ pub proof fn floor_is_the_highest_reported(history: [Version]) {
   if history.last() is some(latest) {
     before = history[..history.size - 1]
     floor_is_the_highest_reported(before)
-    versions.never_both_lower(latest, latest)
     if floor_from(before) is some(floor) {
-      versions.never_both_lower(latest, floor)
       prove every earlier in before {
         is_lower(latest, floor) or not is_lower(latest, earlier)
       } by {

@@ -26,8 +26,6 @@ pub fn Version.is_below(self, other: Version) -> Bool {
   claim result == is_lower(self, other)
 
   for at in 0..max(@parts.size, other.parts.size) {
-    invariant agree_before(self, other, at)
-
     (mine, theirs) = (@parts.get(at) else 0, other.parts.get(at) else 0)
     if mine != theirs { return mine < theirs }
   }
