@@ -107,3 +107,17 @@ test "a device at its quota of components can still report those" {
     expect is_flagged(report(device, "c0", "1"))
   })
 }
+
+test "a device that reports too often has to wait, and doesn't hold up the others" {
+  with_server(() => {
+    admin = log_in("admin")
+    (noisy, quiet) = (new_device(admin, "d1"), new_device(admin, "d2"))
+    for _ in 0..600 { expect report(noisy, "radio", "2").status() == 201 }
+
+    // It gains one every 6 s, so it may have a few left.
+    expect List.filled_by(5, _ => report(noisy, "radio", "2").status()).has(429)
+    expect report(quiet, "radio", "2").status() == 201
+    wait(10s)
+    expect is_flagged(report(noisy, "radio", "1"))
+  })
+}

@@ -1,0 +1,64 @@
+#!/bin/sh
+# Runs the built server on real sockets and files, with the largest boot reports that it takes.
+set -e
+
+export ADMIN_NAME=admin ADMIN_PASSWORD=a-long-password
+server= watcher=
+trap 'kill $server $watcher 2>/dev/null || true' EXIT
+
+fail() { echo "$1" >&2; exit 1; }
+call() { curl -fsS --noproxy '*' --max-time 60 "$@"; }
+
+# Waits up to 30 s for a file to have this many lines that match.
+wait_for() {
+  for _ in $(seq 300); do
+    [ "$(grep -c "$2" "$1")" = "$3" ] && return
+    sleep 0.1
+  done
+  fail "$1 doesn't have $3 of '$2'"
+}
+
+start() {
+  : > output
+  "$PROGRAM" > output 2>> log &
+  server=$!
+  wait_for output ready 1
+}
+
+# 64 components with names of 64 characters, each at 16 parts of 20 digits. $1 is the last digit.
+largest_boot() {
+  version="$(printf '18446744073709551615.%.0s' $(seq 15))1844674407370955161$1"
+  printf '{"versions":{%s}}' "$(printf "\"%064d\":\"$version\"\n" $(seq 64) | paste -sd, -)"
+}
+
+boot() { call "$URL/api/reports" -H "Authorization: Bearer $key" -H 'Content-Type: application/json' -d "@$1"; }
+
+largest_boot 5 > newer
+largest_boot 4 > older
+
+start
+call -c cookies "$URL/login" -d "name=$ADMIN_NAME&password=$ADMIN_PASSWORD"
+device=$(printf '%064d' 1)
+key=$(call -b cookies "$URL/devices" -H 'Accept: application/json' -d "id=$device" | sed 's/.*"key":"\([^"]*\)".*/\1/')
+boot newer > receipt
+! grep -q '"rollback":true' receipt || fail "a first report was flagged"
+
+# The floors are really on the disk.
+kill -9 $server
+wait $server 2>/dev/null || true
+start
+
+: > events
+curl -sN --noproxy '*' --max-time 120 -b cookies "$URL/rollbacks/live" > events &
+watcher=$!
+for _ in $(seq 50); do boot older > receipt; done
+wait_for events '^event: *rollback' 3200
+
+[ "$(call -b cookies "$URL/rollbacks.csv" | wc -l)" -eq 3201 ] || fail "the CSV is incomplete"
+for path in / /reports "/devices/$device" "/devices/$device/reports" "/components/$device"; do
+  call -b cookies "$URL$path" > page
+  grep -q '>Rollback</td>' page || fail "$path shows no rollback"
+done
+
+kill $server
+wait $server || fail "the server didn't stop cleanly"
