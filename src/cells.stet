@@ -6,7 +6,11 @@ import ./versions { Version }
 
 pub fn device(id: Str) -> Html { "<td><a href='/devices/{id}'>{id}</a></td>" }
 pub fn component(name: Str) -> Html { "<td><a href='/components/{name}'>{name}</a></td>" }
-pub fn time(moment: Moment) -> Html { "<td>{Moment.from_seconds(moment.seconds())}</td>" }
+
+pub fn time(moment: Moment) -> Html {
+  to_the_second = "{moment}".cut('.').0.replace("T", " ")
+  "<td>{to_the_second} UTC</td>"
+}
 
 pub fn version(shown: Version?) -> Html {
   if shown is some(known) { "<td>{known}</td>" } else { "<td class='quiet'>none</td>" }

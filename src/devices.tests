@@ -45,7 +45,8 @@ test "an old session needs the password to get a key" {
     admin = log_in("admin")
     _ = new_device(admin, "d1")
     wait(11m, jumps: 2)
-    expect admin.post("/devices", "id=d2", :form).status() == 403
+    refusal = admin.post("/devices", "id=d2", :form)
+    expect refusal.status() == 403 and refusal.contains("Your password is missing or wrong.")
     expect admin.post("/devices/d1/key", "password=", :form).status() == 403
     expect admin.post("/devices/d1/key", "password=admin-password", :form).status() == 200
   })

@@ -82,6 +82,17 @@ pub fn errors(request: Request, failure: error.Error) -> Response {
   public_page(
     failure.status,
     "That didn't work",
-    "<p>{failure.public_message()}</p><p>Go back to try again, or <a href='/login'>log in</a>.</p>",
+    "<p>{explanation(failure)}</p><p>Go back to try again, or <a href='/login'>log in</a>.</p>",
   )
+}
+
+// The library's refusals about accounts have only a code.
+fn explanation(failure: error.Error) -> Text {
+  match failure.server_kind() {
+    :bad_password if failure.status == 401 => "That name or password is wrong."
+    :bad_password => "Your password is missing or wrong."
+    :bad_name => "That name isn't allowed."
+    :name_taken => "Someone already has that name."
+    else => failure.public_message()
+  }
 }

@@ -25,6 +25,7 @@ test "reports are listed newest first, as they were judged when they arrived" {
     expect listed_reports(admin, "/devices/d2/reports") == expected[1..2]
     expect listed_reports(admin, "/components/radio/reports") == expected[..1] + expected[2..]
     expect listed_reports(admin, "/") == expected[2..3]
+    expect admin.get("/").contains("<td>2027-03-01 09:00:00 UTC</td>")
     expect admin.get("/devices/d3/reports").status() == 404
     expect admin.get("/components/modem/reports").status() == 404
   })
