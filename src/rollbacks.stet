@@ -47,13 +47,23 @@ fn live_status(state: State) -> Html {
     """
 }
 
-data Position is http.Query { after: Text = "" }
+// The id of the last report that a client has, or "" for none.
+type LastId = Text where it.size <= 32
+
+data Position is http.Query { after: LastId = "" }
+data Resumed is http.Header { last_event_id: LastId? }
 
 const batch_size = 100
 
 // Sends each rollback after the client's position as an event, whose data is its row of the table.
-fn watch(staff: Staff, edit out: http.Stream, request: Request, position: Position) {
-  start: Text = request.header("last-event-id") else position.after
+fn watch(
+  staff: Staff,
+  edit out: http.Stream,
+  request: Request,
+  position: Position,
+  resumed: Resumed,
+) {
+  start: Text = resumed.last_event_id else position.after
   updates.stream(
     request,
     rules.staff(staff),

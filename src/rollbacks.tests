@@ -70,3 +70,11 @@ test "a stream sends nothing more once its member has logged out" {
     _ = live.wait_for_close(1s)
   })
 }
+
+test "a position that's too long to be an id is refused" {
+  with_server(() => {
+    (admin, too_long) = (log_in("admin"), "z".repeat(9000))
+    expect admin.get("/rollbacks/live?after={too_long}").status() == 400
+    expect admin.with_header("last-event-id", too_long).get("/rollbacks/live").status() == 400
+  })
+}
