@@ -20,3 +20,27 @@
 5. A report that was acknowledged is never lost or changed, and if it was flagged, it reaches the
    dashboard and the incident desk's file.
 6. Only a device's own key can report for it, and only staff can see the fleet or set a baseline.
+
+## Other rules
+- A version is 1 to 16 whole numbers with dots between them, each below 2^64. Leading zeros are
+  dropped. Anything else is refused, including a JSON number, since that can't tell 2.10 from 2.1.
+- A device's first report of a component is never a rollback. Every report below the floor is
+  flagged, even if the one before it was the same.
+- A boot's versions are saved together or not at all, so one bad version refuses them all.
+- A device's id is 1 to 64 letters, digits or any of `-_.:`, and starts with a letter or a digit.
+  Case matters. A component's name is the same, but can't have capitals.
+- A device may have 64 components, and gets 409 past that. It may report 600 boots at once and 600
+  more each hour, and gets 429 past that.
+- Devices, components and reports are never removed. A device has at most one key, and keeps its
+  floors when that's replaced or revoked. A key outlasts the member of staff who issued it.
+- Issuing a key needs the member's password, unless they logged in during the last ten minutes.
+- A baseline may be raised, lowered or cleared. With none, a report neither meets it nor misses it,
+  and `meets_baseline` is null.
+- Lists of reports and the CSV show the floor and the baseline as they were when each report arrived.
+  A device's or a component's page compares the latest report with today's baseline.
+- "Rolled back now" counts the components or devices whose latest report is a rollback.
+- The CSV is oldest first, and is made for spreadsheets. It starts with a byte-order mark, and has a
+  `'` before a cell that one would change, so 2.10 is written `'2.10`.
+- Times are the server's, in UTC.
+- Nobody can sign themselves up. An admin comes from `ADMIN_NAME` and `ADMIN_PASSWORD`, once for each
+  name, and can't be removed on the Staff page.

@@ -1,4 +1,65 @@
 # Rollback Floor Tracker
 
-Keeps each device's highest reported security version for each component, and flags any lower
-report as a rollback, even when it meets the fleet baseline.
+Devices report the security version of each firmware component after every boot. This service
+remembers the highest that each device has reported for each component, its *floor*, and flags any
+lower report as a rollback, even when it meets the fleet baseline. Staff browse the fleet, see
+rollbacks arrive live, set baselines and download the flagged reports.
+
+## Running it
+
+    stet build
+    ADMIN_NAME=admin ADMIN_PASSWORD=a-long-password tmp/main
+
+Then log in at http://127.0.0.1:8080. `HOST` and `PORT` say where it listens, and `DATA` is the
+folder for its data, `data` by default. When you deploy it, list its names in `HOSTS`, put it behind
+a proxy that does TLS, and set `STET_BEHIND_PROXY=https`.
+
+| Page | What's there |
+|-|-|
+| `/` | The rollbacks, newest first. New ones appear without a reload |
+| `/rollbacks.csv` | All of them, for the incident desk |
+| `/devices` | Each device's floors and reports. Enroll a device, and replace or revoke its key |
+| `/components` | Each component's devices and reports. Set its baseline |
+| `/reports` | Every report |
+| `/account`, `/staff` | Change your password. An admin adds and removes staff |
+
+## Reporting
+
+A device gets its key when it's enrolled, on the Devices page or by a script:
+
+    curl -c cookies 127.0.0.1:8080/login -d 'name=admin&password=a-long-password'
+    KEY=$(curl -s -b cookies 127.0.0.1:8080/devices -d id=SN-1 -H 'Accept: application/json' | cut -d'"' -f8)
+    curl -b cookies 127.0.0.1:8080/baselines -d 'component=radio&baseline=2.5'
+
+It sends its versions, as strings, after each boot:
+
+    curl 127.0.0.1:8080/api/reports -H "Authorization: Bearer $KEY" \
+      --json '{"versions": {"boot-loader": "1.4", "radio": "2.10", "main-image": "7"}}'
+    curl 127.0.0.1:8080/api/reports -H "Authorization: Bearer $KEY" --json '{"versions": {"radio": "2.9"}}'
+
+The reply is a 201 with a report for each component. The second one above meets the baseline, and is
+still a rollback:
+
+    {"device":"SN-1","reports":[{"id":"…","component":"radio","version":"2.9","floor":"2.10",
+      "rollback":true,"baseline":"2.5","meets_baseline":true}]}
+
+A device that retries should send an `Idempotency-Key` header, with a new value for each boot. Its
+report then counts once, however often it's sent within a day.
+
+## What's proved, and what's tested
+
+Proved, taking the storage library on trust:
+- Versions compare part by part as whole numbers, with a missing part as zero.
+- No route can lower a floor, forget one, or move one without a new report of that device's component.
+- Each saved report is flagged exactly when it's below its device's floor, and otherwise sets that
+  floor. Over any series of reports, that flags just those that are below some earlier one.
+- Whether a report is flagged depends only on its version and the floor. Whether it meets the
+  baseline depends only on its version and its component's baseline at the time.
+- Saving a boot stores each version that it's given, and no route can change or remove a report.
+
+Checked on every write, and tested: only a device's own key reports for it, and only staff change a
+baseline.
+
+Only tested: reading a request's versions, and storing a version as text; what the replies, the
+pages, the live stream and the CSV show; who may see them; and that acknowledged reports survive
+crashes, power losses and full disks. No test runs the dashboard's script.
