@@ -11,12 +11,6 @@ pub const admin_role = 2
 // Staff share the whole fleet.
 pub type Staff = http.Staff<Text>
 
-pub fn is_still_staff(staff: Staff) -> Bool {
-  database.members().get(staff.id) is some(member)
-    and member.role >= staff_role
-    and not member.disabled
-}
-
 // An admin also says who is on the staff.
 pub check Admin { pub staff: Staff }
 

@@ -1,15 +1,12 @@
 // The CSV file of flagged reports, for the incident desk.
 import csv
-import server/exports
-import server/http
+import server/http { Request }
 import server/sheets
 import server/verbs { Verbs }
 import ./access { Staff }
 import ./state { database, Report }
 
-pub fn add_routes(edit router: http.Router<Text>) {
-  router.with(exports.long, group => { group.stream("GET /rollbacks.csv", download) })
-}
+pub fn add_routes(edit router: http.Router<Text>) { router.stream("GET /rollbacks.csv", download) }
 
 // Versions are :codes, or a spreadsheet would turn 2.10 into 2.1.
 table Column     | format: csv.ColumnFormat {
@@ -40,21 +37,34 @@ fn cell(column: Column, id: Str, report: Report) -> Text {
   }
 }
 
-fn download(staff: Staff, edit out: http.Stream) {
-  var sheet = csv.Writer.for_people(',', Column.all.map(column => column.format))
-  for column in Column.all { sheet.write_cell(column.name) }
-  sheets.send(
-    database.upload_folder().path,
-    staff.id,
-    exports.File { name: "rollbacks.csv" },
-    take sheet,
-    database.state(),
-    (state, rows) => {
-      rows.of(state.reports.all_by(it => it.rollback), (id, report, row) => {
-        for column in Column.all { row.write_cell(cell(column, id, report)) }
+const batch_size = 500
+
+// The file is sent a batch at a time, so it may be any size. Reports never change and new ones sort
+// last, so the batches fit together without a snapshot.
+fn download(_: Staff, edit out: http.Stream, request: Request) {
+  head = http.bytes(200, sheets.content_type, []).as_attachment("rollbacks.csv")
+  out.send_with(head, to => {
+    // The byte-order mark tells Excel that this is UTF-8.
+    to.add("\u{feff}{Column.all.map(column => column.name).join(",")}\r\n")
+    var last_id = ""
+    loop {
+      batch = database.read(request, state => {
+        state.reports.all_by(it => it.rollback).after(last_id).limit(batch_size).to_list()
       })
-    },
-    () => access.is_still_staff(staff),
-    edit out,
-  )
+
+      (id, _) = batch.last() else break
+      last_id = id
+      to.add(lines_for(batch))
+    }
+  })
+}
+
+fn lines_for(reports: [(Text, Report)]) -> Text {
+  var sheet = csv.Writer.for_people(',', Column.all.map(column => column.format))
+  for (id, report) in reports {
+    for column in Column.all { sheet.write_cell(cell(column, id, report)) }
+    sheet.end_row()
+  }
+
+  sheet.take_text()
 }

@@ -28,3 +28,19 @@ test "the file has the flagged reports alone, oldest first, with versions that a
       == ["d1|radio|'2.9|'2.10||", "d1|radio|'2.8|'2.10|'2.5|yes", "d1|radio|1|'2.20|'2.5|no"]
   })
 }
+
+test "a file of several batches has each rollback once" {
+  with_server(() => {
+    admin = log_in("admin")
+    device = new_device(admin, "d1")
+    components = List.filled_by(50, i => "c{i}")
+    count = each(10, 11)
+    for n in reverse 0..=count {
+      version = "{n}"
+      _ = scenes.boot(device, components.map(name => (name[..], version[..])))
+    }
+
+    ids = exported(admin).map<Text>(row => row[0])
+    expect ids.size == count * 50 and Set.of(ids).size == ids.size and ids.is_sorted()
+  })
+}
