@@ -58,7 +58,7 @@ pub fn staff_page(title: Str, content: Html) -> Response {
 
 // A table of these rows, with the sentence `if_empty` below it if there are none.
 pub fn listing(headings: [Text], rows: [Html], if_empty: Str) -> Html {
-  note: Html = if rows.is_empty() { "<p class='quiet empty'>{if_empty}</p>" } else { "" }
+  note: Html = if rows.is_empty() { "<p class='quiet'>{if_empty}</p>" } else { "" }
   cells = headings.map<Html>(heading => "<th>{heading}</th>")
   "<table><thead><tr>{cells}</tr></thead><tbody>{Html.join(rows)}</tbody></table>{note}"
 }

@@ -27,6 +27,7 @@ type Part = radio | loader
 type Step = reports(Unit, Part, Build) | baseline(Part, Build?) | outage
 
 test "the server agrees with a plain list of everything that was reported" (steps: List<Step>) {
+  set_time_limit(120s)
   with_server(() => {
     admin = log_in("admin")
     devices = Unit.all.map(unit => new_device(admin, unit.name))

@@ -51,8 +51,10 @@ start
 : > events
 curl -sN --noproxy '*' --max-time 120 -b cookies "$URL/rollbacks/live" > events &
 watcher=$!
-for _ in $(seq 50); do boot older > receipt; done
-wait_for events '^event: *rollback' 3200
+wait_for events '^event: *changed' 1
+boot older > receipt
+wait_for events '^event: *changed' 2
+for _ in $(seq 49); do boot older > receipt; done
 
 [ "$(call -b cookies "$URL/rollbacks.csv" | wc -l)" -eq 3201 ] || fail "the CSV is incomplete"
 for path in / /reports "/devices/$device" "/devices/$device/reports" "/components/$device"; do

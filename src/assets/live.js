@@ -1,30 +1,57 @@
-// Adds each new rollback to the top of the dashboard's table.
+// Reads the dashboard's list again whenever the server says that there's a new rollback.
 const status = document.getElementById("live");
-const rows = document.querySelector("tbody");
-const stream = new URL(status.dataset.stream, location.href);
 
 function showStatus(text, className) {
   status.textContent = text;
   status.className = className;
 }
 
-function connect() {
-  const source = new EventSource(stream);
-  source.onopen = () => showStatus("Live: new rollbacks appear as they arrive.", "quiet");
+async function refresh() {
+  const response = await fetch("/", { signal: AbortSignal.timeout(30000) });
+  const page = new DOMParser().parseFromString(await response.text(), "text/html");
+  const list = page.getElementById("rollbacks");
+  if (!list) throw new Error("The reply was an error or the login page.");
 
-  source.addEventListener("rollback", (event) => {
-    stream.searchParams.set("after", event.lastEventId);
-    rows.insertAdjacentHTML("afterbegin", event.data); // The server has escaped it.
-    rows.firstElementChild.className = "new";
-    document.querySelector(".empty")?.remove();
-  });
+  const shown = document.getElementById("rollbacks");
+  const seen = new Set([...shown.querySelectorAll("tr")].map((row) => row.innerHTML));
+  for (const row of list.querySelectorAll("tr")) {
+    if (!seen.has(row.innerHTML)) row.className = "new";
+  }
+
+  shown.replaceWith(list);
+}
+
+function connect() {
+  const source = new EventSource("/rollbacks/live");
+  let isOpen = true;
+  let isStale = false;
+  let isReading = false;
 
   // EventSource gives up for good after an error response, such as a proxy's during a restart.
-  source.onerror = () => {
-    showStatus("Not connected, so rollbacks may be missing. If this lasts, reload the page.", "bad");
+  function reconnect() {
+    if (!isOpen) return;
+    isOpen = false;
     source.close();
+    showStatus("Not connected, so rollbacks may be missing. If this lasts, reload the page.", "bad");
     setTimeout(connect, 3000);
-  };
+  }
+
+  // One read runs at a time. Events that come meanwhile lead to one more.
+  async function catchUp() {
+    isStale = true;
+    if (isReading) return;
+    isReading = true;
+    while (isOpen && isStale) {
+      isStale = false;
+      await refresh();
+      if (isOpen) showStatus("Live: new rollbacks appear as they arrive.", "quiet");
+    }
+
+    isReading = false;
+  }
+
+  source.onerror = reconnect;
+  source.addEventListener("changed", () => catchUp().catch(reconnect));
 }
 
 connect();
