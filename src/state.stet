@@ -180,6 +180,11 @@ pub State is saved_state.Stored {
     kept_devices_stay = tx.keeps_rule("a device is never removed", devices_stay)
     proved require kept_devices_stay
 
+    components_stay =
+      components.all_changes(before.components, (_, _, component) => component is not none)
+    kept_components_stay = tx.keeps_rule("a component is never removed", components_stay)
+    proved require kept_components_stay
+
     floors_hold = standings.all_changes(before.standings, (_, old_row, new_row) => {
       was = old_row else return true
       new_row is some(now) and not now.floor.is_below(was.floor)
@@ -214,6 +219,26 @@ pub State is saved_state.Stored {
 
     kept_moved_by_reports = tx.keeps_rule("only a new report moves a floor", moved_by_reports)
     proved require kept_moved_by_reports
+
+    // The pages about a device or a component read only the standing, so it mustn't lag behind.
+    shows_latest = reports.all_changes(before.reports, (id, _, row) => {
+      report = row else return true
+      standings.get((report.device, report.component)) is some(standing)
+        and standing.report_id == id
+        and standing.version == report.version
+        and standing.reported_at == report.received_at
+    })
+
+    kept_shows_latest = tx.keeps_rule("a standing shows its latest report", shows_latest)
+    proved require kept_shows_latest
+
+    timed_on_arrival = reports.all_changes(before.reports, (_, _, row) => {
+      report = row else return true
+      report.received_at == tx.now
+    })
+
+    kept_timed_on_arrival = tx.keeps_rule("a report has the time of its arrival", timed_on_arrival)
+    proved require kept_timed_on_arrival
 
     judged_by_baseline = reports.all_changes(before.reports, (_, _, row) => {
       report = row else return true

@@ -35,6 +35,11 @@ test "a device is never removed" {
   expect broken_rule("ann", (state, _) => state.devices.remove("d1")).contains("never removed")
 }
 
+test "a component is never removed" {
+  expect broken_rule("ann", (state, _) => state.components.remove("radio"))
+    .contains("component is never removed")
+}
+
 test "a floor never goes down, and is never forgotten" {
   expect broken_rule("key:k1", (state, tx) => state.report_and_set_floor(edit tx, "2.9", "2.9"))
     .contains("never goes down")
@@ -72,6 +77,34 @@ test "a report is judged by its device's floor, and sets it unless it's below" {
 
 test "only a new report moves a floor" {
   expect broken_rule("key:k1", (state, _) => state.set_floor("3")).contains("only a new report")
+}
+
+type Stale = report_id | version | reported_at | whole_row
+
+test "a standing shows its latest report" {
+  stale = each(Stale.all)
+  rule = broken_rule("key:k1", (state, tx) => {
+    earlier = state.standings.get(("d1", "radio")) else panic("d1 has reported its radio")
+    _ = state.record(edit tx, "d1", "radio", version("2.9"))
+    expect state.standings.update(("d1", "radio"), standing => match stale {
+      :report_id => standing.report_id = earlier.report_id
+      :version => standing.version = earlier.version
+      :reported_at => standing.reported_at -= 1s
+      :whole_row => standing = earlier
+    })
+  })
+
+  expect rule.contains(if stale is :report_id { "only a new report" } else { "its latest report" })
+}
+
+test "a report has the time of its arrival" {
+  rule = broken_rule("key:k1", (state, tx) => {
+    (id, _) = state.record(edit tx, "d1", "radio", version("3"))
+    expect state.reports.update(id, report => { report.received_at -= 1s })
+    expect state.standings.update(("d1", "radio"), standing => { standing.reported_at -= 1s })
+  })
+
+  expect rule.contains("time of its arrival")
 }
 
 test "only a device's own key reports for it" {
