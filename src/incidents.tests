@@ -1,4 +1,5 @@
-import server/scenarios
+import tasks
+import server/scenarios { move_clock }
 import ./scenes { exported, log_in, new_device, report, set_baseline, with_server }
 
 with scenarios
@@ -42,5 +43,25 @@ test "a file of several batches has each rollback once" {
 
     ids = exported(admin).map<Text>(row => row[0])
     expect ids.size == count * 50 and Set.of(ids).size == ids.size and ids.is_sorted()
+  })
+}
+
+test "rollbacks that arrive during a download neither hide nor repeat another" {
+  with_server(() => {
+    admin = log_in("admin")
+    device = new_device(admin, "d1")
+    components = List.filled_by(64, i => "c{i}")
+    for n in reverse 0..=8 {
+      version = "{n}"
+      _ = scenes.boot(device, components.map(name => (name[..], version[..])))
+    }
+
+    move_clock(-1h)
+    (during, _) = simulate(only: [], () => {
+      tasks.all(() => exported(admin), () => tasks.map_index(2, _ => report(device, "c0", "0")))
+    })
+
+    afterward = exported(admin)
+    expect afterward.size == 514 and during.size >= 512 and during == afterward[..during.size]
   })
 }

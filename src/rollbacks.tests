@@ -1,4 +1,4 @@
-import server/scenarios { OpenStream, kill, start }
+import server/scenarios { OpenStream, day, kill, move_clock, power_loss, send_sigterm, start }
 import ./scenes { listed_reports, log_in, new_device, report, with_server }
 
 with scenarios
@@ -37,6 +37,36 @@ test "a dashboard that connects late or again is told to catch up" {
     expect events(admin.stream("/rollbacks/live")) == 1
     expect listed_reports(admin, "/")
       == ["d1|radio|2|5|Rollback|none|n/a", "d1|radio|1|5|Rollback|none|n/a"]
+  })
+}
+
+type Stop = keeps_running | sigterm | killed | power_loss
+
+test "after the clock is set back, a new rollback still comes live, tops the list and ends the file" {
+  with_server(() => {
+    admin = log_in("admin")
+    device = new_device(admin, "d1")
+    move_clock(day)
+    _ = report(device, "radio", "5")
+    earlier = report(device, "radio", "1").text_at("reports.0.id")
+
+    stop = each(Stop.all)
+    match stop {
+      :keeps_running => {}
+      :sigterm => send_sigterm()
+      :killed => kill()
+      :power_loss => power_loss()
+    }
+
+    move_clock(each(-30s, -12h))
+    if stop is not :keeps_running { start([]) }
+    live = admin.stream("/rollbacks/live")
+    expect events(live) == 1
+    later = report(device, "radio", "2").text_at("reports.0.id")
+    expect events(live) == 1
+    expect listed_reports(admin, "/")
+      == ["d1|radio|2|5|Rollback|none|n/a", "d1|radio|1|5|Rollback|none|n/a"]
+    expect scenes.exported(admin).map<Text>(row => row[0]) == [earlier, later]
   })
 }
 

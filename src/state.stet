@@ -14,13 +14,20 @@ pub data Component { baseline: Version? }
 // Where one device stands with one component: its floor, and its latest report.
 pub data Standing { floor: Version, report_id: Text, version: Version, reported_at: Moment }
 
-pub fn Standing.is_rolled_back(self) -> Bool { judging.is_rollback(@version, @floor) }
+pub fn Standing.is_rolled_back(self) -> Bool {
+  claim result == is_lower(@version, @floor)
+
+  judging.is_rollback(@version, @floor)
+}
 
 // `rolled_back` has the component too, but only while the latest report is a rollback.
 pub data StandingIndexes { component: store.Index<Text>, rolled_back: store.Index<Text> }
 
 pub StandingIndexes is store.Indexes<(Text, Text), Standing> {
   fn add_keys(edit self, key: (Text, Text), standing: Standing) {
+    claim gains(old @component, @component, key.1, true)
+    claim gains(old @rolled_back, @rolled_back, key.1, is_lower(standing.version, standing.floor))
+
     (_, component) = key
     @component.add(component)
     if standing.is_rolled_back() { @rolled_back.add(component) }
@@ -59,9 +66,32 @@ pub data ReportIndexes {
 
 pub ReportIndexes is store.Indexes<Text, Report> {
   fn add_keys(edit self, id: Text, report: Report) {
+    claim gains(old @device, @device, report.device, true)
+    claim gains(old @component, @component, report.component, true)
+
+    // The dashboard, its stream and the incident desk's file all read this one.
+    claim gains(
+      old @rollback,
+      @rollback,
+      id,
+      report.floor is some(floor) and is_lower(report.version, floor),
+    )
+
     @device.add(report.device)
     @component.add(report.component)
     if report.is_rollback() { @rollback.add(id) }
+  }
+}
+
+// Whether a row was put in an index under `key` if it `belongs` there, and under nothing else.
+spec fn gains(
+  before: store.Index<Text>,
+  after: store.Index<Text>,
+  key: Text,
+  belongs: Bool,
+) -> Bool {
+  every other: Text {
+    after.has(other) == (before.has(other) or (belongs and other == key))
   }
 }
 
@@ -144,6 +174,10 @@ fn State.record(
   component: Str,
   version: Version,
 ) -> (Text, Report) {
+  // The file and the live stream need a new report to sort last. The store promises that of its own
+  // ids, whatever the clock does.
+  claim any saved_state.Tx.new_id(_) returned made { result.0 == made }
+
   if not @components.has(component) { @components.insert(component, Component { baseline: none }) }
 
   id = tx.new_id()
