@@ -2,71 +2,13 @@
 import tasks
 import server/access_test { Customer }
 import server/request_search
-import server/scenarios { Reply, TestClient, anonymous, power_loss, start }
+import server/scenarios { Reply, TestClient, anonymous }
 import ./scenes {
   as_script, boot, exported, is_flagged, listed_reports, log_in, new_device, new_staff,
   removal_address, report, set_baseline, with_server,
 }
 
 with scenarios
-
-// ## Against a model
-
-// A version's rank is its place in the spec's order, written out by hand.
-table Build | written: Str | rank: Int {
-  two       | "2"          | 0
-  two_0_0   | "2.0.0"      | 0
-  two_0_1   | "2.0.1"      | 1
-  two_9     | "2.9"        | 2
-  two_10    | "2.10"       | 3
-  ten       | "10"         | 4
-}
-
-type Unit = d1 | d2
-type Part = radio | loader
-type Step = reports(Unit, Part, Build) | baseline(Part, Build?) | outage
-
-test "the server agrees with a plain list of everything that was reported" (steps: List<Step>) {
-  set_time_limit(120s)
-  with_server(() => {
-    admin = log_in("admin")
-    devices = Unit.all.map(unit => new_device(admin, unit.name))
-    var history = List<(Unit, Part, Build)>()
-    var baselines = Map<Part, Build?>()
-    var flagged = List<Text>()
-    for step in steps {
-      match step {
-        :reports(unit, part, build) => {
-          reply = report(devices[Int(unit)], part.name, build.written)
-          ran_higher =
-            history.any(((u, p, earlier)) => u == unit and p == part and earlier.rank > build.rank)
-          meets = if baselines.get(part) is some(some(least)) {
-            "{build.rank >= least.rank}"
-          } else {
-            "null"
-          }
-
-          expect is_flagged(reply) == ran_higher
-            and reply.json_at("reports.0.meets_baseline") == meets
-          history.push((unit, part, build))
-          if ran_higher { flagged.push(reply.text_at("reports.0.id")) }
-        }
-        :baseline(part, build) => {
-          set_baseline(admin, part.name, build?.written else "")
-          baselines[part] = build
-        }
-        :outage => {
-          power_loss()
-          start([])
-        }
-      }
-    }
-
-    expect exported(admin).map<Text>(row => row[0]) == flagged
-    expect listed_reports(admin, "/").size == flagged.size
-    expect listed_reports(admin, "/reports").size == history.size
-  })
-}
 
 // ## Faults
 

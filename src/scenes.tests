@@ -59,15 +59,20 @@ pub fn rows_of(page: Reply) -> List<Text> {
 
 pub fn has_row(page: Reply, start: Str) -> Bool { rows_of(page).any(row => row.starts_with(start)) }
 
-// The rows of a list of reports, from all of its pages, without their times.
-pub fn listed_reports(staff: TestClient, path: Str) -> List<Text> {
+// The rows of a list, from all of its pages.
+pub fn all_rows(staff: TestClient, path: Str) -> List<Text> {
   var rows = List<Text>(), query = ""
   loop {
     page = staff.get("{path}{query}")
     expect page.status() == 200
-    for row in rows_of(page) { rows.push(row.cut('|').1 else "") }
+    rows.append(rows_of(page))
     query = next_page(page) else return rows
   }
+}
+
+// The rows of a list of reports, without their times.
+pub fn listed_reports(staff: TestClient, path: Str) -> List<Text> {
+  all_rows(staff, path).map<Text>(row => row.cut('|').1 else "")
 }
 
 // The rows of the incident desk's file, after its headings.
