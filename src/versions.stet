@@ -9,13 +9,20 @@ pub type Version { parts: List<u64> } where 1 <= parts.size <= max_parts
 pub Version is Equal
 
 pub Version is Shown {
-  fn text(self) -> Text { @parts.map(part => "{part}").join(".") }
+  fn text(self) -> Text {
+    claim spells(result, self)
+
+    @parts.map(part => "{part}").join(".")
+  }
 }
 
 pub Version is FromText {
   misfit = "must be 1 to 16 whole numbers with dots between them, as in \"2.10\""
 
   fn read(text: Str) -> Version? {
+    claim (result is not none) == is_version(text)
+    claim if result is some(version) { spells(text, version) }
+
     var parts = List<u64>()
     for digits in text.split('.') { parts.push(try digits.to_u64()) }
     if 1 <= parts.size <= max_parts { Version { parts } } else { none }
@@ -32,6 +39,30 @@ pub fn Version.is_below(self, other: Version) -> Bool {
 
   false
 }
+
+// ## A version's text, for claims
+
+spec fn is_whole_number(digits: [u8]) -> Bool {
+  digits.size > 0
+    and (every c in digits { '0' <= c <= '9' })
+    and value_of_digits(digits, 10) < 1 << 64
+}
+
+// The limits are NOTES.md's, written out so that a change to the code's can't move them.
+spec fn is_version(text: [u8]) -> Bool {
+  text.parts('.').size <= 16 and every digits in text.parts('.') { is_whole_number(digits) }
+}
+
+// Whether the numbers between the dots are just this version's parts, in order.
+spec fn spells(text: [u8], version: Version) -> Bool {
+  pieces = text.parts('.')
+  pieces.size == version.parts.size and every at in 0..pieces.size {
+    is_whole_number(pieces[at]) and value_of_digits(pieces[at], 10) == version.parts[at]
+  }
+}
+
+// Versions are stored and sent as text, so a floor is the same after a restart.
+pub proof fn reads_back(version: Version) { claim Version.read(version.text()) == version }
 
 // ## The order, for claims
 
