@@ -134,6 +134,14 @@ pub fn State.record_boot(
       and versions.get(report.component) == report.version
   }
 
+  // Each is judged by the floor and the baseline that this boot found.
+  claim every (_, report) in result {
+    report.floor == (old self).standings.row((device, report.component))?.floor
+      and report.baseline == (old self).baseline(report.component)
+      and @standings.row((device, report.component))?.floor
+        == judging.floor_after(report.version, report.floor)
+  }
+
   spec before = self
   var saved = List<(Text, Report)>()
   for component, version in versions {
@@ -142,6 +150,10 @@ pub fn State.record_boot(
       if _rest.has(name) {
         @standings.row((device, name)) == before.standings.row((device, name))
       }
+    }
+
+    invariant every (id, report) in saved {
+      before.reports.row(id) is none and @reports.row(id) == report
     }
 
     invariant every name: Text { @baseline(name) == before.baseline(name) }
