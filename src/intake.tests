@@ -1,5 +1,5 @@
 import tasks
-import server/scenarios { anonymous, power_loss, start, wait }
+import server/scenarios { anonymous, power_loss, set_disk_fault, start, wait }
 import ./scenes { as_script, boot, is_flagged, log_in, new_device, report, with_key, with_server }
 
 with scenarios
@@ -95,6 +95,32 @@ test "reports that race leave the highest as the floor, and are judged in the or
     }
 
     expect report(device, "radio", "0").text_at("reports.0.floor") == "3"
+  })
+}
+
+test "a busy server saves the report of a device that hangs up while it waits" {
+  set_time_limit(120s)
+  with_server(() => {
+    admin = log_in("admin")
+    device = new_device(admin, "d1")
+    crowd = List.filled_by(10, i => new_device(admin, "crowd-{i}"))
+    _ = report(device, "radio", "5")
+
+    // The crowd has to fill every slot, so that d1's report queues. With 700, it doesn't.
+    set_disk_fault(:slow(5s))
+    (_, replies) = tasks.all(
+      () => tasks.map_index(1_100, i => report(crowd[i % 10], "radio", "1")),
+      () => {
+        wait(1s)
+        ["4", "not a version"].map(version => report(device.with_timeout(1s), "radio", version))
+      },
+    )
+
+    // The second would get its 400 at once, if it didn't have to queue.
+    expect replies.all(reply => reply.end is :gave_up)
+    set_disk_fault(:ok)
+    wait(30s)
+    expect scenes.listed_reports(admin, "/") == ["d1|radio|4|5|Rollback|none|n/a"]
   })
 }
 
