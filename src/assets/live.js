@@ -6,12 +6,15 @@ function showStatus(text, className) {
   status.className = className;
 }
 
-async function refresh() {
+async function readList() {
   const response = await fetch("/", { signal: AbortSignal.timeout(30000) });
   const page = new DOMParser().parseFromString(await response.text(), "text/html");
   const list = page.getElementById("rollbacks");
   if (!list) throw new Error("The reply was an error or the login page.");
+  return list;
+}
 
+function showList(list) {
   const shown = document.getElementById("rollbacks");
   const seen = new Set([...shown.querySelectorAll("tr")].map((row) => row.innerHTML));
   for (const row of list.querySelectorAll("tr")) {
@@ -43,8 +46,12 @@ function connect() {
     isReading = true;
     while (isOpen && isStale) {
       isStale = false;
-      await refresh();
-      if (isOpen) showStatus("Live: new rollbacks appear as they arrive.", "quiet");
+      const list = await readList();
+
+      // A later connection may have shown a newer list by now.
+      if (!isOpen) return;
+      showList(list);
+      showStatus("Live: new rollbacks appear as they arrive.", "quiet");
     }
 
     isReading = false;
