@@ -24,7 +24,19 @@ import ./state { database }
 
 const store_options = saved_state.Options { members: members.Options { token_transport: :cookie } }
 
+// The routes that show and change nothing of the fleet.
+spec fn is_public(route: Str) -> Bool {
+  route is "GET /login" | "POST /login" | "GET /style.css" | "GET /live.js" | "GET /healthz"
+}
+
 fn add_routes(edit router: http.Router<Text>) {
+  // Any other route, including one that's added later, is for staff alone.
+  claim before http.Router.adds(_, route, _) {
+    route.entry is :staff
+      or is_public(route.text)
+      or (route.text == "POST /api/reports" and route.entry is :credential)
+  }
+
   accounts.add_routes(edit router)
   components.add_routes(edit router)
   devices.add_routes(edit router)

@@ -3,6 +3,7 @@ import tasks
 import server/access_test { Customer }
 import server/request_search
 import server/scenarios { Reply, TestClient, anonymous }
+import server/two_worlds
 import ./scenes {
   as_script, boot, exported, is_flagged, listed_reports, log_in, new_device, new_staff,
   removal_address, report, set_baseline, with_server,
@@ -73,4 +74,27 @@ test "guests see nothing of the fleet, devices only report, and only admins mana
 test "no sequence of requests breaks a rule" (seed: request_search.Seed) {
   set_time_limit(10m)
   request_search.run(with_server, seed, set_up_fleet)
+}
+
+// ## What outsiders can tell
+
+type Secret = enrolled | rolled_back
+
+// This compares every route's reply, refusals included, with and without the secret.
+test "a guest or another device can't tell that a device exists, or that it rolled back" {
+  set_time_limit(5m)
+  secret = each(Secret.all)
+  two_worlds.run(with_server, worlds => {
+    admin = log_in("admin")
+    (device, other) = (new_device(admin, "d1"), new_device(admin, "d2"))
+    _ = report(device, "radio", "5")
+    outsiders = [other, anonymous()]
+    _ = worlds.secretly(owner: admin, outsiders, () => match secret {
+      :enrolled => as_script(admin).post("/devices", "id=hidden", :form)
+      :rolled_back => report(device, "radio", "4")
+    })
+
+    _ = report(other, "radio", "3")
+    worlds.also_get(["/devices/hidden", "/devices/d1/reports", "/components/radio"])
+  })
 }
