@@ -8,6 +8,10 @@
 - **A report that arrives late looks like a rollback.** Reports are judged in the order that they
   arrive, since a device's own clock can't be trusted. A device has to give up on one boot's report
   before it sends the next boot's.
+- **A rollback under a reused `Idempotency-Key` isn't flagged.** For a day, such a report is taken for
+  a retry or refused, so rule 2 never gets to judge it. README.md tells devices to use a random value.
+  Should the server ignore the header instead? It would then catch these, but would save each retry,
+  and flag one that arrives after a later boot's report.
 - **Are the boot loader, the radio and the main image the only components?** They're taken as
   examples, so a component exists once a device reports it or staff give it a baseline.
 
@@ -20,6 +24,7 @@
 5. A report that was acknowledged is never lost or changed, and if it was flagged, it reaches the
    dashboard and the incident desk's file.
 6. Only a device's own key can report for it, and only staff can see the fleet or set a baseline.
+7. A device's or a component's page shows the version and the time of the latest report.
 
 ## Other rules
 - A version is 1 to 16 whole numbers with dots between them, each below 2^64. Leading zeros are
@@ -41,6 +46,8 @@
 - "Rolled back now" counts the components or devices whose latest report is a rollback.
 - The CSV is oldest first, and is made for spreadsheets. It starts with a byte-order mark, and has a
   `'` before a cell that one would change, so 2.10 is written `'2.10`.
-- Times are the server's, in UTC.
+- Times are the server's, in UTC. "Newest" and "oldest" go by the order of arrival, even if its clock
+  is set back.
+- A busy server still saves a report whose device hangs up while it waits.
 - Nobody can sign themselves up. An admin comes from `ADMIN_NAME` and `ADMIN_PASSWORD`, once for each
   name, and can't be removed on the Staff page.

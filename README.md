@@ -43,8 +43,20 @@ still a rollback:
     {"device":"SN-1","reports":[{"id":"…","component":"radio","version":"2.9","floor":"2.10",
       "rollback":true,"baseline":"2.5","meets_baseline":true}]}
 
-A device that retries should send an `Idempotency-Key` header, with a new value for each boot. Its
-report then counts once, however often it's sent within a day.
+### Retries
+
+A device that retries should send an `Idempotency-Key` header. Its report then counts once, however
+often it's sent within a day, as long as the device's own key isn't replaced meanwhile.
+
+**Use a random value that's made afresh at each boot and kept only in memory,** such as 16 bytes from
+the hardware's generator. Never use a boot counter, the clock or a saved seed, since a rollback can
+restore those along with the old image.
+
+A report under a value that the device has used in the last day is **never judged, so a real rollback
+goes unflagged.** With the same versions, it's taken for a retry and gets the first reply again. With
+others, it gets 409 `key_reused`, and the device should send it again under a new value. Neither is
+saved. If a device has no source of random numbers, leave the header out. A retry is then saved
+twice, but no rollback is missed.
 
 ## What's proved, and what's tested
 

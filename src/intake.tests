@@ -1,5 +1,5 @@
 import tasks
-import server/scenarios { anonymous, power_loss, set_disk_fault, start, wait }
+import server/scenarios { anonymous, move_clock, power_loss, set_disk_fault, start, wait }
 import ./scenes { as_script, boot, is_flagged, log_in, new_device, report, with_key, with_server }
 
 with scenarios
@@ -81,6 +81,61 @@ test "a retry under the same idempotency key isn't taken for a rollback" {
     first = report(first_boot, "radio", "1")
     _ = report(device, "radio", "2")
     expect report(first_boot, "radio", "1").body == first.body
+  })
+}
+
+// README.md warns of this: it's where rule 2 stops.
+test "a real rollback under a used idempotency key isn't saved until it's sent under a new one" {
+  with_server(() => {
+    admin = log_in("admin")
+    device = new_device(admin, "d1")
+    first_boot = device.with_header("idempotency-key", "boot-1")
+    first = report(first_boot, "radio", "3")
+    _ = report(device.with_header("idempotency-key", "boot-2"), "radio", "4")
+
+    expect report(first_boot, "radio", "3").body == first.body
+    refusal = report(first_boot, "radio", "2")
+    expect refusal.status() == 409 and refusal.text_at("error") == "key_reused"
+    expect scenes.listed_reports(admin, "/reports").size == 2 and scenes.exported(admin).is_empty()
+
+    expect is_flagged(report(device.with_header("idempotency-key", "9f41c07be2a6"), "radio", "3"))
+    expect is_flagged(report(device, "radio", "2"))
+    expect scenes.exported(admin).size == 2
+  })
+}
+
+type Since = restart | next_day | new_device_key
+
+test "an idempotency key outlasts a restart, but not a day or the device's own key" {
+  with_server(() => {
+    admin = log_in("admin")
+    var device = new_device(admin, "d1")
+    _ = report(device.with_header("idempotency-key", "boot-1"), "radio", "3")
+    _ = report(device, "radio", "4")
+    since = each(Since.all)
+    match since {
+      :restart => {
+        power_loss()
+        move_clock(23h)
+        start([])
+      }
+      :next_day => move_clock(25h)
+      :new_device_key =>
+        device = with_key("d1", as_script(admin).post("/devices/d1/key", "", :form))
+    }
+
+    again = report(device.with_header("idempotency-key", "boot-1"), "radio", "3")
+    expect again.status() == 201 and is_flagged(again) == (since is not :restart)
+  })
+}
+
+test "one device's idempotency key can't hide another's rollback" {
+  with_server(() => {
+    admin = log_in("admin")
+    (first, second) = (new_device(admin, "d1"), new_device(admin, "d2"))
+    _ = report(second, "radio", "4")
+    _ = report(first.with_header("idempotency-key", "boot-1"), "radio", "3")
+    expect is_flagged(report(second.with_header("idempotency-key", "boot-1"), "radio", "3"))
   })
 }
 
