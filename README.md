@@ -60,18 +60,28 @@ twice, but no rollback is missed.
 
 ## What's proved, and what's tested
 
-Proved, taking the storage library on trust:
-- Versions compare part by part as whole numbers, with a missing part as zero.
-- No route can lower a floor, forget one, or move one without a new report of that device's component.
-- Each saved report is flagged exactly when it's below its device's floor, and otherwise sets that
-  floor. Over any series of reports, that flags just those that are below some earlier one.
-- Whether a report is flagged depends only on its version and the floor. Whether it meets the
-  baseline depends only on its version and its component's baseline at the time.
-- Saving a boot stores each version that it's given, and no route can change or remove a report.
+The proofs take Stet's storage and server libraries on trust. The numbers are the rules in NOTES.md.
 
-Checked on every write, and tested: only a device's own key reports for it, and only staff change a
-baseline.
+| Rule | Proved | Where the proof stops, and tests take over |
+|-|-|-|
+| 1 | No route can lower a floor, forget one, or move one without a new report of that device's component. A version reads back the same from the text that it's stored as | That the files survive crashes, power losses and full disks |
+| 2 | Each saved report is flagged exactly when it's below its device's floor, and otherwise sets that floor. Over any series of reports, that flags just those that are below some earlier one. The reply that's made for a boot has each component's saved version, floor and verdicts | Reading the request's JSON, passing on its device and versions, and writing the reply's JSON. That a valid request is accepted |
+| 3 | A text is read as a version exactly when it's 1 to 16 whole numbers below 2^64 with dots between them, and its parts are those numbers. Versions compare part by part, with a missing part as zero | That requests and forms are read with that function |
+| 4 | Whether a report is flagged depends only on its version and the floor. Whether it meets the baseline depends only on its version and its component's baseline at the time | That the baseline which staff type is the one that's saved |
+| 5 | Saving a boot stores each version that it's given, with the server's time. No route can change a report, or remove a report, a device or a component. A report is put in the index that the dashboard and the CSV read exactly when it's flagged. Its id comes from the store, which promises that later ids sort last | That they really do sort last after the clock is set back. Reading the index, and all that the dashboard, its stream and the CSV show. That a busy server saves a report whose device has hung up |
+| 6 | Every route needs a member of staff, except logging in, the stylesheet, the script, the health check and `POST /api/reports`, which needs a credential | Who is signed in, and as what. That the credential has to be a device's key. That no reply tells a guest or another device that a device exists or has rolled back |
+| 7 | What's stored for a device's component has the version and the time of its latest report | What the pages show of that, and their counts |
 
-Only tested: reading a request's versions, and storing a version as text; what the replies, the
-pages, the live stream and the CSV show; who may see them; and that acknowledged reports survive
-crashes, power losses and full disks. No test runs the dashboard's script.
+**Rule 2 covers only the reports that are saved.** A boot that's refused isn't judged at all, as with
+a bad version, too many components or too many boots. Nor is one under a used `Idempotency-Key` (see
+Retries).
+
+**Checked on every write, and tested, but not proved:** only a device's own key reports for it, only
+staff change a baseline, and a device has at most 64 components.
+
+**The dashboard's script is never run by a test.** src/live.tests checks that the addresses, the
+element ids and the event's name in it match the server's, and takes its steps for it. Its own logic,
+such as reconnecting, isn't checked.
+
+src/model.tests compares the replies, the fleet's pages and the CSV with a plain list of what was
+reported, through power losses and changes of the clock.
