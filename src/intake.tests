@@ -74,33 +74,33 @@ test "only a device's current key reports, and a new key keeps the floors" {
   })
 }
 
-test "a retry under the same idempotency key isn't taken for a rollback" {
-  with_server(() => {
-    device = new_device(log_in("admin"), "d1")
-    first_boot = device.with_header("idempotency-key", "boot-1")
-    first = report(first_boot, "radio", "1")
-    _ = report(device, "radio", "2")
-    expect report(first_boot, "radio", "1").body == first.body
-  })
-}
-
-// README.md warns of this: it's where rule 2 stops.
-test "a real rollback under a used idempotency key isn't saved until it's sent under a new one" {
+test "a retry under the same idempotency key gets the first reply, and isn't saved again" {
   with_server(() => {
     admin = log_in("admin")
     device = new_device(admin, "d1")
-    first_boot = device.with_header("idempotency-key", "boot-1")
-    first = report(first_boot, "radio", "3")
+    _ = report(device, "radio", "5")
+    this_boot = device.with_header("idempotency-key", "boot-2")
+    first = boot(this_boot, [("radio", "4"), ("main", "1")])
+    scenes.set_baseline(admin, "radio", "2")
+    retry = boot(this_boot, [("radio", "4"), ("main", "1")])
+    expect retry.status() == 201 and retry.body == first.body
+    expect scenes.listed_reports(admin, "/reports").size == 3
+  })
+}
+
+// An old image can bring back the counter or the seed that the device's keys come from.
+test "a rollback is flagged even under an idempotency key that the device has used" {
+  with_server(() => {
+    admin = log_in("admin")
+    device = new_device(admin, "d1")
+    _ = report(device.with_header("idempotency-key", "boot-1"), "radio", "3")
     _ = report(device.with_header("idempotency-key", "boot-2"), "radio", "4")
 
-    expect report(first_boot, "radio", "3").body == first.body
-    refusal = report(first_boot, "radio", "2")
-    expect refusal.status() == 409 and refusal.text_at("error") == "key_reused"
-    expect scenes.listed_reports(admin, "/reports").size == 2 and scenes.exported(admin).is_empty()
-
-    expect is_flagged(report(device.with_header("idempotency-key", "9f41c07be2a6"), "radio", "3"))
-    expect is_flagged(report(device, "radio", "2"))
-    expect scenes.exported(admin).size == 2
+    version = each("3", "2")
+    reply =
+      report(device.with_header("idempotency-key", each("boot-1", "boot-2")), "radio", version)
+    expect reply.status() == 201 and is_flagged(reply)
+    expect scenes.listed_reports(admin, "/") == ["d1|radio|{version}|4|Rollback|none|n/a"]
   })
 }
 
