@@ -20,19 +20,34 @@ table Build | written: Str | in_csv: Str | rank: Int {
 type Unit = d1 | d2
 type Part = loader | radio
 
-type Step = reports(Unit, Part, Build) | baseline(Part, Build?) | outage | hour_on | hour_back
+// There are few idempotency keys, so that they're often reused.
+type Tag = a | b
 
-// `hour` is when it was sent, as in "2027-03-01T09".
+// `resends` repeats a request exactly: the latest that was saved, or one a few before that.
+type Step =
+  | reports(Unit, Part, Build, Tag?)
+  | resends(Back)
+  | baseline(Part, Build?)
+  | outage
+  | hour_on
+  | hour_back
+
+type Back = Int where 0 <= it <= 3
+
 data Sent {
   id: Text,
   unit: Unit,
   part: Part,
   build: Build,
+  tag: Tag?,
   floor: Build?,
   baseline: Build?,
   is_flagged: Bool,
-  hour: Text,
+  at: Moment,
 }
+
+// As in "2027-03-01T09".
+fn Sent.hour(self) -> Text { time.format(@at).cut(':').0 }
 
 data Model { history: List<Sent> = [], baselines: Map<Part, Build?> = Map() }
 
@@ -52,28 +67,34 @@ fn meets(build: Build, baseline: Build?) -> Bool? { build.rank >= (try baseline)
 
 // ## Replies
 
-fn Model.send(edit self, device: TestClient, unit: Unit, part: Part, build: Build) {
-  hour = time.format(Moment.from_ms(checkpoint().at)).cut(':').0
-  reply = report(device, part.name, build.written)
-  sent = Sent {
-    id: reply.text_at("reports.0.id"),
-    unit,
-    part,
-    build,
-    floor: @floor(unit, part),
-    baseline: @baseline(part),
-    is_flagged: @from(unit, part).any(earlier => earlier.build.rank > build.rank),
-    hour,
+// Whatever its key, a report is judged by all that came before it. It's left out of the history
+// only if that already ends with the same report, under the same key, from the last day.
+fn Model.send(edit self, device: TestClient, unit: Unit, part: Part, build: Build, tag: Tag?) {
+  at = Moment.from_ms(checkpoint().at)
+  sender = if tag is some(key) { device.with_header("idempotency-key", key.name) } else { device }
+  reply = report(sender, part.name, build.written)
+  is_flagged = @from(unit, part).any(earlier => earlier.build.rank > build.rank)
+  is_retry = tag is not none
+    and @from(unit, part).last() is some(latest)
+    and latest.tag == tag
+    and latest.build == build
+    and at - latest.at < 24h
+  if not is_retry {
+    id = reply.text_at("reports.0.id")
+    expect not @history.any(earlier => earlier.id == id)
+    (floor, baseline) = (@floor(unit, part), @baseline(part))
+    @history.push(Sent { id, unit, part, build, tag, floor, baseline, is_flagged, at })
   }
 
-  @history.push(copy sent)
+  sent = @from(unit, part).pop() else panic("it was just sent")
+  expect reply.text_at("reports.0.id") == sent.id
   expect reply.status() == 201 and reply.text_at("device") == unit.name
   fields = ["component", "version", "floor", "rollback", "baseline", "meets_baseline"]
   expect fields.map<Text>(field => reply.json_at("reports.0.{field}")) == [
     "\"{part.name}\"",
     build_json(build),
     build_json(@floor(unit, part)),
-    "{sent.is_flagged}",
+    "{is_flagged}",
     build_json(sent.baseline),
     if meets(build, sent.baseline) is some(answer) { "{answer}" } else { "null" },
   ]
@@ -108,14 +129,14 @@ fn checks(sent: Sent, floor: Build?, baseline: Build?) -> Text {
 
 fn Model.report_rows(self, is_listed: fn(Sent) -> Bool) -> List<Text> {
   @history.filter(is_listed).reversed().map(sent => {
-    "{sent.hour}|{sent.unit.name}|{sent.part.name}|{checks(sent, sent.floor, sent.baseline)}"
+    "{sent.hour()}|{sent.unit.name}|{sent.part.name}|{checks(sent, sent.floor, sent.baseline)}"
   })
 }
 
 fn Model.standing_row(self, title: Str, unit: Unit, part: Part) -> Text? {
   history = @from(unit, part)
   latest = try history.last()
-  "{title}|{checks(latest, @floor(unit, part), @baseline(part))}|{latest.hour}"
+  "{title}|{checks(latest, @floor(unit, part), @baseline(part))}|{latest.hour()}"
 }
 
 // How many of these have been reported, and how many are rolled back now.
@@ -162,7 +183,7 @@ fn Model.check_file(self, staff: TestClient) {
       none => ""
     }
 
-    "{sent.id}|{sent.hour}|{sent.unit.name}|{sent.part.name}|{builds}|{answer}"
+    "{sent.id}|{sent.hour()}|{sent.unit.name}|{sent.part.name}|{builds}|{answer}"
   })
 }
 
@@ -175,7 +196,10 @@ fn play(steps: [Step]) {
     var model = Model {}
     for step in steps {
       match step {
-        :reports(unit, part, build) => model.send(devices[Int(unit)], unit, part, build)
+        :reports(unit, part, build, tag) => model.send(devices[Int(unit)], unit, part, build, tag)
+        :resends(back) => if model.history.reversed().get(back) is some(sent) {
+          model.send(devices[Int(sent.unit)], sent.unit, sent.part, sent.build, sent.tag)
+        }
         :baseline(part, build) => {
           set_baseline(admin, part.name, build?.written else "")
           model.baselines[part] = build
@@ -199,23 +223,38 @@ test "the server agrees with a plain list of everything that was reported" (step
   play(steps)
 }
 
-// A quick run draws only a few lists, so this one has every kind of step and of verdict.
+// A quick run draws only a few lists, so this one and the next have every kind of step and of
+// verdict.
 test "the server agrees with that list through rollbacks, an outage and a changing clock" {
   play([
-    :reports(:d1, :radio, :two_10),
-    :reports(:d2, :radio, :two),
+    :reports(:d1, :radio, :two_10, none),
+    :reports(:d2, :radio, :two, none),
     :hour_on,
     :baseline(:radio, :two_9),
-    :reports(:d1, :radio, :two_9),
-    :reports(:d2, :radio, :two_0_0),
-    :reports(:d2, :loader, :ten),
+    :reports(:d1, :radio, :two_9, none),
+    :reports(:d2, :radio, :two_0_0, none),
+    :reports(:d2, :loader, :ten, none),
     :hour_back,
     :hour_back,
     :outage,
-    :reports(:d1, :radio, :two_0_1),
-    :reports(:d2, :loader, :two),
+    :reports(:d1, :radio, :two_0_1, none),
+    :reports(:d2, :loader, :two, none),
     :baseline(:radio, :two),
     :hour_on,
-    :reports(:d2, :loader, :ten),
+    :reports(:d2, :loader, :ten, none),
+  ])
+}
+
+// Each run upgrades a radio, and then reports it again with any version and key.
+test "the server agrees with that list however a device reuses its idempotency keys" {
+  set_time_limit(120s)
+  tags: List<Tag?> = [none, :a, :b]
+  play([
+    :reports(:d1, :radio, :two_9, :a),
+    :reports(:d1, :radio, :two_10, each(tags)),
+    :baseline(:radio, :two),
+    :reports(:d1, :loader, :two, :a),
+    :reports(:d1, :radio, each(:two_9, :two_10, :ten), each(tags)),
+    :resends(0),
   ])
 }
