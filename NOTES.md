@@ -7,11 +7,8 @@
   Should an admin be able to retire a floor?
 - **A report that arrives late looks like a rollback.** Reports are judged in the order that they
   arrive, since a device's own clock can't be trusted. A device has to give up on one boot's report
-  before it sends the next boot's.
-- **A rollback under a reused `Idempotency-Key` isn't flagged.** For a day, such a report is taken for
-  a retry or refused, so rule 2 never gets to judge it. README.md tells devices to use a random value.
-  Should the server ignore the header instead? It would then catch these, but would save each retry,
-  and flag one that arrives after a later boot's report.
+  before it sends the next boot's. An `Idempotency-Key` doesn't change that, since a rollback can
+  bring back an old one.
 - **Are the boot loader, the radio and the main image the only components?** They're taken as
   examples, so a component exists once a device reports it or staff give it a baseline.
 

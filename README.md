@@ -45,18 +45,14 @@ still a rollback:
 
 ### Retries
 
-A device that retries should send an `Idempotency-Key` header. Its report then counts once, however
-often it's sent within a day, as long as the device's own key isn't replaced meanwhile.
+A device that retries should send an `Idempotency-Key` header, with a new value for each boot, such
+as 16 random bytes in hex. A boot is a retry if each of its components' latest reports has the same
+version, came under the same value and is less than a day old. It then gets the first reply again,
+and isn't saved twice.
 
-**Use a random value that's made afresh at each boot and kept only in memory,** such as 16 bytes from
-the hardware's generator. Never use a boot counter, the clock or a saved seed, since a rollback can
-restore those along with the old image.
-
-A report under a value that the device has used in the last day is **never judged, so a real rollback
-goes unflagged.** With the same versions, it's taken for a retry and gets the first reply again. With
-others, it gets 409 `key_reused`, and the device should send it again under a new value. Neither is
-saved. If a device has no source of random numbers, leave the header out. A retry is then saved
-twice, but no rollback is missed.
+Any other boot is judged and saved, even under a value that has been used. So a rollback that brings
+back an old boot counter is still flagged. So is a retry that arrives after a later boot has raised
+the floor, since nothing tells the two apart.
 
 ## What's proved, and what's tested
 
@@ -65,7 +61,7 @@ The proofs take Stet's storage and server libraries on trust. The numbers are th
 | Rule | Proved | Where the proof stops, and tests take over |
 |-|-|-|
 | 1 | No route can lower a floor, forget one, or move one without a new report of that device's component. A version reads back the same from the text that it's stored as | That the files survive crashes, power losses and full disks |
-| 2 | Each saved report is flagged exactly when it's below its device's floor, and otherwise sets that floor. Over any series of reports, that flags just those that are below some earlier one. The reply that's made for a boot has each component's saved version, floor and verdicts | Reading the request's JSON, passing on its device and versions, and writing the reply's JSON. That a valid request is accepted |
+| 2 | Each saved report is flagged exactly when it's below its device's floor, and otherwise sets that floor. Over any series of reports, that flags just those that are below some earlier one. The reply that's made for a boot has each component's saved version, floor and verdicts. A boot is taken for a retry only if its versions are already the device's latest | Reading the request's JSON, passing on its device and versions, and writing the reply's JSON. That a valid request is accepted. The rest of what makes a retry |
 | 3 | A text is read as a version exactly when it's 1 to 16 whole numbers below 2^64 with dots between them, and its parts are those numbers. Versions compare part by part, with a missing part as zero | That requests and forms are read with that function |
 | 4 | Whether a report is flagged depends only on its version and the floor. Whether it meets the baseline depends only on its version and its component's baseline at the time | That the baseline which staff type is the one that's saved |
 | 5 | Saving a boot stores each version that it's given, with the server's time. No route can change a report, or remove a report, a device or a component. A report is put in the index that the dashboard and the CSV read exactly when it's flagged. Its id comes from the store, which promises that later ids sort last | That they really do sort last after the clock is set back. Reading the index, and all that the dashboard, its stream and the CSV show. That a busy server saves a report whose device has hung up |
@@ -73,8 +69,7 @@ The proofs take Stet's storage and server libraries on trust. The numbers are th
 | 7 | What's stored for a device's component has the version and the time of its latest report | What the pages show of that, and their counts |
 
 **Rule 2 covers only the reports that are saved.** A boot that's refused isn't judged at all, as with
-a bad version, too many components or too many boots. Nor is one under a used `Idempotency-Key` (see
-Retries).
+a bad version, too many components or too many boots.
 
 **Checked on every write, and tested, but not proved:** only a device's own key reports for it, only
 staff change a baseline, and a device has at most 64 components.

@@ -1,13 +1,15 @@
 // The route that devices report to after each boot.
 import error
 import json { Json }
+import sha256
 import server/http { Request, Response }
 import server/rate
+import server/rules
 import server/saved_state { Tx }
 import server/verbs { Verbs }
 import ./access { DeviceCaller }
 import ./names { ComponentName }
-import ./state { database, Report, State }
+import ./state { database, Report, RetryKey, State }
 import ./versions { is_lower, Version }
 import ./judging
 
@@ -41,9 +43,78 @@ const boots = rate.Rate { name: "boots", n: 600, per: 1h, burst: 600 }
 fn receive(device: DeviceCaller, request: Request, boot: Boot) -> Response {
   error.check(1 <= boot.versions.size <= 64, "Report 1 to 64 components.")
   rate.enforce(boots, device.id)
-  database.write(request, device.caller, (state, tx) => {
-    http.json_of(201, take_boot(edit state, edit tx, device.id, boot.versions))
+
+  // The library would answer any used key by itself. But an old image can bring back old keys, so
+  // its report has to be judged all the same.
+  author = rules.caller(device.caller).ignore_idempotency_key()
+  retry_key = retry_key_of(request)
+  database.write(request, author, (state, tx) => {
+    http.json_of(201, answer_boot(edit state, edit tx, device.id, boot.versions, retry_key))
   })
+}
+
+fn retry_key_of(request: Request) -> RetryKey? {
+  sent = try request.header_bytes("idempotency-key")
+  if sent.is_empty() { none } else { sha256.sha256(sent) }
+}
+
+fn answer_boot(
+  edit state: State,
+  edit tx: Tx,
+  device: Str,
+  versions: Map<ComponentName, Version>,
+  retry_key: RetryKey?,
+) -> Receipt {
+  // Retry or not, each version ends up as the device's latest, and it's told of that report.
+  claim result.device == device and result.reports.size == versions.size
+  claim every name, version in versions {
+    any told in result.reports { tells_latest(state, device, name, version, told) }
+  }
+
+  if retry_key is some(key)
+      and first_receipt(state, tx.now, device, versions, key) is some(receipt) {
+    return receipt
+  }
+
+  take_boot(edit state, edit tx, device, versions, retry_key)
+}
+
+spec fn tells_latest(
+  state: State,
+  device: Text,
+  component: Text,
+  version: Version,
+  told: Verdict,
+) -> Bool {
+  state.standings.row((device, component)) is some(latest)
+    and latest.version == version
+    and state.reports.row(latest.report_id) is some(report)
+    and told == verdict(latest.report_id, report)
+}
+
+// After this, even a device whose key never changes has a boot saved again.
+const retry_window = 24h
+
+// Returns what the device was told before, if this boot is a retry. It's one only if each of its
+// components' latest reports has this version and came under this key.
+fn first_receipt(
+  state: State,
+  now: Moment,
+  device: Str,
+  versions: Map<ComponentName, Version>,
+  key: RetryKey,
+) -> Receipt? {
+  var reports = List<Verdict>()
+  for component, version in versions {
+    latest = try state.standings.get((device, component))
+    is_same = latest.retry_key == key and latest.version == version
+    if not is_same or now - latest.reported_at >= retry_window { return none }
+
+    report = state.reports.get(latest.report_id) else panic("a standing's report is never removed")
+    reports.push(verdict(latest.report_id, report))
+  }
+
+  Receipt { device, reports }
 }
 
 // Saves a boot's reports, and returns what to tell the device.
@@ -52,6 +123,7 @@ fn take_boot(
   edit tx: Tx,
   device: Str,
   versions: Map<ComponentName, Version>,
+  retry_key: RetryKey?,
 ) -> Receipt {
   claim result.device == device and result.reports.size == versions.size
   claim every name, _ in versions {
@@ -73,7 +145,7 @@ fn take_boot(
       and told.baseline == (old state).baseline(told.component)
   }
 
-  saved = state.record_boot(edit tx, device, versions)
+  saved = state.record_boot(edit tx, device, versions, retry_key)
   Receipt { device, reports: saved.map(((id, report)) => verdict(id, report)) }
 }
 

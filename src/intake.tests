@@ -104,14 +104,51 @@ test "a rollback is flagged even under an idempotency key that the device has us
   })
 }
 
+test "a boot under a used idempotency key is saved whole if any of it is new" {
+  with_server(() => {
+    admin = log_in("admin")
+    device = new_device(admin, "d1").with_header("idempotency-key", "always-the-same")
+    _ = boot(device, [("radio", "3"), ("main", "3")])
+    expect boot(device, [("radio", "3"), each(("main", "2"), ("main", "3.0"), ("loader", "3"))])
+        .status()
+      == 201
+    expect scenes.listed_reports(admin, "/reports").size == 4
+  })
+}
+
+test "a long or odd idempotency key works, and an empty one counts as none" {
+  with_server(() => {
+    admin = log_in("admin")
+    key = each("", "é", "k".repeat(5_000))
+    device = new_device(admin, "d1").with_header("idempotency-key", key)
+    for _ in 0..2 { expect report(device, "radio", "3").status() == 201 }
+    expect scenes.listed_reports(admin, "/reports").size == if key == "" { 2 } else { 1 }
+  })
+}
+
+test "a retry that overlaps its first try is saved once, and is kept if either is acknowledged" {
+  with_server(() => {
+    admin = log_in("admin")
+    device = new_device(admin, "d1")
+    _ = report(device, "radio", "5")
+    this_boot = device.with_header("idempotency-key", "boot-2")
+    replies = simulate(() => tasks.map_index(2, _ => report(this_boot, "radio", "4")))
+
+    saved = scenes.exported(admin).map<Text>(row => row[0])
+    expect saved.size <= 1
+    for reply in replies {
+      if reply.end is :status(201) { expect saved == [reply.text_at("reports.0.id")] }
+    }
+  })
+}
+
 type Since = restart | next_day | new_device_key
 
-test "an idempotency key outlasts a restart, but not a day or the device's own key" {
+test "a retry is known after a restart or a new device key, but not after a day" {
   with_server(() => {
     admin = log_in("admin")
     var device = new_device(admin, "d1")
-    _ = report(device.with_header("idempotency-key", "boot-1"), "radio", "3")
-    _ = report(device, "radio", "4")
+    first = report(device.with_header("idempotency-key", "boot-1"), "radio", "3")
     since = each(Since.all)
     match since {
       :restart => {
@@ -125,7 +162,7 @@ test "an idempotency key outlasts a restart, but not a day or the device's own k
     }
 
     again = report(device.with_header("idempotency-key", "boot-1"), "radio", "3")
-    expect again.status() == 201 and is_flagged(again) == (since is not :restart)
+    expect again.status() == 201 and (again.body == first.body) == (since is not :next_day)
   })
 }
 

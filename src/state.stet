@@ -11,8 +11,17 @@ pub data Device { enrolled_at: Moment, key_id: Text? }
 
 pub data Component { baseline: Version? }
 
+// The hash of a boot's Idempotency-Key header, which may be any size.
+pub type RetryKey = [u8; 32]
+
 // Where one device stands with one component: its floor, and its latest report.
-pub data Standing { floor: Version, report_id: Text, version: Version, reported_at: Moment }
+pub data Standing {
+  floor: Version,
+  report_id: Text,
+  version: Version,
+  reported_at: Moment,
+  retry_key: RetryKey? = none,
+}
 
 pub fn Standing.is_rolled_back(self) -> Bool {
   claim result == is_lower(@version, @floor)
@@ -121,6 +130,7 @@ pub fn State.record_boot(
   edit tx: Tx,
   device: Str,
   versions: Map<ComponentName, Version>,
+  retry_key: RetryKey?,
 ) -> List<(Text, Report)> {
   // Nothing is left out, and what's returned is what was saved.
   claim result.size == versions.size
@@ -132,6 +142,9 @@ pub fn State.record_boot(
     @reports.row(id) == report
       and report.device == device
       and versions.get(report.component) == report.version
+      and @standings.row((device, report.component)) is some(latest)
+      and latest.report_id == id
+      and latest.version == report.version
   }
 
   // Each is judged by the floor and the baseline that this boot found.
@@ -172,7 +185,7 @@ pub fn State.record_boot(
       }
     }
 
-    saved.push(@record(edit tx, device, component, version))
+    saved.push(@record(edit tx, device, component, version, retry_key))
   }
 
   saved
@@ -185,6 +198,7 @@ fn State.record(
   device: Str,
   component: Str,
   version: Version,
+  retry_key: RetryKey? = none,
 ) -> (Text, Report) {
   // The file and the live stream need a new report to sort last. The store promises that of its own
   // ids, whatever the clock does.
@@ -209,6 +223,7 @@ fn State.record(
     report_id: id,
     version,
     reported_at: tx.now,
+    retry_key,
   })
 
   (id, report)
