@@ -28,3 +28,17 @@ test "someone who is removed loses access, and the devices that they enrolled ke
     expect report(device, "radio", "1").status() == 201
   })
 }
+
+test "an admin's old session can't add a member of staff, who could then get a device's key" {
+  with_server(() => {
+    admin = log_in("admin")
+    scenarios.wait(11m, jumps: 2)
+    new_member = "name=ann&password=ann-password"
+    refusal = admin.post("/staff", new_member + each("", "&current=wrong-password"), :form)
+    expect refusal.status() == 403 and refusal.contains("Your password is missing or wrong.")
+    expect scenes.rows_of(admin.get("/staff")).size == 1
+
+    expect admin.post("/staff", "{new_member}&current=admin-password", :form).status() == 303
+    expect log_in("ann").get("/devices").status() == 200
+  })
+}
