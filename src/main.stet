@@ -4,6 +4,7 @@
 import cores
 import settings
 import system
+import server/api_keys
 import server/auth
 import server/config
 import server/http
@@ -48,6 +49,15 @@ fn add_routes(edit router: http.Router<Text>) {
   staff.add_routes(edit router)
   router.health("/healthz", () => true)
 }
+
+// A session that's over ten minutes old isn't enough to get anyone a new way in, by any route.
+claim before api_keys.add inside http.run_route { members.confirm_caller returned _ }
+claim before members.add_account inside http.run_route { members.confirm_caller returned _ }
+claim before members.set_role inside http.run_route { members.confirm_caller returned _ }
+claim before members.confirm_caller(_, _, _, _, grace) inside http.run_route { grace <= 10m }
+
+// Passwords are changed by `members.new_password`, which asks for the current one.
+claim before members.set_password inside http.run_route { false }
 
 fn sign_in(request: http.SignInRequest) -> auth.SignIn<Text> {
   members.identify_caller(request, database.members())
