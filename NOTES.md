@@ -22,6 +22,8 @@
    dashboard and the incident desk's file.
 6. Only a device's own key can report for it, and only staff can see the fleet or set a baseline.
 7. A device's or a component's page shows the version and the time of the latest report.
+8. Issuing a key or adding a member of staff needs the caller's password, unless they logged in
+   during the last ten minutes.
 
 ## Other rules
 - A version is 1 to 16 whole numbers with dots between them, each below 2^64. Leading zeros are
@@ -35,7 +37,6 @@
   more each hour, and gets 429 past that.
 - Devices, components and reports are never removed. A device has at most one key, and keeps its
   floors when that's replaced or revoked. A key outlasts the member of staff who issued it.
-- Issuing a key needs the member's password, unless they logged in during the last ten minutes.
 - A baseline may be raised, lowered or cleared. With none, a report neither meets it nor misses it,
   and `meets_baseline` is null.
 - Lists of reports and the CSV show the floor and the baseline as they were when each report arrived.

@@ -67,6 +67,7 @@ The proofs take Stet's storage and server libraries on trust. The numbers are th
 | 5 | Saving a boot stores each version that it's given, with the server's time. No route can change a report, or remove a report, a device or a component. A report is put in the index that the dashboard and the CSV read exactly when it's flagged. Its id comes from the store, which promises that later ids sort last | That they really do sort last after the clock is set back. Reading the index, and all that the dashboard, its stream and the CSV show. That a busy server saves a report whose device has hung up |
 | 6 | Every route needs a member of staff, except logging in, the stylesheet, the script, the health check and `POST /api/reports`, which needs a credential | Who is signed in, and as what. That the credential has to be a device's key. That no reply tells a guest or another device that a device exists or has rolled back |
 | 7 | What's stored for a device's component has the version and the time of its latest report | What the pages show of that, and their counts |
+| 8 | No route makes a key or an account, or gives a role, until the library has confirmed a password or a login in the last ten minutes | That it's the caller's own, and that the right password is accepted |
 
 **Rule 2 covers only the reports that are saved.** A boot that's refused isn't judged at all, as with
 a bad version, too many components or too many boots.

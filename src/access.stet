@@ -8,6 +8,10 @@ import ./state { database }
 pub const staff_role = 1
 pub const admin_role = 2
 
+// A key can raise a floor for good, and any member of staff can issue one. So a session that's left
+// open mustn't be enough to get a key or an account. After this long, those need its password.
+pub const password_grace = 10m
+
 // Staff share the whole fleet.
 pub type Staff = http.Staff<Text>
 

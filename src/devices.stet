@@ -7,7 +7,7 @@ import server/api_keys
 import server/http { Request, Response }
 import server/members
 import server/verbs { Verbs }
-import ./access { Staff }
+import ./access { password_grace, Staff }
 import ./cells
 import ./layout
 import ./names { DeviceId }
@@ -54,7 +54,7 @@ fn list(_: Staff, request: Request, search: Search) -> Response {
       <h2>Enroll a device</h2>
       <form method="post" action="/devices">
       <label>Id <input name="id" maxlength="64" required></label>
-      {password_field}
+      {layout.own_password_field("password")}
       <button>Enroll</button>
       </form>
       """
@@ -90,20 +90,12 @@ fn key_section(id: Str, device: Device) -> Html {
   """
     <h2>Key</h2>
     <p class="quiet">A new key ends the old one. The device keeps its floors either way.</p>
-    <form method="post" action="/devices/{id}/key">{password_field}<button>Issue a new key</button></form>
+    <form method="post" action="/devices/{id}/key">{layout.own_password_field("password")}<button>Issue a new key</button></form>
     {status}
     """
 }
 
 // ## Keys
-
-// A key can raise a floor for good, so a session that's left open mustn't be enough to get one.
-const password_grace = 10m
-
-const password_field: Html = """
-  <label>Your password, if you logged in over 10 minutes ago
-  <input name="password" type="password" autocomplete="current-password"></label>
-  """
 
 data Enrollment is http.Form { id: DeviceId, password: account.Password? }
 data Confirmation is http.Form { password: account.Password? }

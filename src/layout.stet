@@ -69,6 +69,14 @@ pub fn next_link(next: Text?) -> Html {
   "<p><a rel='next' href='?from={cursor}'>Next page</a></p>"
 }
 
+// For a form whose route uses `access.password_grace`.
+pub fn own_password_field(name: Str) -> Html {
+  """
+    <label>Your password, if you logged in over 10 minutes ago
+    <input name="{name}" type="password" autocomplete="current-password"></label>
+    """
+}
+
 // Whether the caller is a script that has asked for JSON in place of a page.
 pub fn wants_json(request: Request) -> Bool {
   request.accepts(["text/html", "application/json"]) == "application/json"

@@ -1,5 +1,6 @@
 // The page where an admin adds and removes staff.
 import markup
+import server/account
 import server/http { Request, Response }
 import server/members { Member }
 import server/verbs { Verbs }
@@ -22,6 +23,7 @@ fn list(_: Admin, paging: Paging) -> Response {
     <form method="post" action="/staff">
     <label>Name <input name="name" autocomplete="off" required></label>
     <label>First password <input name="password" type="password" autocomplete="new-password" required></label>
+    {layout.own_password_field("current")}
     <button>Add</button>
     </form>
     """
@@ -39,9 +41,12 @@ fn row(member: Member) -> Html {
   "<tr><td>{member.name}</td><td>Staff</td><td>{button}</td></tr>"
 }
 
-data NewMember is http.Form { name: Text, password: Text }
+// `current` is the admin's own password.
+data NewMember is http.Form { name: Text, password: Text, current: account.Password? }
 
 fn add(admin: Admin, request: Request, form: NewMember) -> Response {
+  caller = http.caller_of_staff(admin.staff)
+  members.confirm_caller(request, caller, form.current, database, access.password_grace)
   password = members.hash_password(form.password, database)
   database.write(request, admin.staff, (_, tx) => {
     member = members.add_account(edit tx, form.name, password, database)

@@ -38,6 +38,7 @@ test "an admin's old session can't add a member of staff, who could then get a d
     expect refusal.status() == 403 and refusal.contains("Your password is missing or wrong.")
     expect scenes.rows_of(admin.get("/staff")).size == 1
 
+    expect admin.get("/staff").body.contains(`name="current"`)
     expect admin.post("/staff", "{new_member}&current=admin-password", :form).status() == 303
     expect log_in("ann").get("/devices").status() == 200
   })
