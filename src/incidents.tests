@@ -30,6 +30,17 @@ test "the file has the flagged reports alone, oldest first, with versions that a
   })
 }
 
+test "a name that a spreadsheet would take for a date, a time or a number is marked as text" {
+  with_server(() => {
+    admin = log_in("admin")
+    id = each("MAR12", "DEC-2027", "1-Jan", "3pm", "1E5", "007", "00:11:22:33:44:55")
+    component = id.lower_ascii()
+    device = new_device(admin, id)
+    for version in ["2", "1"] { _ = report(device, component, version) }
+    expect exported(admin)[0][2..4] == ["'{id}", "'{component}"]
+  })
+}
+
 test "a file of several batches has each rollback once" {
   with_server(() => {
     admin = log_in("admin")
