@@ -43,7 +43,8 @@
   A device's or a component's page compares the latest report with today's baseline.
 - "Rolled back now" counts the components or devices whose latest report is a rollback.
 - The CSV is oldest first, and is made for spreadsheets. It starts with a byte-order mark, and has a
-  `'` before a cell that one would change, so 2.10 is written `'2.10`.
+  `'` before a cell that one might change. That's any name or version with a digit, except a plain
+  whole number, so 2.10 is written `'2.10` and SN-1 is written `'SN-1`.
 - Times are the server's, in UTC. "Newest" and "oldest" go by the order of arrival, even if its clock
   is set back.
 - A busy server still saves a report whose device hangs up while it waits.

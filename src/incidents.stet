@@ -8,12 +8,12 @@ import ./state { database, Report }
 
 pub fn add_routes(edit router: http.Router<Text>) { router.stream("GET /rollbacks.csv", download) }
 
-// Versions are :codes, or a spreadsheet would turn 2.10 into 2.1.
+// Names and versions are :codes, or a spreadsheet would turn MAR12 into a date and 2.10 into 2.1.
 table Column     | format: csv.ColumnFormat {
   report_id      | :words
   received_at    | :general
-  device         | :words
-  component      | :words
+  device         | :codes
+  component      | :codes
   version        | :codes
   floor          | :codes
   baseline       | :codes

@@ -26,7 +26,7 @@ test "the file has the flagged reports alone, oldest first, with versions that a
     rows = exported(admin)
     expect rows[0][0] == first_id and rows[0][1].starts_with("2027-03-01T09:00:")
     expect rows.map(row => row[2..].join("|"))
-      == ["d1|radio|'2.9|'2.10||", "d1|radio|'2.8|'2.10|'2.5|yes", "d1|radio|1|'2.20|'2.5|no"]
+      == ["'d1|radio|'2.9|'2.10||", "'d1|radio|'2.8|'2.10|'2.5|yes", "'d1|radio|1|'2.20|'2.5|no"]
   })
 }
 

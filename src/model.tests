@@ -183,7 +183,7 @@ fn Model.check_file(self, staff: TestClient) {
       none => ""
     }
 
-    "{sent.id}|{sent.hour()}|{sent.unit.name}|{sent.part.name}|{builds}|{answer}"
+    "{sent.id}|{sent.hour()}|'{sent.unit.name}|{sent.part.name}|{builds}|{answer}"
   })
 }
 
