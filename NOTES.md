@@ -9,6 +9,14 @@
   arrive, since a device's own clock can't be trusted. A device has to give up on one boot's report
   before it sends the next boot's. An `Idempotency-Key` doesn't change that, since a rollback can
   bring back an old one.
+- **A refused boot can hide a rollback.** If one of its versions is bad, such as `1.0-rc1`, or it has
+  a 65th component, or the device is over its limit of boots, then none of it is judged, and staff
+  see nothing. Should the valid versions be judged anyway, or the refusal be shown to staff?
+- **Someone who leaves keeps any device keys that they copied,** and could use one to raise a floor
+  for good. Revoking their keys would silence the devices that they enrolled, so it isn't done, and
+  no page says who issued a key. Should those devices be listed, so that they can get new keys?
+- **An admin can never be removed,** even by another admin, so one who leaves keeps their access.
+  Should starting with a new `ADMIN_NAME` retire the earlier admins?
 - **Are the boot loader, the radio and the main image the only components?** They're taken as
   examples, so a component exists once a device reports it or staff give it a baseline.
 
@@ -34,7 +42,7 @@
 - A device's id is 1 to 64 letters, digits or any of `-_.:`, and starts with a letter or a digit.
   Case matters. A component's name is the same, but can't have capitals.
 - A device may have 64 components, and gets 409 past that. It may report 600 boots at once and 600
-  more each hour, and gets 429 past that.
+  more each hour, retries included, and gets 429 past that.
 - Devices, components and reports are never removed. A device has at most one key, and keeps its
   floors when that's replaced or revoked. A key outlasts the member of staff who issued it.
 - A baseline may be raised, lowered or cleared. With none, a report neither meets it nor misses it,
