@@ -34,6 +34,48 @@ test "each device has its own floor for each component" {
   })
 }
 
+test "a bad entry doesn't hide a rollback in the same boot" {
+  with_server(() => {
+    admin = log_in("admin")
+    device = new_device(admin, "SN-1")
+    _ = boot(device, [("radio", "2.10"), ("main-image", "7")])
+
+    reply = boot(device, [("radio", "2.9"), ("main-image", "1.0-rc1")])
+    expect reply.status() == 201 and reply.int_at("reports.size") == 1
+    expect is_flagged(reply) and reply.text_at("reports.0.floor") == "2.10"
+    expect reply.json_at("refused") == `[{"component":"main-image","reason":"bad_version"}]`
+    expect scenes.listed_reports(admin, "/") == ["SN-1|radio|2.9|2.10|Rollback|none|n/a"]
+    expect scenes.exported(admin).size == 1
+    expect scenes.has_row(admin.get("/devices/SN-1"), "main-image|7|7|OK|")
+  })
+}
+
+test "a field beside the versions is ignored, and doesn't hide a rollback" {
+  with_server(() => {
+    device = new_device(log_in("admin"), "d1")
+    _ = report(device, "radio", "5")
+    field = each(`"serial":"x"`, `"device":"d2"`)
+    reply = device.post("/api/reports", `{"versions":{"radio":"4"},` + field + "}")
+    expect reply.status() == 201 and is_flagged(reply) and reply.text_at("device") == "d1"
+    expect not reply.contains("refused")
+  })
+}
+
+test "too many new components are all refused, and don't hide a rollback" {
+  with_server(() => {
+    device = new_device(log_in("admin"), "SN-3")
+    components = List.filled_by(63, i => "c{i + 1}")
+    expect boot(device, components.map(name => (name[..], "5"))).status() == 201
+
+    reply = boot(device, [("c1", "4"), ("x", "1"), ("y", "1")])
+    expect reply.status() == 201 and reply.int_at("reports.size") == 1 and is_flagged(reply)
+    expect reply.json_at("refused")
+      == `[{"component":"x","reason":"too_many_components"},{"component":"y","reason":"too_many_components"}]`
+    expect report(device, "x", "1").status() == 201
+    expect report(device, "y", "1").status() == 409
+  })
+}
+
 test "a boot report with anything wrong in it saves nothing" {
   with_server(() => {
     device = new_device(log_in("admin"), "d1")
