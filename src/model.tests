@@ -1,8 +1,9 @@
 // Runs the server beside a plain list of everything that was reported, and compares all that it
 // shows. Nothing here calls the code that it checks.
+import json
 import time
-import server/scenarios { TestClient, checkpoint, move_clock, power_loss, start }
-import ./scenes { exported, log_in, new_device, report, rows_of, set_baseline, with_server }
+import server/scenarios { Reply, TestClient, checkpoint, move_clock, power_loss, start }
+import ./scenes { exported, log_in, new_device, set_baseline, with_server }
 
 with scenarios
 
@@ -20,12 +21,59 @@ table Build | written: Str | in_csv: Str | rank: Int {
 type Unit = d1 | d2
 type Part = loader | radio
 
+type BadName = capital | empty | markup | too_long
+
+table BadName.written(self) -> Text {
+  :capital  => "Radio"
+  :empty    => ""
+  :markup   => "<b>x</b>"
+  :too_long => "é".repeat(65)
+}
+
+// A JSON value that isn't a version. Readers of JSON often refuse the last three.
+type Junk = suffix | blank | too_long | number | null | object | huge | half_pair | deep
+
+table Junk.written(self) -> Text {
+  :suffix    => `"1.0-rc1"`
+  :blank     => `""`
+  :too_long  => "\"{"ü".repeat(65)}\""
+  :number    => "2.10"
+  :null      => "null"
+  :object    => `{"radio":"2"}`
+  :huge      => "1e999"
+  :half_pair => `"\ud83d"`
+  :deep      => "[".repeat(200) + "]".repeat(200)
+}
+
+// `spare` is for filling a device up.
+type Name = part(Part) | bad(BadName) | spare(Spare)
+type Spare = Int where 1 <= it <= 63
+
+table Name.written(self) -> Text {
+  :part(part)    => part.name
+  :bad(name)     => name.written()
+  :spare(number) => "c{number}"
+}
+
+type Value = build(Build) | junk(Junk)
+
+table Value.written(self) -> Text {
+  :build(build) => "\"{build.written}\""
+  :junk(junk)   => junk.written()
+}
+
 // There are few idempotency keys, so that they're often reused.
 type Tag = a | b
 
-// `resends` repeats a request exactly: the latest that was saved, or one a few before that.
+// `serial` is a field beside the versions.
+data Boot { unit: Unit, entries: Map<Name, Value>, tag: Tag? = none, serial: Junk? = none }
+
+// `fills` reports 63 spares. `resends` repeats a request exactly: the latest, or one a few before
+// that.
 type Step =
   | reports(Unit, Part, Build, Tag?)
+  | boots(Boot)
+  | fills(Unit)
   | resends(Back)
   | baseline(Part, Build?)
   | outage
@@ -37,7 +85,7 @@ type Back = Int where 0 <= it <= 3
 data Sent {
   id: Text,
   unit: Unit,
-  part: Part,
+  part: Text,
   build: Build,
   tag: Tag?,
   floor: Build?,
@@ -49,16 +97,24 @@ data Sent {
 // As in "2027-03-01T09".
 fn Sent.hour(self) -> Text { time.format(@at).cut(':').0 }
 
-data Model { history: List<Sent> = [], baselines: Map<Part, Build?> = Map() }
+data Model {
+  boots: List<Boot> = [],
+  history: List<Sent> = [],
+  baselines: Map<Text, Build?> = Map(),
+}
 
-fn Model.baseline(self, part: Part) -> Build? { @baselines.get(part) else none }
+fn Model.baseline(self, part: Str) -> Build? { @baselines.get(part) else none }
 
-fn Model.from(self, unit: Unit, part: Part) -> List<Sent> {
+fn Model.from(self, unit: Unit, part: Str) -> List<Sent> {
   @history.filter(sent => sent.unit == unit and sent.part == part)
 }
 
+fn Model.parts_of(self, unit: Unit) -> List<Text> {
+  Set.of(@history.filter(sent => sent.unit == unit).map<Text>(sent => sent.part)).keys().sorted()
+}
+
 // The highest version so far, as it was last written.
-fn Model.floor(self, unit: Unit, part: Part) -> Build? {
+fn Model.floor(self, unit: Unit, part: Str) -> Build? {
   builds = @from(unit, part).map(sent => sent.build)
   builds.last_where(build => builds.all(other => other.rank <= build.rank))
 }
@@ -67,37 +123,101 @@ fn meets(build: Build, baseline: Build?) -> Bool? { build.rank >= (try baseline)
 
 // ## Replies
 
-// Whatever its key, a report is judged by all that came before it. It's left out of the history
-// only if that already ends with the same report, under the same key, from the last day.
-fn Model.send(edit self, device: TestClient, unit: Unit, part: Part, build: Build, tag: Tag?) {
-  at = Moment.from_ms(checkpoint().at)
-  sender = if tag is some(key) { device.with_header("idempotency-key", key.name) } else { device }
-  reply = report(sender, part.name, build.written)
-  is_flagged = @from(unit, part).any(earlier => earlier.build.rank > build.rank)
-  is_retry = tag is not none
-    and @from(unit, part).last() is some(latest)
-    and latest.tag == tag
-    and latest.build == build
-    and at - latest.at < 24h
-  if not is_retry {
-    id = reply.text_at("reports.0.id")
-    expect not @history.any(earlier => earlier.id == id)
-    (floor, baseline) = (@floor(unit, part), @baseline(part))
-    @history.push(Sent { id, unit, part, build, tag, floor, baseline, is_flagged, at })
+fn Boot.post(self, device: TestClient) -> Reply {
+  sender = if @tag is some(key) { device.with_header("idempotency-key", key.name) } else { device }
+  entries = @entries.map<Text>((name, value) => "{json.quote(name.written())}:{value.written()}")
+  serial = if @serial is some(junk) { `"serial":` + junk.written() + "," } else { "" }
+  sender.post("/api/reports", "\{{serial}\"versions\":\{{entries.join(",")}}}")
+}
+
+data Refused { name: Name, value: Value, reason: Text }
+
+// Returns a boot's accepted entries and its refused ones, each in the order that they were sent.
+fn Model.sort(self, boot: Boot) -> (List<(Text, Build)>, List<Refused>) {
+  had = @parts_of(boot.unit)
+  added = boot.entries.count((name, value) => {
+    name is not :bad(_) and value is :build(_) and not had.has(name.written())
+  })
+
+  var accepted = List<(Text, Build)>(), refused = List<Refused>()
+  for name, value in boot.entries {
+    match (name, value) {
+      (:bad(_), _) => refused.push(Refused { name, value, reason: "bad_name" })
+      (_, :junk(_)) => refused.push(Refused { name, value, reason: "bad_version" })
+      (_, :build(build)) => if had.has(name.written()) or had.size + added <= 64 {
+        accepted.push((name.written(), build))
+      } else {
+        refused.push(Refused { name, value, reason: "too_many_components" })
+      }
+    }
   }
 
-  sent = @from(unit, part).pop() else panic("it was just sent")
-  expect reply.text_at("reports.0.id") == sent.id
-  expect reply.status() == 201 and reply.text_at("device") == unit.name
-  fields = ["component", "version", "floor", "rollback", "baseline", "meets_baseline"]
-  expect fields.map<Text>(field => reply.json_at("reports.0.{field}")) == [
-    "\"{part.name}\"",
-    build_json(build),
-    build_json(@floor(unit, part)),
-    "{is_flagged}",
-    build_json(sent.baseline),
-    if meets(build, sent.baseline) is some(answer) { "{answer}" } else { "null" },
-  ]
+  (accepted, refused)
+}
+
+// Whatever its key, and whatever else its boot holds, a report is judged by all that came before
+// it. A boot is left out of the history only if that already ends with each of its accepted
+// entries, under the same key, from the last day.
+fn Model.send(edit self, devices: [TestClient], boot: Boot) {
+  (unit, tag, at) = (boot.unit, boot.tag, Moment.from_ms(checkpoint().at))
+  reply = boot.post(devices[Int(unit)])
+  @boots.push(boot)
+  if not 1 <= boot.entries.size <= 64 {
+    expect reply.status() == 400
+    return
+  }
+
+  (accepted, refused) = @sort(boot)
+  if accepted.is_empty() {
+    expect reply.status()
+      == if refused.all(entry => entry.reason == "too_many_components") { 409 } else { 400 }
+  } else {
+    expect reply.status() == 201 and reply.text_at("device") == unit.name
+    expect reply.int_at("reports.size") == accepted.size
+  }
+
+  check_refused(reply, refused)
+  is_retry = tag is not none and accepted.all(((part, build)) => {
+    @from(unit, part).last() is some(latest)
+      and latest.tag == tag
+      and latest.build == build
+      and at - latest.at < 24h
+  })
+
+  for index, (part, build) in accepted {
+    is_flagged = @from(unit, part).any(earlier => earlier.build.rank > build.rank)
+    if not is_retry {
+      id = reply.text_at("reports.{index}.id")
+      expect not @history.any(earlier => earlier.id == id)
+      (floor, baseline) = (@floor(unit, part), @baseline(part))
+      @history.push(Sent { id, unit, part, build, tag, floor, baseline, is_flagged, at })
+    }
+
+    sent = @from(unit, part).pop() else panic("it was just sent")
+    expect reply.text_at("reports.{index}.id") == sent.id
+    fields = ["component", "version", "floor", "rollback", "baseline", "meets_baseline"]
+    expect fields.map<Text>(field => reply.json_at("reports.{index}.{field}")) == [
+      "\"{part}\"",
+      build_json(build),
+      build_json(@floor(unit, part)),
+      "{is_flagged}",
+      build_json(sent.baseline),
+      if meets(build, sent.baseline) is some(answer) { "{answer}" } else { "null" },
+    ]
+  }
+}
+
+fn check_refused(reply: Reply, refused: [Refused]) {
+  if refused.is_empty() {
+    expect not reply.contains("refused")
+    return
+  }
+
+  expect reply.int_at("refused.size") == refused.size
+  for index, entry in refused {
+    expect reply.text_at("refused.{index}.component") == entry.name.written()
+    expect reply.text_at("refused.{index}.reason") == entry.reason
+  }
 }
 
 fn build_json(build: Build?) -> Text {
@@ -129,18 +249,18 @@ fn checks(sent: Sent, floor: Build?, baseline: Build?) -> Text {
 
 fn Model.report_rows(self, is_listed: fn(Sent) -> Bool) -> List<Text> {
   @history.filter(is_listed).reversed().map(sent => {
-    "{sent.hour()}|{sent.unit.name}|{sent.part.name}|{checks(sent, sent.floor, sent.baseline)}"
+    "{sent.hour()}|{sent.unit.name}|{sent.part}|{checks(sent, sent.floor, sent.baseline)}"
   })
 }
 
-fn Model.standing_row(self, title: Str, unit: Unit, part: Part) -> Text? {
+fn Model.standing_row(self, title: Str, unit: Unit, part: Str) -> Text? {
   history = @from(unit, part)
   latest = try history.last()
   "{title}|{checks(latest, @floor(unit, part), @baseline(part))}|{latest.hour()}"
 }
 
 // How many of these have been reported, and how many are rolled back now.
-fn Model.counts(self, pairs: [(Unit, Part)]) -> Text {
+fn Model.counts(self, pairs: [(Unit, Text)]) -> Text {
   latest = pairs.filter_map<Sent>(((unit, part)) => @from(unit, part).pop())
   "{latest.size}|{latest.count(sent => sent.is_flagged)}"
 }
@@ -149,25 +269,25 @@ fn Model.check_pages(self, staff: TestClient) {
   expect listed(staff, "/") == @report_rows(sent => sent.is_flagged)
   expect listed(staff, "/reports") == @report_rows(_ => true)
   expect listed(staff, "/devices") == Unit.all.map<Text>(unit => {
-    "{unit.name}|{@counts(Part.all.map(part => (unit, part)))}|2027-03-01T09"
+    "{unit.name}|{@counts(@parts_of(unit).map<(Unit, Text)>(part => (unit, part)))}|2027-03-01T09"
   })
 
   for unit in Unit.all {
     expect listed(staff, "/devices/{unit.name}")
-      == Part.all.filter_map(part => @standing_row(part.name, unit, part))
+      == @parts_of(unit).filter_map(part => @standing_row(part, unit, part))
     expect listed(staff, "/devices/{unit.name}/reports") == @report_rows(sent => sent.unit == unit)
   }
 
-  known = Part.all.filter(part => @baselines.has(part) or @history.any(sent => sent.part == part))
+  known = Set.of(@baselines.keys() + @parts_of(:d1) + @parts_of(:d2)).keys().sorted()
   expect listed(staff, "/components") == known.map<Text>(part => {
-    "{part.name}|{shown(@baseline(part))}|{@counts(Unit.all.map(unit => (unit, part)))}"
+    "{part}|{shown(@baseline(part))}|{@counts(Unit.all.map<(Unit, Text)>(unit => (unit, part)))}"
   })
 
-  for part in known {
-    expect listed(staff, "/components/{part.name}")
+  // There may be many spares, which come first, and their pages are all alike.
+  for part in known.last_items(3) {
+    expect listed(staff, "/components/{part}")
       == Unit.all.filter_map(unit => @standing_row(unit.name, unit, part))
-    expect listed(staff, "/components/{part.name}/reports")
-      == @report_rows(sent => sent.part == part)
+    expect listed(staff, "/components/{part}/reports") == @report_rows(sent => sent.part == part)
   }
 }
 
@@ -183,7 +303,8 @@ fn Model.check_file(self, staff: TestClient) {
       none => ""
     }
 
-    "{sent.id}|{sent.hour()}|'{sent.unit.name}|{sent.part.name}|{builds}|{answer}"
+    part = if sent.part is "loader" | "radio" { sent.part } else { "'{sent.part}" }
+    "{sent.id}|{sent.hour()}|'{sent.unit.name}|{part}|{builds}|{answer}"
   })
 }
 
@@ -196,13 +317,22 @@ fn play(steps: [Step]) {
     var model = Model {}
     for step in steps {
       match step {
-        :reports(unit, part, build, tag) => model.send(devices[Int(unit)], unit, part, build, tag)
-        :resends(back) => if model.history.reversed().get(back) is some(sent) {
-          model.send(devices[Int(sent.unit)], sent.unit, sent.part, sent.build, sent.tag)
+        :reports(unit, part, build, tag) => model.send(devices, Boot {
+          unit,
+          entries: Map.of_pairs([(Name.part(part), Value.build(build))]),
+          tag,
+        })
+        :boots(boot) => model.send(devices, boot)
+        :fills(unit) => {
+          spares = List.filled_by(63, i => (Name.spare(i + 1), Value.build(:two_9)))
+          model.send(devices, Boot { unit, entries: Map.of_pairs(spares) })
+        }
+        :resends(back) => if model.boots.reversed().get(back) is some(boot) {
+          model.send(devices, boot)
         }
         :baseline(part, build) => {
           set_baseline(admin, part.name, build?.written else "")
-          model.baselines[part] = build
+          model.baselines[part.name] = build
         }
         :outage => {
           power_loss()
@@ -257,4 +387,39 @@ test "the server agrees with that list however a device reuses its idempotency k
     :reports(:d1, :radio, each(:two_9, :two_10, :ten), each(tags)),
     :resends(0),
   ])
+}
+
+// Each run has a floor to fall below, on a device that's nearly empty or nearly full.
+test "the server agrees with that list whatever else a boot with a rollback holds" (
+  others: Map<Name, Value>,
+  tag: Tag?,
+  serial: Junk?,
+  is_filled: Bool,
+) {
+  set_time_limit(120s)
+  var entries = copy others
+  entries[:part(:radio)] = :build(:two_9)
+  play([
+    if is_filled { :fills(:d1) } else { :hour_on },
+    :reports(:d1, :radio, :two_10, tag),
+    :boots(Boot { unit: :d1, entries, tag, serial }),
+    :resends(0),
+  ])
+}
+
+test "the server agrees with that list for each kind of bad name and value" {
+  set_time_limit(120s)
+  var steps: List<Step> = [:reports(:d1, :radio, :two_10, none)]
+  for index, junk in Junk.all {
+    name = BadName.all[index % BadName.all.size]
+    entries = Map.of_pairs<Name, Value>([
+      (:part(:loader), :junk(junk)),
+      (:part(:radio), :build(:two_9)),
+      (:bad(name), if index % 3 == 0 { :junk(junk) } else { :build(:ten) }),
+    ])
+
+    steps.push(:boots(Boot { unit: :d1, entries, serial: junk }))
+  }
+
+  play(steps)
 }
