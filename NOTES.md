@@ -9,9 +9,6 @@
   arrive, since a device's own clock can't be trusted. A device has to give up on one boot's report
   before it sends the next boot's. An `Idempotency-Key` doesn't change that, since a rollback can
   bring back an old one.
-- **A refused boot can hide a rollback.** If one of its versions is bad, such as `1.0-rc1`, or it has
-  a 65th component, or the device is over its limit of boots, then none of it is judged, and staff
-  see nothing. Should the valid versions be judged anyway, or the refusal be shown to staff?
 - **Someone who leaves keeps any device keys that they copied,** and could use one to raise a floor
   for good. Revoking their keys would silence the devices that they enrolled, so it isn't done, and
   no page says who issued a key. Should those devices be listed, so that they can get new keys?
@@ -32,17 +29,18 @@
 7. A device's or a component's page shows the version and the time of the latest report.
 8. Issuing a key or adding a member of staff needs the caller's password, unless they logged in
    during the last ten minutes.
+9. Unless its boot is refused whole, a valid version below the device's floor is flagged, whatever
+   else the boot holds.
 
 ## Other rules
 - A version is 1 to 16 whole numbers with dots between them, each below 2^64. Leading zeros are
   dropped. Anything else is refused, including a JSON number, since that can't tell 2.10 from 2.1.
 - A device's first report of a component is never a rollback. Every report below the floor is
   flagged, even if the one before it was the same.
-- A boot's versions are saved together or not at all, so one bad version refuses them all.
+- A boot's accepted entries are saved together or not at all.
+- Half of a surrogate pair in a boot is read as U+FFFD, so two names that differ only there repeat.
 - A device's id is 1 to 64 letters, digits or any of `-_.:`, and starts with a letter or a digit.
   Case matters. A component's name is the same, but can't have capitals.
-- A device may have 64 components, and gets 409 past that. It may report 600 boots at once and 600
-  more each hour, retries included, and gets 429 past that.
 - Devices, components and reports are never removed. A device has at most one key, and keeps its
   floors when that's replaced or revoked. A key outlasts the member of staff who issued it.
 - A baseline may be raised, lowered or cleared. With none, a report neither meets it nor misses it,

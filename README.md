@@ -43,12 +43,36 @@ still a rollback:
     {"device":"SN-1","reports":[{"id":"…","component":"radio","version":"2.9","floor":"2.10",
       "rollback":true,"baseline":"2.5","meets_baseline":true}]}
 
+### Refused entries
+
+Each entry of `versions` stands alone, and fields beside `versions` are ignored. An entry is refused
+for the first of these that applies. It then makes no report or component, and moves no floor.
+
+| Reason | When |
+|-|-|
+| `bad_name` | Its name isn't 1 to 64 lower-case letters, digits or any of `-_.:`, starting with a letter or a digit |
+| `bad_version` | Its value isn't a string of 1 to 16 whole numbers with dots between them |
+| `too_many_components` | It's new to the device, and the boot's valid new components would take that past 64 |
+
+The other entries are judged and saved, and the reply is still a 201. If none is accepted, it's 400,
+or 409 when every reason is `too_many_components`. Each of those replies lists the refused entries
+in the order that they were sent:
+
+    "refused":[{"component":"main-image","reason":"bad_version"}]
+
+**A boot is refused whole,** so that none of it is judged and staff see nothing, if:
+- its key is wrong (401).
+- the device is over its limit of boots (429). It may send 600 at once and 600 more each hour.
+  Retries count, and so do boots with refused entries.
+- its body is over 64 KiB (413).
+- its body isn't JSON, repeats a name, or has no `versions` object of 1 to 64 entries (400).
+
 ### Retries
 
 A device that retries should send an `Idempotency-Key` header, with a new value for each boot, such
-as 16 random bytes in hex. A boot is a retry if each of its components' latest reports has the same
-version, came under the same value and is less than a day old. It then gets the first reply again,
-and isn't saved twice.
+as 16 random bytes in hex. A boot is a retry if, for each of its accepted entries, the component's
+latest report has the same version, came under the same value and is less than a day old. It then
+gets the same reports again, and they aren't saved twice.
 
 Any other boot is judged and saved, even under a value that has been used. So a rollback that brings
 back an old boot counter is still flagged. So is a retry that arrives after a later boot has raised
@@ -68,9 +92,6 @@ The proofs take Stet's storage and server libraries on trust. The numbers are th
 | 6 | Every route needs a member of staff, except logging in, the stylesheet, the script, the health check and `POST /api/reports`, which needs a credential | Who is signed in, and as what. That the credential has to be a device's key. That no reply tells a guest or another device that a device exists or has rolled back |
 | 7 | What's stored for a device's component has the version and the time of its latest report | What the pages show of that, and their counts |
 | 8 | No route makes a key or an account, or gives a role, until the library has confirmed a password or a login in the last ten minutes | That it's the caller's own, and that the right password is accepted |
-
-**Rule 2 covers only the reports that are saved.** A boot that's refused isn't judged at all, as with
-a bad version, too many components or too many boots.
 
 **Checked on every write, and tested, but not proved:** only a device's own key reports for it, only
 staff change a baseline, and a device has at most 64 components.

@@ -8,6 +8,7 @@ import server/rules
 import server/saved_state { Tx }
 import server/verbs { Verbs }
 import ./access { DeviceCaller }
+import ./entries { Entries, Refusal, Value }
 import ./names { ComponentName }
 import ./state { database, Report, RetryKey, State }
 import ./versions { is_lower, Version }
@@ -19,8 +20,6 @@ pub fn add_routes(edit router: http.Router<Text>) {
     group.write("POST /api/reports", receive)
   })
 }
-
-data Boot is Json { versions: Map<ComponentName, Version> }
 
 // `floor` is the floor from now on.
 data Verdict {
@@ -35,13 +34,17 @@ data Verdict {
 
 Verdict is Json { writes_null = true }
 
-data Receipt is Json { device: Text, reports: List<Verdict> }
+// `refused` is left out if there are none.
+data Receipt is Json { device: Text, reports: List<Verdict>, refused: List<Refusal>? = none }
+
+// The reply if no entry was accepted. It begins as the server's other errors do.
+data Rejection is Json { error: Text, message: Text, refused: List<Refusal> }
 
 // Reports are kept for good, so one device mustn't be able to fill the disk quickly.
 const boots = rate.Rate { name: "boots", n: 600, per: 1h, burst: 600 }
 
-fn receive(device: DeviceCaller, request: Request, boot: Boot) -> Response {
-  error.check(1 <= boot.versions.size <= 64, "Report 1 to 64 components.")
+fn receive(device: DeviceCaller, request: Request, body: http.Body) -> Response {
+  sent = entries_in(body)
   rate.enforce(boots, device.id)
 
   // The library would answer any used key by itself. But an old image can bring back old keys, so
@@ -49,13 +52,47 @@ fn receive(device: DeviceCaller, request: Request, boot: Boot) -> Response {
   author = rules.caller(device.caller).ignore_idempotency_key()
   retry_key = retry_key_of(request)
   database.write(request, author, (state, tx) => {
-    http.json_of(201, answer_boot(edit state, edit tx, device.id, boot.versions, retry_key))
+    respond(answer_entries(edit state, edit tx, device.id, sent, retry_key))
   })
+}
+
+// A handler's JSON input would be refused whole for one odd value, such as half a surrogate pair.
+fn entries_in(body: http.Body) -> Entries {
+  boot = json.parse_with(body.bytes, json.Options { from_request: true, keep_deeper_raw: true })
+  members = boot.at("versions").entries().list()
+  error.check(1 <= members.size <= 64, "Report 1 to 64 components.")
+  Map.of(members, member => (copy member.name, Value(member.value)))
+}
+
+fn respond(receipt: Receipt) -> Response {
+  if not receipt.reports.is_empty() { return http.json_of(201, receipt) }
+
+  refused = receipt.refused else panic("a boot has an entry, and each is accepted or refused")
+  if refused.all(refusal => refusal.reason is :too_many_components) {
+    message = "A device may have at most 64 components."
+    http.json(409, json.encode(Rejection { error: "conflict", message, refused }))
+  } else {
+    message = "No entry of versions was accepted."
+    http.json(400, json.encode(Rejection { error: "bad_request", message, refused }))
+  }
 }
 
 fn retry_key_of(request: Request) -> RetryKey? {
   sent = try request.header_bytes("idempotency-key")
   if sent.is_empty() { none } else { sha256.sha256(sent) }
+}
+
+fn answer_entries(
+  edit state: State,
+  edit tx: Tx,
+  device: Str,
+  sent: Entries,
+  retry_key: RetryKey?,
+) -> Receipt {
+  entries.Screened { accepted, refused } = entries.screen(state, device, sent)
+  var receipt = answer_boot(edit state, edit tx, device, accepted, retry_key)
+  if not refused.is_empty() { receipt.refused = refused }
+  receipt
 }
 
 fn answer_boot(

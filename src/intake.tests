@@ -76,24 +76,52 @@ test "too many new components are all refused, and don't hide a rollback" {
   })
 }
 
-test "a boot report with anything wrong in it saves nothing" {
+test "a bad entry makes no report or component, and the rest of its boot is saved" {
   with_server(() => {
-    device = new_device(log_in("admin"), "d1")
+    admin = log_in("admin")
+    device = new_device(admin, "d1")
 
     // As a JSON number, 2.10 may already have become 2.1.
+    (wrong, reason) = each(
+      (`"radio":2.10`, "bad_version"),
+      (`"radio":"2.x"`, "bad_version"),
+      (`"radio":null`, "bad_version"),
+      (`"radio":"1\u0000"`, "bad_version"),
+      (`"Radio":"1"`, "bad_name"),
+      (`"Radio":"x"`, "bad_name"),
+      (`"":"1"`, "bad_name"),
+      (`"\ud83d\u0000":"1"`, "bad_name"),
+    )
+
+    alone = device.post("/api/reports", `{"versions":{` + wrong + "}}")
+    expect alone.status() == 400 and alone.text_at("refused.0.reason") == reason
+    beside = device.post("/api/reports", `{"versions":{"main":"9",` + wrong + "}}")
+    expect beside.status() == 201 and beside.text_at("refused.0.reason") == reason
+    expect scenes.listed_reports(admin, "/reports") == ["d1|main|9|none|OK|none|n/a"]
+    expect scenes.all_rows(admin, "/components") == ["main|none|1|0"]
+  })
+}
+
+test "a body that isn't one set of 1 to 64 entries is refused whole" {
+  with_server(() => {
+    device = new_device(log_in("admin"), "d1")
+    others = List.filled_by(64, i => "\"Bad{i}\":1").join(",")
     for wrong in [
-      `"radio":2.10`,
-      `"radio":"2.x"`,
-      `"radio":null`,
-      `"Radio":"1"`,
-      `"":"1"`,
-      `"main":"8"`,
+      `{"versions":{"main":"9","main":"8"}}`,
+      `{"versions":{"main":"9"},"versions":{"radio":"9"}}`,
+      `{"versions":{"main":"9"}`,
+      `{"versions":{"main":"9",` + others + "}}",
+      `{"versions":{}}`,
+      `{"versions":["main","9"]}`,
+      `{"versions":null}`,
+      `{"main":"9"}`,
+      "[]",
+      "",
     ] {
-      expect device.post("/api/reports", `{"versions":{"main":"9",` + wrong + "}}").status() == 400
+      expect device.post("/api/reports", wrong).status() == 400
     }
 
-    expect boot(device, []).status() == 400
-    expect device.post("/api/reports", `{"device":"d2","versions":{"main":"9"}}`).status() == 400
+    expect boot(device, [("main", "9"), ("radio", "x".repeat(65_536))]).status() == 413
     expect not is_flagged(report(device, "main", "1"))
   })
 }

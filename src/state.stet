@@ -120,7 +120,7 @@ pub State is store.Tables
 
 pub const database = saved_state.Database<State>.new()
 
-const max_components_per_device = 64
+pub const max_components_per_device = 64
 
 pub fn State.baseline(self, component: Str) -> Version? { @components.get(component)?.baseline }
 
@@ -327,15 +327,10 @@ pub State is saved_state.Stored {
 
     tx.guard_rule("only a device's own key reports for it", sent_by_own_key)
 
-    // A request may break this rule. It has a message, so that gets 409 and not 500.
     within_quota = standings.all_changes(before.standings, ((device, _), _, _) => {
       standings.count_under(device) <= max_components_per_device
     })
 
-    tx.guard_rule(
-      "a device has at most 64 components",
-      within_quota,
-      message: "A device may have at most 64 components.",
-    )
+    tx.guard_rule("a device has at most 64 components", within_quota)
   }
 }

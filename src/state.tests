@@ -130,3 +130,12 @@ test "only staff change a baseline" {
   expect broken_rule("key:k1", (state, _) => state.components.put("radio", radio))
     .contains("only staff")
 }
+
+test "a device has at most 64 components" {
+  added = each(63, 64)
+  rule = broken_rule("key:k1", (state, tx) => {
+    for n in 0..added { _ = state.record(edit tx, "d1", "c{n}", version("1")) }
+  })
+
+  expect if added == 63 { rule == "" } else { rule.contains("at most 64") }
+}

@@ -1,0 +1,54 @@
+// Which of a boot's entries are accepted. Each stands alone, so a bad one can't hide a rollback.
+import json { Json }
+import ./names { ComponentName }
+import ./state { max_components_per_device, State }
+import ./versions { Version }
+
+// What a device sent as a version. `other` holds the JSON of anything but a string.
+pub type Value = text(Text) | other(Text)
+
+pub fn Value.new(node: json.Node) -> Value {
+  if node.as_text() is some(text) { :text(text) } else { :other(node.json()) }
+}
+
+// As a JSON number, 2.10 may already have become 2.1.
+pub fn Value.version(self) -> Version? {
+  :text(text) = self else return none
+  Version.read(text)
+}
+
+// A boot's `versions`, by name, in the order that they were sent.
+pub type Entries = Map<Text, Value>
+
+pub type Reason = bad_name | bad_version | too_many_components
+pub Reason is Json
+
+pub data Refusal is Json { component: Text, reason: Reason }
+
+pub data Screened { accepted: Map<ComponentName, Version>, refused: List<Refusal> }
+
+pub fn screen(state: State, device: Str, entries: Entries) -> Screened {
+  added = entries.count((name, value) => {
+    ComponentName.of(name) is not none
+      and value.version() is not none
+      and not state.standings.has((device, name))
+  })
+
+  has_room = state.standings.count_under(device) + added <= max_components_per_device
+  var accepted = Map<ComponentName, Version>(), refused = List<Refusal>()
+  for name, value in entries {
+    reason: Reason = match (ComponentName.of(name), value.version()) {
+      (none, _) => :bad_name
+      (_, none) => :bad_version
+      (some(component), some(version)) if has_room or state.standings.has((device, name)) => {
+        accepted[component] = version
+        continue
+      }
+      else => :too_many_components
+    }
+
+    refused.push(Refusal { component: name, reason })
+  }
+
+  Screened { accepted, refused }
+}
