@@ -51,10 +51,7 @@ pub fn set_baseline(staff: TestClient, component: Str, baseline: Str) {
 // The text of each table row that has data, with a | between its cells.
 pub fn rows_of(page: Reply) -> List<Text> {
   rows = page.body.split_text("<tr>").filter(row => row.starts_with("<td"))
-  rows.map(row => {
-    pieces = row.cut_text("</td></tr>").0.replace("</td>", "|").split('<').list()
-    pieces.map(piece => piece.cut('>').1 else "").join("")
-  })
+  rows.map(row => without_tags(row.cut_text("</td></tr>").0.replace("</td>", "|")))
 }
 
 pub fn has_row(page: Reply, start: Str) -> Bool { rows_of(page).any(row => row.starts_with(start)) }
@@ -91,4 +88,16 @@ pub fn new_staff(admin: TestClient, name: Str) -> TestClient {
 pub fn removal_address(admin: TestClient, name: Str) -> Text {
   after_name = admin.get("/staff").body.cut_text("<td>{name}</td>").1 else ""
   (after_name.cut_text("action='").1 else "").cut('\'').0
+}
+
+// The text of each refused entry on a page, as a browser would show it.
+pub fn refused_entries(page: Reply) -> List<Text> {
+  page.body.split_text("<li>").list()[1..].map(item => {
+    escaped = without_tags(item.cut_text("</li>").0)
+    escaped.replace("&lt;", "<").replace("&gt;", ">").replace("&quot;", "\"")
+  })
+}
+
+fn without_tags(html: Str) -> Text {
+  ">{html}".split('<').map(piece => piece.cut('>').1 else "").join("")
 }
