@@ -3,7 +3,7 @@
 import json
 import time
 import server/scenarios { Reply, TestClient, checkpoint, move_clock, power_loss, start }
-import ./scenes { exported, log_in, new_device, set_baseline, with_server }
+import ./scenes { exported, log_in, new_device, refused_entries, set_baseline, with_server }
 
 with scenarios
 
@@ -43,6 +43,16 @@ table Junk.written(self) -> Text {
   :huge      => "1e999"
   :half_pair => `"\ud83d"`
   :deep      => "[".repeat(200) + "]".repeat(200)
+}
+
+// Staff see a string's contents, and any other value's JSON.
+table Junk.shown(self) -> Text {
+  :suffix    => "1.0-rc1"
+  :blank     => ""
+  :too_long  => "ü".repeat(64)
+  :half_pair => "\u{fffd}"
+  :deep      => "[".repeat(64)
+  else       => @written()
 }
 
 // `spare` is for filling a device up.
@@ -95,10 +105,15 @@ data Sent {
 }
 
 // As in "2027-03-01T09".
-fn Sent.hour(self) -> Text { time.format(@at).cut(':').0 }
+fn hour_of(moment: Moment) -> Text { time.format(moment).cut(':').0 }
+fn Sent.hour(self) -> Text { hour_of(@at) }
+
+data Refused { name: Name, value: Value, reason: Text }
+data RefusedBoot { unit: Unit, entries: List<Refused>, at: Moment }
 
 data Model {
   boots: List<Boot> = [],
+  refused_boots: List<RefusedBoot> = [],
   history: List<Sent> = [],
   baselines: Map<Text, Build?> = Map(),
 }
@@ -129,8 +144,6 @@ fn Boot.post(self, device: TestClient) -> Reply {
   serial = if @serial is some(junk) { `"serial":` + junk.written() + "," } else { "" }
   sender.post("/api/reports", "\{{serial}\"versions\":\{{entries.join(",")}}}")
 }
-
-data Refused { name: Name, value: Value, reason: Text }
 
 // Returns a boot's accepted entries and its refused ones, each in the order that they were sent.
 fn Model.sort(self, boot: Boot) -> (List<(Text, Build)>, List<Refused>) {
@@ -177,6 +190,10 @@ fn Model.send(edit self, devices: [TestClient], boot: Boot) {
   }
 
   check_refused(reply, refused)
+  if not refused.is_empty() {
+    @refused_boots.push(RefusedBoot { unit, entries: refused, at })
+  }
+
   is_retry = tag is not none and accepted.all(((part, build)) => {
     @from(unit, part).last() is some(latest)
       and latest.tag == tag
@@ -265,6 +282,29 @@ fn Model.counts(self, pairs: [(Unit, Text)]) -> Text {
   "{latest.size}|{latest.count(sent => sent.is_flagged)}"
 }
 
+fn Refused.shown(self) -> Text {
+  name = if @name is :bad(:too_long) { "é".repeat(64) } else { @name.written() }
+  value = match @value {
+    :build(build) => build.written
+    :junk(junk) => junk.shown()
+  }
+
+  "{name} = {value} {@reason}"
+}
+
+// Each device's page has its latest boot with a refused entry, whatever it has sent since.
+fn Model.check_refusals(self, staff: TestClient) {
+  for unit in Unit.all {
+    page = staff.get("/devices/{unit.name}")
+    latest = @refused_boots.last_where(boot => boot.unit == unit)
+    expect refused_entries(page)
+      == (latest.map(boot => boot.entries.map(entry => entry.shown())) else [])
+    if latest is some(boot) {
+      expect page.contains("Received {hour_of(boot.at).replace("T", " ")}:")
+    }
+  }
+}
+
 fn Model.check_pages(self, staff: TestClient) {
   expect listed(staff, "/") == @report_rows(sent => sent.is_flagged)
   expect listed(staff, "/reports") == @report_rows(_ => true)
@@ -344,6 +384,7 @@ fn play(steps: [Step]) {
     }
 
     model.check_pages(admin)
+    model.check_refusals(admin)
     model.check_file(admin)
   })
 }
@@ -409,17 +450,39 @@ test "the server agrees with that list whatever else a boot with a rollback hold
 
 test "the server agrees with that list for each kind of bad name and value" {
   set_time_limit(120s)
-  var steps: List<Step> = [:reports(:d1, :radio, :two_10, none)]
-  for index, junk in Junk.all {
-    name = BadName.all[index % BadName.all.size]
-    entries = Map.of_pairs<Name, Value>([
-      (:part(:loader), :junk(junk)),
-      (:part(:radio), :build(:two_9)),
-      (:bad(name), if index % 3 == 0 { :junk(junk) } else { :build(:ten) }),
-    ])
+  index = each(0..Junk.all.size)
+  junk = Junk.all[index]
+  entries = Map.of_pairs<Name, Value>([
+    (:part(:loader), :junk(junk)),
+    (:part(:radio), :build(:two_9)),
+    (
+      :bad(BadName.all[index % BadName.all.size]),
+      if index % 3 == 0 { :junk(junk) } else { :build(:ten) },
+    ),
+  ])
 
-    steps.push(:boots(Boot { unit: :d1, entries, serial: junk }))
-  }
+  play([:reports(:d1, :radio, :two_10, none), :boots(Boot { unit: :d1, entries, serial: junk })])
+}
 
-  play(steps)
+test "the server agrees with that list through refusals, retries, an outage and a changing clock" {
+  set_time_limit(120s)
+  mixed = Map.of_pairs<Name, Value>([(:part(:radio), :build(:two)), (:bad(:capital), :junk(:null))])
+  both_new =
+    Map.of_pairs<Name, Value>([(:part(:radio), :build(:ten)), (:part(:loader), :build(:ten))])
+  steps: List<Step> = [
+    :boots(Boot { unit: :d1, entries: mixed, tag: :a }),
+    :fills(:d2),
+    :boots(Boot { unit: :d2, entries: both_new }),
+    :hour_on,
+    :resends(2),
+    :reports(:d1, :radio, :ten, none),
+    :hour_back,
+    :hour_back,
+    :outage,
+    :reports(:d2, :loader, :two, none),
+    :boots(Boot { unit: :d2, entries: mixed }),
+  ]
+
+  // The pages show only the latest refusals, so they're compared at several points.
+  play(steps[..each(3, 6, steps.size)])
 }
