@@ -31,13 +31,16 @@
    during the last ten minutes.
 9. Unless its boot is refused whole, a valid version below the device's floor is flagged, whatever
    else the boot holds.
+10. A boot's refused entries reach staff, survive a restart, and never change a floor.
 
 ## Other rules
 - A version is 1 to 16 whole numbers with dots between them, each below 2^64. Leading zeros are
   dropped. Anything else is refused, including a JSON number, since that can't tell 2.10 from 2.1.
 - A device's first report of a component is never a rollback. Every report below the floor is
   flagged, even if the one before it was the same.
-- A boot's accepted entries are saved together or not at all.
+- A boot's accepted entries and its refusals are saved together or not at all.
+- The reply has a refused name in full. Staff see a refused string without its quotes, and any other
+  value as JSON.
 - Half of a surrogate pair in a boot is read as U+FFFD, so two names that differ only there repeat.
 - A device's id is 1 to 64 letters, digits or any of `-_.:`, and starts with a letter or a digit.
   Case matters. A component's name is the same, but can't have capitals.

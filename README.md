@@ -60,6 +60,10 @@ in the order that they were sent:
 
     "refused":[{"component":"main-image","reason":"bad_version"}]
 
+Each device's latest boot that had a refused entry is kept, even if it was a retry or nothing in it
+was accepted. The device's page shows its time and those entries, with names and values cut to 64
+characters. A later clean boot doesn't clear it.
+
 **A boot is refused whole,** so that none of it is judged and staff see nothing, if:
 - its key is wrong (401).
 - the device is over its limit of boots (429). It may send 600 at once and 600 more each hour.

@@ -1,15 +1,17 @@
 // The table cells that several pages show.
 import markup
 import ./judging
-import ./state { Report, Standing }
+import ./state { RefusedBoot, Report, Standing }
 import ./versions { Version }
 
 pub fn device(id: Str) -> Html { "<td><a href='/devices/{id}'>{id}</a></td>" }
 pub fn component(name: Str) -> Html { "<td><a href='/components/{name}'>{name}</a></td>" }
 
-pub fn time(moment: Moment) -> Html {
+pub fn time(moment: Moment) -> Html { "<td>{time_text(moment)}</td>" }
+
+pub fn time_text(moment: Moment) -> Text {
   to_the_second = "{moment}".cut('.').0.replace("T", " ")
-  "<td>{to_the_second} UTC</td>"
+  "{to_the_second} UTC"
 }
 
 pub fn version(shown: Version?) -> Html {
@@ -68,4 +70,12 @@ pub fn report_row(report: Report) -> Html {
   ])
 
   "<tr>{row}</tr>"
+}
+
+pub fn refused_entries(boot: RefusedBoot) -> Html {
+  items = boot.entries.map<Html>(entry => {
+    "<li><code>{entry.name}</code> = <code>{entry.value}</code> <span class='warning'>{entry.reason.name}</span></li>"
+  })
+
+  "<ul class='refused'>{items}</ul>"
 }

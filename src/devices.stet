@@ -11,7 +11,7 @@ import ./access { password_grace, Staff }
 import ./cells
 import ./layout
 import ./names { DeviceId }
-import ./state { database, Device, State }
+import ./state { database, Device, RefusedBoot, State }
 
 pub fn add_routes(edit router: http.Router<Text>) {
   router.read("GET /devices", list)
@@ -73,11 +73,21 @@ fn show(_: Staff, request: Request, id: DeviceId) -> Response {
     content: Html = """
       {layout.listing(["Component"] + cells.standing_headings, rows, "It hasn't reported yet.")}
       <p><a href="/devices/{id}/reports">All of its reports</a></p>
+      {refusals_section(state.refusals.get(id))}
       {key_section(id, device)}
       """
 
     layout.staff_page("Device {id}", content)
   })
+}
+
+fn refusals_section(latest: RefusedBoot?) -> Html {
+  boot = latest else return ""
+  """
+    <h2>Latest boot with refused entries</h2>
+    <p class="quiet">Received {cells.time_text(boot.received_at)}. These weren't judged, and moved no floor.</p>
+    {cells.refused_entries(boot)}
+    """
 }
 
 fn key_section(id: Str, device: Device) -> Html {

@@ -17,6 +17,13 @@ pub fn Value.version(self) -> Version? {
   Version.read(text)
 }
 
+// What staff are shown of it.
+pub fn Value.written(self) -> Str {
+  match self {
+    :text(written) | :other(written) => written
+  }
+}
+
 // A boot's `versions`, by name, in the order that they were sent.
 pub type Entries = Map<Text, Value>
 

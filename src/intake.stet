@@ -4,13 +4,12 @@ import json { Json }
 import sha256
 import server/http { Request, Response }
 import server/rate
-import server/rules
 import server/saved_state { Tx }
 import server/verbs { Verbs }
 import ./access { DeviceCaller }
 import ./entries { Entries, Refusal, Value }
 import ./names { ComponentName }
-import ./state { database, Report, RetryKey, State }
+import ./state { database, RefusedEntry, Report, RetryKey, State }
 import ./versions { is_lower, Version }
 import ./judging
 
@@ -47,13 +46,13 @@ fn receive(device: DeviceCaller, request: Request, body: http.Body) -> Response 
   sent = entries_in(body)
   rate.enforce(boots, device.id)
 
-  // The library would answer any used key by itself. But an old image can bring back old keys, so
-  // its report has to be judged all the same.
-  author = rules.caller(device.caller).ignore_idempotency_key()
+  // `database.write` would discard the refusals along with a 4xx. It would also answer any used key
+  // by itself, but an old image can bring back old keys, so its report has to be judged all the
+  // same.
   retry_key = retry_key_of(request)
-  database.write(request, author, (state, tx) => {
-    respond(answer_entries(edit state, edit tx, device.id, sent, retry_key))
-  })
+  respond(database.change(device.caller, (state, tx) => {
+    answer_entries(edit state, edit tx, device.id, sent, retry_key)
+  }))
 }
 
 // A handler's JSON input would be refused whole for one odd value, such as half a surrogate pair.
@@ -91,7 +90,13 @@ fn answer_entries(
 ) -> Receipt {
   entries.Screened { accepted, refused } = entries.screen(state, device, sent)
   var receipt = answer_boot(edit state, edit tx, device, accepted, retry_key)
-  if not refused.is_empty() { receipt.refused = refused }
+  if refused.is_empty() { return receipt }
+
+  state.record_refusals(edit tx, device, refused.map(refusal => {
+    RefusedEntry(refusal.component, sent[refusal.component].written(), refusal.reason)
+  }))
+
+  receipt.refused = refused
   receipt
 }
 

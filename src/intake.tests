@@ -274,7 +274,8 @@ test "a busy server saves the report of a device that hangs up while it waits" {
       () => tasks.map_index(1_100, i => report(crowd[i % 10], "radio", "1")),
       () => {
         wait(1s)
-        ["4", "not a version"].map(version => report(device.with_timeout(1s), "radio", version))
+        impatient = device.with_timeout(1s)
+        [report(impatient, "radio", "4"), boot(impatient, [])]
       },
     )
 

@@ -2,6 +2,7 @@
 import server/saved_state { Tx }
 import server/store
 import ./access
+import ./entries { Reason }
 import ./judging
 import ./names { ComponentName }
 import ./versions { is_lower, Version }
@@ -104,6 +105,18 @@ spec fn gains(
   }
 }
 
+// A refused name or value may be any text, so only its start is kept.
+pub type Excerpt = Text where it.char_count() <= 64
+
+pub data RefusedEntry { name: Excerpt, value: Excerpt, reason: Reason }
+
+pub fn RefusedEntry.new(name: Str, value: Str, reason: Reason) -> RefusedEntry {
+  RefusedEntry { name: name.first_chars(64), value: value.first_chars(64), reason }
+}
+
+// `id` gives the order of arrival, whatever the clock does.
+pub data RefusedBoot { id: Text, received_at: Moment, entries: List<RefusedEntry> }
+
 pub type State {
   pub devices: store.Table<Text, Device> = store.Table(),
   pub components: store.Table<Text, Component> = store.Table(),
@@ -114,6 +127,9 @@ pub type State {
 
   // By id, which is the order of arrival. These pile up for good, so they're kept on disk.
   pub readonly reports: store.Table<Text, Report, store.OnDisk, ReportIndexes> = store.Table(),
+
+  // Each device's latest boot that had a refused entry.
+  pub readonly refusals: store.Table<Text, RefusedBoot> = store.Table(),
 }
 
 pub State is store.Tables
@@ -229,13 +245,28 @@ fn State.record(
   (id, report)
 }
 
+// Keeps these in place of the device's earlier refusals.
+pub fn State.record_refusals(
+  edit self,
+  edit tx: Tx,
+  device: Str,
+  take refused: List<RefusedEntry>,
+) {
+  @refusals.put(device, RefusedBoot { id: tx.new_id(), received_at: tx.now, entries: refused })
+}
+
+// server/api_keys gives a device's key this id as a caller.
+fn State.is_key_of(self, device: Str, user_id: Str) -> Bool {
+  @devices.get(device)?.key_id is some(key_id) and user_id == "key:{key_id}"
+}
+
 pub State is saved_state.Stored {
   keeps_members = true
 
   // This runs after every change. If a rule is broken, nothing is saved.
   fn rules(before: State, after: State, edit tx: Tx) {
     // A new table won't compile until it's listed here.
-    State { devices, components, standings, reports } = after
+    State { devices, components, standings, reports, refusals } = after
 
     devices_stay = devices.all_changes(before.devices, (_, _, device) => device is not none)
     kept_devices_stay = tx.keeps_rule("a device is never removed", devices_stay)
@@ -310,20 +341,29 @@ pub State is saved_state.Stored {
       tx.keeps_rule("a report is judged by its component's baseline", judged_by_baseline)
     proved require kept_judged_by_baseline
 
+    refusals_stay = refusals.all_changes(before.refusals, (_, _, row) => {
+      row is some(boot) and boot.received_at == tx.now and not boot.entries.is_empty()
+    })
+
+    kept_refusals_stay =
+      tx.keeps_rule("only new refusals replace a device's refusals", refusals_stay)
+    proved require kept_refusals_stay
+
     set_by_staff = components.all_changes(before.components, (_, old_row, new_row) => {
       old_row?.baseline == new_row?.baseline or tx.role >= access.staff_role
     })
 
     tx.guard_rule("only staff change a baseline", set_by_staff)
 
-    // server/api_keys gives the caller this id.
     sent_by_own_key = reports.all_new_values(
       before.reports,
       report => report.device,
-      id => {
-        before.devices.get(id)?.key_id is some(key_id) and tx.user_id == "key:{key_id}"
-      },
+      device => before.is_key_of(device, tx.user_id),
     )
+      and refusals.all_changes(
+        before.refusals,
+        (device, _, _) => before.is_key_of(device, tx.user_id),
+      )
 
     tx.guard_rule("only a device's own key reports for it", sent_by_own_key)
 

@@ -3,11 +3,12 @@
 import ./version_samples { version }
 
 // Returns the rule that refuses this edit by `user_id`, or "" if none does. It starts from one
-// device, d1, whose key is k1 and whose radio is at 2.10.
+// device, d1, whose key is k1, whose radio is at 2.10 and which has had an entry refused.
 fn broken_rule(user_id: Str, make_edit: fn(edit State, edit Tx)) -> Text {
   var before = State {}, tx = saved_state.fake_tx(user_id, Moment.epoch())
   before.devices.insert("d1", Device { enrolled_at: tx.now, key_id: "k1" })
   _ = before.record(edit tx, "d1", "radio", version("2.10"))
+  before.refuse_radio(edit tx)
   var after = copy before
   make_edit(edit after, edit tx)
   saved_state.run_rules(before, after, edit tx)
@@ -113,6 +114,29 @@ test "only a device's own key reports for it" {
   })
 
   expect rule.contains("own key")
+}
+
+fn State.refuse_radio(edit self, edit tx: Tx) {
+  @record_refusals(edit tx, "d1", [RefusedEntry("radio", "x", :bad_version)])
+}
+
+test "only a device's own key has an entry refused for it" {
+  user_id = each("key:k1", "key:k2", "ann", "")
+  rule = broken_rule(user_id, (state, tx) => state.refuse_radio(edit tx))
+  expect if user_id == "key:k1" { rule == "" } else { rule.contains("own key") }
+}
+
+type Loss = removed | emptied | backdated
+
+test "only new refusals replace a device's refusals" {
+  loss = each(Loss.all)
+  rule = broken_rule("key:k1", (state, tx) => match loss {
+    :removed => state.refusals.remove("d1")
+    :emptied => state.record_refusals(edit tx, "d1", [])
+    :backdated => expect state.refusals.update("d1", boot => { boot.received_at -= 1s })
+  })
+
+  expect rule.contains("only new refusals")
 }
 
 test "a report is judged by its component's baseline" {
