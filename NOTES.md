@@ -50,6 +50,7 @@
   and `meets_baseline` is null.
 - Lists of reports and the CSV show the floor and the baseline as they were when each report arrived.
   A device's or a component's page compares the latest report with today's baseline.
+- An open dashboard updates its count of devices with refused entries at the next rollback or reload.
 - "Rolled back now" counts the components or devices whose latest report is a rollback.
 - The CSV is oldest first, and is made for spreadsheets. It starts with a byte-order mark, and has a
   `'` before a cell that one might change. That's any name or version with a digit, except a plain

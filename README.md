@@ -18,6 +18,7 @@ a proxy that does TLS, and set `STET_BEHIND_PROXY=https`.
 |-|-|
 | `/` | The rollbacks, newest first. New ones appear without a reload |
 | `/rollbacks.csv` | All of them, for the incident desk |
+| `/refusals` | Each device's latest boot with refused entries, newest first |
 | `/devices` | Each device's floors and reports. Enroll a device, and replace or revoke its key |
 | `/components` | Each component's devices and reports. Set its baseline |
 | `/reports` | Every report |
@@ -61,8 +62,9 @@ in the order that they were sent:
     "refused":[{"component":"main-image","reason":"bad_version"}]
 
 Each device's latest boot that had a refused entry is kept, even if it was a retry or nothing in it
-was accepted. The device's page shows its time and those entries, with names and values cut to 64
-characters. A later clean boot doesn't clear it.
+was accepted. The device's page and `/refusals` show its time and those entries, with names and
+values cut to 64 characters. A later clean boot doesn't clear it. Refusals aren't rollbacks, and stay
+out of the CSV.
 
 **A boot is refused whole,** so that none of it is judged and staff see nothing, if:
 - its key is wrong (401).

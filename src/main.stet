@@ -18,6 +18,7 @@ import ./devices
 import ./incidents
 import ./intake
 import ./layout
+import ./refusals
 import ./reports
 import ./rollbacks
 import ./staff
@@ -44,6 +45,7 @@ fn add_routes(edit router: http.Router<Text>) {
   incidents.add_routes(edit router)
   intake.add_routes(edit router)
   layout.add_routes(edit router)
+  refusals.add_routes(edit router)
   reports.add_routes(edit router)
   rollbacks.add_routes(edit router)
   staff.add_routes(edit router)

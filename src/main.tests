@@ -48,6 +48,7 @@ fn set_up_fleet(name: Str) -> Customer {
   device = new_device(member, "{name}-device")
   set_baseline(member, "radio", "2")
   for version in ["3", "2"] { _ = report(device, "radio", version) }
+  _ = boot(device, [("radio", "3"), ("main", "1.0-rc1")])
   _ = new_device(member, "{name}-spare")
   _ = member.post("/devices/{name}-spare/key", "", :form)
   _ = member.post("/devices/{name}-spare/revoke", "", :form)
@@ -78,10 +79,10 @@ test "no sequence of requests breaks a rule" (seed: request_search.Seed) {
 
 // ## What outsiders can tell
 
-type Secret = enrolled | rolled_back
+type Secret = enrolled | rolled_back | refused
 
 // This compares every route's reply, refusals included, with and without the secret.
-test "a guest or another device can't tell that a device exists, or that it rolled back" {
+test "a guest or another device can't tell that a device exists, or what it reported" {
   set_time_limit(5m)
   secret = each(Secret.all)
   two_worlds.run(with_server, worlds => {
@@ -92,6 +93,7 @@ test "a guest or another device can't tell that a device exists, or that it roll
     _ = worlds.secretly(owner: admin, outsiders, () => match secret {
       :enrolled => as_script(admin).post("/devices", "id=hidden", :form)
       :rolled_back => report(device, "radio", "4")
+      :refused => boot(device, [("radio", "5"), ("main", "1.0-rc1")])
     })
 
     _ = report(other, "radio", "3")

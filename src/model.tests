@@ -292,11 +292,22 @@ fn Refused.shown(self) -> Text {
   "{name} = {value} {@reason}"
 }
 
-// Each device's page has its latest boot with a refused entry, whatever it has sent since.
+// Staff see each device's latest boot with a refused entry, whatever it has sent since.
 fn Model.check_refusals(self, staff: TestClient) {
+  var kept = List<RefusedBoot>()
+  for boot in reverse @refused_boots {
+    if not kept.any(later => later.unit == boot.unit) { kept.push(boot) }
+  }
+
+  expect staff.get("/").contains("<a href=\"/refusals\">Devices with refused entries: {kept.size}<")
+  expect listed(staff, "/refusals").map<Text>(row => row.split('|').list()[..2].join("|"))
+    == kept.map<Text>(boot => "{hour_of(boot.at)}|{boot.unit.name}")
+  expect refused_entries(staff.get("/refusals"))
+    == kept.flat_map(boot => boot.entries.map(entry => entry.shown()))
+
   for unit in Unit.all {
     page = staff.get("/devices/{unit.name}")
-    latest = @refused_boots.last_where(boot => boot.unit == unit)
+    latest = kept.first_where(boot => boot.unit == unit)
     expect refused_entries(page)
       == (latest.map(boot => boot.entries.map(entry => entry.shown())) else [])
     if latest is some(boot) {

@@ -1,5 +1,5 @@
 import tasks
-import server/scenarios { power_loss, start }
+import server/scenarios { TestClient, anonymous, power_loss, start }
 import ./scenes { boot, log_in, new_device, refused_entries, report, with_server }
 
 with scenarios
@@ -83,5 +83,70 @@ test "boots with refused entries count toward the limit, and one that's refused 
     expect report(admin, "radio", "y").status() == 401
     expect device.post("/api/reports", `{"versions":{"radio":"y","radio":"z"}}`).status() == 400
     expect refused_entries(admin.get("/devices/d1")) == ["radio = x bad_version"]
+  })
+}
+
+// The devices on all of the list's pages.
+fn refused_devices(staff: TestClient) -> List<Text> {
+  scenes.all_rows(staff, "/refusals").map<Text>(row => row.split('|').list()[1])
+}
+
+test "the list has each device's latest refusals, newest first, and is for staff alone" {
+  with_server(() => {
+    admin = log_in("admin")
+    first = new_device(admin, "SN-1")
+    _ = boot(first, [("radio", "2.10"), ("main-image", "7")])
+    expect admin.get("/refusals").contains("No entries have been refused.")
+    _ = boot(first, [("radio", "2.9"), ("main-image", "1.0-rc1")])
+    expect admin.get("/").contains(`<a href="/refusals">Devices with refused entries: 1</a>`)
+
+    // A later boot's refusals replace those, and its retry saves no more reports.
+    body = `{"versions":{"Radio":3,"main-image":"8","boot-loader":null},"serial":"x"}`
+    replies =
+      List.filled_by(2, _ => first.with_header("idempotency-key", "b2").post("/api/reports", body))
+    expect replies.all(reply => reply.status() == 201 and reply.body == replies[0].body)
+    expect replies[0].int_at("reports.size") == 1 and replies[0].text_at("reports.0.floor") == "8"
+    expect replies[0].json_at("refused")
+      == `[{"component":"Radio","reason":"bad_name"},{"component":"boot-loader","reason":"bad_version"}]`
+    expect admin.get("/components/boot-loader").status() == 404
+    expect scenes.listed_reports(admin, "/devices/SN-1/reports").size == 4
+    expect refused_entries(admin.get("/refusals"))
+      == ["Radio = 3 bad_name", "boot-loader = null bad_version"]
+
+    second = new_device(admin, "SN-2")
+    expect report(second, "<b>x</b>", "1").status() == 400
+    expect scenes.listed_reports(admin, "/devices/SN-2/reports").is_empty()
+    expect refused_devices(admin) == ["SN-2", "SN-1"]
+    page = admin.get("/refusals")
+    expect refused_entries(page)[0] == "<b>x</b> = 1 bad_name" and not page.body.contains("<b>")
+
+    clean = report(second, "radio", "1")
+    expect clean.status() == 201 and not clean.contains("refused")
+    start([])
+    expect admin.get("/refusals").body == page.body
+    for outsider in [anonymous(), second] {
+      expect outsider.get("/refusals").header("location") == "/login"
+    }
+
+    expect scenes.is_flagged(boot(first, [("radio", "2.9"), ("main-image", "a".repeat(100))]))
+    expect refused_devices(admin) == ["SN-1", "SN-2"]
+    expect refused_entries(admin.get("/refusals"))[0] == "main-image = {"a".repeat(64)} bad_version"
+    expect scenes.exported(admin).size == 2
+
+    paths = ["/", "/refusals", "/reports", "/devices/SN-1"]
+    pages = paths.map<Text>(path => admin.get(path).body)
+    expect first.post("/api/reports", "not JSON").status() == 400
+    expect paths.map<Text>(path => admin.get(path).body) == pages
+  })
+}
+
+test "a long list of refusals is paged" {
+  with_server(() => {
+    admin = log_in("admin")
+    ids = List.filled_by(51, n => "d{n}")
+    for id in ids { _ = report(new_device(admin, id), "radio", "x") }
+    expect scenes.rows_of(admin.get("/refusals")).size == 50
+    expect refused_devices(admin) == ids.reversed()
+    expect admin.get("/").contains("refused entries: 51<")
   })
 }

@@ -117,6 +117,16 @@ pub fn RefusedEntry.new(name: Str, value: Str, reason: Reason) -> RefusedEntry {
 // `id` gives the order of arrival, whatever the clock does.
 pub data RefusedBoot { id: Text, received_at: Moment, entries: List<RefusedEntry> }
 
+pub data RefusalIndexes { arrival: store.Index<Text> }
+
+pub RefusalIndexes is store.Indexes<Text, RefusedBoot> {
+  fn add_keys(edit self, _device: Text, boot: RefusedBoot) {
+    claim gains(old @arrival, @arrival, boot.id, true)
+
+    @arrival.add(boot.id)
+  }
+}
+
 pub type State {
   pub devices: store.Table<Text, Device> = store.Table(),
   pub components: store.Table<Text, Component> = store.Table(),
@@ -129,7 +139,8 @@ pub type State {
   pub readonly reports: store.Table<Text, Report, store.OnDisk, ReportIndexes> = store.Table(),
 
   // Each device's latest boot that had a refused entry.
-  pub readonly refusals: store.Table<Text, RefusedBoot> = store.Table(),
+  pub readonly refusals: store.Table<Text, RefusedBoot, store.InMemory, RefusalIndexes> =
+    store.Table(),
 }
 
 pub State is store.Tables
