@@ -1,7 +1,7 @@
 // Helpers for the tests that run the real server on a simulated network, disk and clock.
 import csv
 import json
-import server/scenarios { Reply, TestClient, anonymous, as_user }
+import server/scenarios { Reply, TestClient, anonymous, as_user, start }
 import ./main
 
 pub fn with_server(scene: fn()) {
@@ -84,10 +84,13 @@ pub fn new_staff(admin: TestClient, name: Str) -> TestClient {
   log_in(name)
 }
 
-// The address of the button that removes a member of staff.
+// Restarts the server with this as ADMIN_NAME.
+pub fn start_with_admin(name: Str) { start(["ADMIN_NAME={name}", "ADMIN_PASSWORD={name}-password"]) }
+
+// The address of the button that removes a member of staff, or "" if they have none.
 pub fn removal_address(admin: TestClient, name: Str) -> Text {
-  after_name = admin.get("/staff").body.cut_text("<td>{name}</td>").1 else ""
-  (after_name.cut_text("action='").1 else "").cut('\'').0
+  row = (admin.get("/staff").body.cut_text("<td>{name}</td>").1 else "").cut_text("</tr>").0
+  (row.cut_text("action='").1 else "").cut('\'').0
 }
 
 // The text of each refused entry on a page, as a browser would show it.

@@ -1,6 +1,7 @@
-import server/scenarios
+import server/scenarios { anonymous }
 import ./scenes {
-  log_in, new_device, new_staff, removal_address, report, set_baseline, with_server,
+  log_in, new_device, new_staff, removal_address, report, set_baseline, start_with_admin,
+  with_server,
 }
 
 with scenarios
@@ -41,5 +42,33 @@ test "an admin's old session can't add a member of staff, who could then get a d
     expect admin.get("/staff").body.contains(`name="current"`)
     expect admin.post("/staff", "{new_member}&current=admin-password", :form).status() == 303
     expect log_in("ann").get("/devices").status() == 200
+  })
+}
+
+test "an admin who is removed loses access for good, and their devices keep reporting" {
+  with_server(() => {
+    admin = log_in("admin")
+    device = new_device(admin, "SN-1")
+    start_with_admin("second")
+    second = log_in("second")
+    (remove_admin, remove_second) =
+      (removal_address(second, "admin"), removal_address(admin, "second"))
+    expect remove_admin != ""
+    scenarios.wait(11m, jumps: 2)
+
+    refusal = second.post(remove_admin, each("", "current=", "current=admin-password"), :form)
+    expect refusal.status() == 403 and refusal.contains("Your password is missing or wrong.")
+    expect admin.get("/devices").status() == 200
+
+    expect second.post(remove_admin, "current=second-password", :form).status() == 303
+    for _ in 0..2 {
+      expect admin.get("/devices").header("location") == "/login"
+      expect anonymous().post("/login", "name=admin&password=admin-password", :form).status() == 401
+      start_with_admin("admin")
+    }
+
+    expect report(device, "radio", "1").status() == 201
+    expect second.post(remove_second, "current=second-password", :form).status() == 403
+    expect second.get("/staff").status() == 200
   })
 }
