@@ -12,8 +12,6 @@
 - **Someone who leaves keeps any device keys that they copied,** and could use one to raise a floor
   for good. Revoking their keys would silence the devices that they enrolled, so it isn't done, and
   no page says who issued a key. Should those devices be listed, so that they can get new keys?
-- **An admin can never be removed,** even by another admin, so one who leaves keeps their access.
-  Should starting with a new `ADMIN_NAME` retire the earlier admins?
 - **Are the boot loader, the radio and the main image the only components?** They're taken as
   examples, so a component exists once a device reports it or staff give it a baseline.
 
@@ -27,11 +25,12 @@
    dashboard and the incident desk's file.
 6. Only a device's own key can report for it, and only staff can see the fleet or set a baseline.
 7. A device's or a component's page shows the version and the time of the latest report.
-8. Issuing a key or adding a member of staff needs the caller's password, unless they logged in
-   during the last ten minutes.
+8. Issuing a key, adding a member of staff or removing an admin needs the caller's password, unless
+   they logged in during the last ten minutes.
 9. Unless its boot is refused whole, a valid version below the device's floor is flagged, whatever
    else the boot holds.
 10. A boot's refused entries reach staff, survive a restart, and never change a floor.
+11. One admin always remains, even if two remove each other at once.
 
 ## Other rules
 - A version is 1 to 16 whole numbers with dots between them, each below 2^64. Leading zeros are
@@ -59,4 +58,7 @@
   is set back.
 - A busy server still saves a report whose device hangs up while it waits.
 - Nobody can sign themselves up. An admin comes from `ADMIN_NAME` and `ADMIN_PASSWORD`, once for each
-  name, and can't be removed on the Staff page.
+  name, so a restart doesn't bring back one who was removed.
+- An admin may remove any other admin, and gets 403 for themselves. The removed admin's sessions end
+  at once, though a dashboard's stream or a download that's already open may run for 30 s more. Staff
+  whom they added stay.

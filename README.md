@@ -22,7 +22,10 @@ a proxy that does TLS, and set `STET_BEHIND_PROXY=https`.
 | `/devices` | Each device's floors and reports. Enroll a device, and replace or revoke its key |
 | `/components` | Each component's devices and reports. Set its baseline |
 | `/reports` | Every report |
-| `/account`, `/staff` | Change your password. An admin adds and removes staff |
+| `/account`, `/staff` | Change your password. An admin adds and removes staff, and removes other admins |
+
+To replace an admin, restart with a new `ADMIN_NAME` and `ADMIN_PASSWORD`, log in as them, and remove
+the old one on the Staff page.
 
 ## Reporting
 

@@ -58,6 +58,9 @@ claim before members.add_account inside http.run_route { members.confirm_caller 
 claim before members.set_role inside http.run_route { members.confirm_caller returned _ }
 claim before members.confirm_caller(_, _, _, _, grace) inside http.run_route { grace <= 10m }
 
+// Nor is it enough to remove an admin, which the library refuses without this permission.
+claim before members.allowed_by_app inside http.run_route { members.confirm_caller returned _ }
+
 // Passwords are changed by `members.new_password`, which asks for the current one.
 claim before members.set_password inside http.run_route { false }
 

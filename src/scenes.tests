@@ -85,7 +85,9 @@ pub fn new_staff(admin: TestClient, name: Str) -> TestClient {
 }
 
 // Restarts the server with this as ADMIN_NAME.
-pub fn start_with_admin(name: Str) { start(["ADMIN_NAME={name}", "ADMIN_PASSWORD={name}-password"]) }
+pub fn start_with_admin(name: Str) {
+  start(["ADMIN_NAME={name}", "ADMIN_PASSWORD={name}-password"])
+}
 
 // The address of the button that removes a member of staff, or "" if they have none.
 pub fn removal_address(admin: TestClient, name: Str) -> Text {

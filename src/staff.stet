@@ -1,4 +1,5 @@
 // The page where an admin adds and removes staff.
+import error
 import markup
 import server/account
 import server/http { Request, Response }
@@ -10,14 +11,20 @@ import ./state { database }
 
 pub fn add_routes(edit router: http.Router<Text>) {
   router.read("GET /staff", list)
-  router.write("POST /staff/:id/remove", remove)
   router.with(members.slow, group => { group.write("POST /staff", add) })
+
+  // This may check a password too. The rest of `members.slow` would drop a removal whose caller
+  // hangs up.
+  router.with(http.Options { time_limit: members.slow.time_limit }, group => {
+    group.write("POST /staff/:id/remove", remove)
+  })
 }
 
-fn list(_: Admin, paging: Paging) -> Response {
+fn list(admin: Admin, paging: Paging) -> Response {
   everyone = database.members().list(paging.from, layout.page_size)
+  rows = everyone.items.map(member => row(member, admin.staff.id))
   content: Html = """
-    {layout.listing(["Name", "Role", ""], everyone.items.map(row), "No staff.")}
+    {layout.listing(["Name", "Role", ""], rows, "No staff.")}
     {layout.next_link(everyone.next)}
     <h2>Add a member of staff</h2>
     <form method="post" action="/staff">
@@ -31,14 +38,16 @@ fn list(_: Admin, paging: Paging) -> Response {
   layout.staff_page("Staff", content)
 }
 
-fn row(member: Member) -> Html {
-  if member.role >= access.admin_role {
-    return "<tr><td>{member.name}</td><td>Admin</td><td></td></tr>"
+fn row(member: Member, viewer_id: Str) -> Html {
+  is_admin = member.role >= access.admin_role
+  password: Html = if is_admin { layout.own_password_field("current") } else { "" }
+  button: Html = if member.id == viewer_id {
+    ""
+  } else {
+    "<form method='post' action='/staff/{member.id}/remove'>{password}<button>Remove</button></form>"
   }
 
-  button: Html =
-    "<form method='post' action='/staff/{member.id}/remove'><button>Remove</button></form>"
-  "<tr><td>{member.name}</td><td>Staff</td><td>{button}</td></tr>"
+  "<tr><td>{member.name}</td><td>{if is_admin { "Admin" } else { "Staff" }}</td><td>{button}</td></tr>"
 }
 
 // `current` is the admin's own password.
@@ -56,8 +65,26 @@ fn add(admin: Admin, request: Request, form: NewMember) -> Response {
 }
 
 fn remove(admin: Admin, request: Request, id: Str) -> Response {
+  if database.members().get(id) is some(member) and member.role >= access.admin_role {
+    return remove_admin(admin, request, id)
+  }
+
   database.write(request, admin.staff, (_, tx) => {
     members.remove_account(edit tx, id, members.as_staff(admin.staff), database)
+    http.redirect("/staff")
+  })
+}
+
+fn remove_admin(admin: Admin, request: Request, id: Str) -> Response {
+  if id == admin.staff.id { fail error.forbidden("You can't remove yourself.") }
+
+  caller = http.caller_of_staff(admin.staff)
+  current = account.password_if_sent(request, "current")
+  members.confirm_caller(request, caller, current, database, access.password_grace)
+
+  // A write checks its caller again, so if two admins remove each other, the later one gets 401.
+  database.write(request, admin.staff, (_, tx) => {
+    members.remove_account(edit tx, id, members.allowed_by_app(), database)
     http.redirect("/staff")
   })
 }

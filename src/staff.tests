@@ -1,3 +1,4 @@
+import tasks
 import server/scenarios { anonymous }
 import ./scenes {
   log_in, new_device, new_staff, removal_address, report, set_baseline, start_with_admin,
@@ -70,5 +71,47 @@ test "an admin who is removed loses access for good, and their devices keep repo
     expect report(device, "radio", "1").status() == 201
     expect second.post(remove_second, "current=second-password", :form).status() == 403
     expect second.get("/staff").status() == 200
+  })
+}
+
+test "whatever fails, one admin remains when two remove each other at once" {
+  set_time_limit(120s)
+  with_server(() => {
+    start_with_admin("second")
+    names = ["admin", "second"]
+    admins = names.map(name => log_in(name))
+    addresses = [removal_address(admins[0], "second"), removal_address(admins[1], "admin")]
+    if each(false, true) { scenarios.wait(11m, jumps: 2) }
+    replies = simulate(() => {
+      tasks.map_index(2, i => admins[i].post(addresses[i], "current={names[i]}-password", :form))
+    })
+
+    is_admin = admins.map(admin => admin.get("/staff").status() == 200)
+    expect is_admin.has(true)
+    for i, reply in replies {
+      if reply.end is :status(303) { expect is_admin[i] and not is_admin[1 - i] }
+    }
+  })
+}
+
+test "a removed admin's open dashboard is cut off" {
+  with_server(() => {
+    start_with_admin("second")
+    (admin, second) = (log_in("admin"), log_in("second"))
+    live = admin.stream("/rollbacks/live")
+    expect second.post(removal_address(second, "admin"), "", :form).status() == 303
+    expect admin.get("/").header("location") == "/login"
+    expect live.wait_for_close(31s) is not none
+  })
+}
+
+test "removing ordinary staff reads no password, and can be retried" {
+  with_server(() => {
+    admin = log_in("admin").with_header("idempotency-key", "k")
+    _ = new_staff(log_in("admin"), "ann")
+    address = removal_address(admin, "ann")
+    scenarios.wait(11m, jumps: 2)
+    body = each("", "not a form: %")
+    for _ in 0..2 { expect admin.post(address, body, :text).status() == 303 }
   })
 }

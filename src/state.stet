@@ -378,6 +378,12 @@ pub State is saved_state.Stored {
 
     tx.guard_rule("only a device's own key reports for it", sent_by_own_key)
 
+    // Only an admin removes one, so this leaves at least one, however their requests overlap.
+    admin_stays = tx.role < access.admin_role
+      or (tx.members.get(tx.user_id) is some(member) and member.role >= access.admin_role)
+
+    tx.guard_rule("an admin is still one after their own change", admin_stays)
+
     within_quota = standings.all_changes(before.standings, ((device, _), _, _) => {
       standings.count_under(device) <= max_components_per_device
     })

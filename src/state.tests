@@ -163,3 +163,10 @@ test "a device has at most 64 components" {
 
   expect if added == 63 { rule == "" } else { rule.contains("at most 64") }
 }
+
+test "an admin is still one after their own change" {
+  // This one has no members.
+  var tx = saved_state.fake_tx("admin", Moment.epoch(), access.admin_role)
+  saved_state.run_rules(State {}, State {}, edit tx)
+  expect tx.broken_rule is some(rule) and "{rule}".contains("still one")
+}
