@@ -100,14 +100,19 @@ The proofs take Stet's storage and server libraries on trust. The numbers are th
 | 5 | Saving a boot stores each version that it's given, with the server's time. No route can change a report, or remove a report, a device or a component. A report is put in the index that the dashboard and the CSV read exactly when it's flagged. Its id comes from the store, which promises that later ids sort last | That they really do sort last after the clock is set back. Reading the index, and all that the dashboard, its stream and the CSV show. That a busy server saves a report whose device has hung up |
 | 6 | Every route needs a member of staff, except logging in, the stylesheet, the script, the health check and `POST /api/reports`, which needs a credential | Who is signed in, and as what. That the credential has to be a device's key. That no reply tells a guest or another device that a device exists or has rolled back |
 | 7 | What's stored for a device's component has the version and the time of its latest report | What the pages show of that, and their counts |
-| 8 | No route makes a key or an account, or gives a role, until the library has confirmed a password or a login in the last ten minutes | That it's the caller's own, and that the right password is accepted |
+| 8 | No route makes a key or an account, gives a role, or gets the permission that removing an admin takes, until the library has confirmed a password or a login in the last ten minutes | That it's the caller's own, and that the right password is accepted |
+| 9 | Whatever a boot's other entries are, a valid one that's below its floor is saved as a new report and flagged, unless it repeats the component's latest report under the same idempotency key | Reading the entries from the body, and which bodies are refused whole |
+| 10 | Each entry either ends up as its component's latest version, or has its name and value kept as refused. Each one that the reply calls refused is kept, and moves no floor. A boot with no refusals leaves the earlier ones, and no route can remove or empty them. They have the server's time, and are put in the index that `/refusals` reads | Which reason an entry gets, that a valid new component is accepted if there's room, and the reply's status. That refusals are saved along with a 400 or a 409, and survive a restart. All that the pages show |
 
 **Checked on every write, and tested, but not proved:** only a device's own key reports for it, only
-staff change a baseline, and a device has at most 64 components.
+staff change a baseline, a device has at most 64 components, and an admin is still one after their
+own change. That last check is how rule 11 holds, since only an admin can remove one. Tests cover who
+may remove whom, and two admins removing each other at once.
 
 **The dashboard's script is never run by a test.** src/live.tests checks that the addresses, the
 element ids and the event's name in it match the server's, and takes its steps for it. Its own logic,
 such as reconnecting, isn't checked.
 
 src/model.tests compares the replies, the fleet's pages and the CSV with a plain list of what was
-reported, through power losses and changes of the clock.
+reported or refused, through power losses and changes of the clock. src/staff_model.tests does the
+same for who can get in.

@@ -35,6 +35,28 @@ pub data Refusal is Json { component: Text, reason: Reason }
 pub data Screened { accepted: Map<ComponentName, Version>, refused: List<Refusal> }
 
 pub fn screen(state: State, device: Str, entries: Entries) -> Screened {
+  // Only valid entries are accepted, and one for a component that the device has always is.
+  claim every name, version in result.accepted {
+    entries.get(name) is some(value) and value.version() == version
+  }
+
+  claim every name, value in entries {
+    if ComponentName.of(name) is some(component)
+        and value.version() is some(version)
+        and state.standings.row((device, name)) is not none {
+      result.accepted.get(component) == version
+    }
+  }
+
+  // Each entry is accepted or refused, and never both.
+  claim every name, _ in entries {
+    result.accepted.has(name) or any refusal in result.refused { refusal.component == name }
+  }
+
+  claim every refusal in result.refused {
+    entries.has(refusal.component) and not result.accepted.has(refusal.component)
+  }
+
   added = entries.count((name, value) => {
     ComponentName.of(name) is not none
       and value.version() is not none
@@ -44,6 +66,13 @@ pub fn screen(state: State, device: Str, entries: Entries) -> Screened {
   has_room = state.standings.count_under(device) + added <= max_components_per_device
   var accepted = Map<ComponentName, Version>(), refused = List<Refusal>()
   for name, value in entries {
+    invariant every done, _ in accepted { not _rest.has(done) }
+    invariant every refusal in refused {
+      entries.has(refusal.component)
+        and not _rest.has(refusal.component)
+        and not accepted.has(refusal.component)
+    }
+
     reason: Reason = match (ComponentName.of(name), value.version()) {
       (none, _) => :bad_name
       (_, none) => :bad_version

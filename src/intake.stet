@@ -9,7 +9,7 @@ import server/verbs { Verbs }
 import ./access { DeviceCaller }
 import ./entries { Entries, Refusal, Value }
 import ./names { ComponentName }
-import ./state { database, RefusedEntry, Report, RetryKey, State }
+import ./state { database, RefusedBoot, RefusedEntry, Report, RetryKey, Standing, State }
 import ./versions { is_lower, Version }
 import ./judging
 
@@ -88,6 +88,36 @@ fn answer_entries(
   sent: Entries,
   retry_key: RetryKey?,
 ) -> Receipt {
+  // Whatever else the boot holds, a version below its floor is flagged, unless it's a retry of the
+  // device's latest report.
+  claim every name, value in sent {
+    if ComponentName.of(name) is not none
+        and value.version() is some(version)
+        and (old state).standings.row((device, name)) is some(was)
+        and is_lower(version, was.floor) {
+      repeats(was, version, retry_key)
+        or is_newly_flagged(old state, state, result.reports, name, version)
+    }
+  }
+
+  // No entry goes unseen: it becomes the component's latest report, or it's kept as refused.
+  claim every name, value in sent {
+    (value.version() is some(version) and state.standings.row((device, name))?.version == version)
+      or is_kept(state.refusals.row(device), name, value)
+  }
+
+  // A refused entry is kept and moves no floor, and a boot with none clears nothing.
+  claim if result.refused is some(refused) {
+    every refusal in refused {
+      sent.get(refusal.component) is some(value)
+        and is_kept(state.refusals.row(device), refusal.component, value)
+        and state.standings.row((device, refusal.component))
+          == (old state).standings.row((device, refusal.component))
+    }
+  } else {
+    state.refusals.row(device) == (old state).refusals.row(device)
+  }
+
   entries.Screened { accepted, refused } = entries.screen(state, device, sent)
   var receipt = answer_boot(edit state, edit tx, device, accepted, retry_key)
   if refused.is_empty() { return receipt }
@@ -98,6 +128,34 @@ fn answer_entries(
 
   receipt.refused = refused
   receipt
+}
+
+spec fn repeats(latest: Standing, version: Version, retry_key: RetryKey?) -> Bool {
+  retry_key is not none and latest.retry_key == retry_key and latest.version == version
+}
+
+// Whether a new report of this version was saved as a rollback, and the device is told so.
+spec fn is_newly_flagged(
+  before: State,
+  after: State,
+  reports: [Verdict],
+  component: Text,
+  version: Version,
+) -> Bool {
+  any told in reports {
+    told.component == component
+      and told.version == version
+      and told.rollback
+      and before.reports.row(told.id) is none
+      and after.reports.row(told.id) is some(report)
+      and told == verdict(told.id, report)
+  }
+}
+
+spec fn is_kept(latest: RefusedBoot?, name: Text, value: Value) -> Bool {
+  latest is some(boot) and any entry in boot.entries {
+    entry.name == name.first_chars(64) and entry.value == value.written().first_chars(64)
+  }
 }
 
 fn answer_boot(
@@ -111,6 +169,19 @@ fn answer_boot(
   claim result.device == device and result.reports.size == versions.size
   claim every name, version in versions {
     any told in result.reports { tells_latest(state, device, name, version, told) }
+  }
+
+  claim every name, version in versions {
+    if (old state).standings.row((device, name)) is some(was) and is_lower(version, was.floor) {
+      repeats(was, version, retry_key)
+        or is_newly_flagged(old state, state, result.reports, name, version)
+    }
+  }
+
+  claim every name: Text {
+    if not versions.has(name) {
+      state.standings.row((device, name)) == (old state).standings.row((device, name))
+    }
   }
 
   if retry_key is some(key)
@@ -146,6 +217,12 @@ fn first_receipt(
   versions: Map<ComponentName, Version>,
   key: RetryKey,
 ) -> Receipt? {
+  claim if result is not none {
+    every name, version in versions {
+      state.standings.row((device, name)) is some(latest) and repeats(latest, version, key)
+    }
+  }
+
   var reports = List<Verdict>()
   for component, version in versions {
     latest = try state.standings.get((device, component))

@@ -175,11 +175,19 @@ pub fn State.record_boot(
   }
 
   // Each is judged by the floor and the baseline that this boot found.
-  claim every (_, report) in result {
-    report.floor == (old self).standings.row((device, report.component))?.floor
+  claim every (id, report) in result {
+    (old self).reports.row(id) is none
+      and report.floor == (old self).standings.row((device, report.component))?.floor
       and report.baseline == (old self).baseline(report.component)
       and @standings.row((device, report.component))?.floor
         == judging.floor_after(report.version, report.floor)
+  }
+
+  // The device's other components are left alone.
+  claim every name: Text {
+    if not versions.has(name) {
+      @standings.row((device, name)) == (old self).standings.row((device, name))
+    }
   }
 
   spec before = self
