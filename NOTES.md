@@ -39,7 +39,7 @@
   flagged, even if the one before it was the same.
 - A boot's accepted entries and its refusals are saved together or not at all.
 - The reply has a refused name in full. Staff see a refused string without its quotes, and any other
-  value as JSON.
+  value as JSON. Control characters and direction marks are shown as escapes, such as `\u0000`.
 - Half of a surrogate pair in a boot is read as U+FFFD, so two names that differ only there repeat.
 - A device's id is 1 to 64 letters, digits or any of `-_.:`, and starts with a letter or a digit.
   Case matters. A component's name is the same, but can't have capitals.

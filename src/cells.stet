@@ -74,8 +74,18 @@ pub fn report_row(report: Report) -> Html {
 
 pub fn refused_entries(boot: RefusedBoot) -> Html {
   items = boot.entries.map<Html>(entry => {
-    "<li><code>{entry.name}</code> = <code>{entry.value}</code> <span class='warning'>{entry.reason.name}</span></li>"
+    "<li><code>{visible(entry.name)}</code> = <code>{visible(entry.value)}</code> <span class='warning'>{entry.reason.name}</span></li>"
   })
 
   "<ul class='refused'>{items}</ul>"
+}
+
+// A browser would drop a NUL, so that "2.9" seemed to be refused, and would obey a direction mark.
+fn visible(sent: Str) -> Text {
+  var shown = ""
+  for c in sent.chars {
+    if c.is_unsafe_to_print() { shown.add("\\u{Int(c).hex(4)}") } else { shown.push_char(c) }
+  }
+
+  shown
 }

@@ -24,6 +24,15 @@ test "a device's page shows what was refused, even if nothing was accepted" {
   })
 }
 
+test "characters that a browser would hide or obey are spelled out" {
+  with_server(() => {
+    admin = log_in("admin")
+    _ = boot(new_device(admin, "d1"), [("radio", "2.9\u{0}"), ("\u{202e}niam", "1\n")])
+    expect refused_entries(admin.get("/refusals"))
+      == [`radio = 2.9\u0000 bad_version`, `\u202eniam = 1\u000a bad_name`]
+  })
+}
+
 test "a retry's refusals are kept, even if they differ from its first try's" {
   with_server(() => {
     admin = log_in("admin")

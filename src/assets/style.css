@@ -34,7 +34,6 @@ th { color: var(--quiet); font-weight: 500; }
 output { padding: 0.5rem; border: 1px solid var(--line); font-family: monospace; user-select: all; }
 
 .refused { margin: 0; padding: 0; list-style: none; }
-/* A device chose this text, so its direction marks mustn't reorder what's around it. */
 .refused code { display: inline-block; padding: 0 0.3rem; background: var(--line); white-space: pre-wrap; overflow-wrap: anywhere; }
 
 .new { animation: arrive 4s; }
