@@ -31,6 +31,7 @@ largest_boot() {
   printf '{"versions":{%s}}' "$(printf "\"%064d\":\"$version\"\n" $(seq 64) | paste -sd, -)"
 }
 
+enroll() { key=$(call -b cookies "$URL/devices" -H 'Accept: application/json' -d "id=$1" | sed 's/.*"key":"\([^"]*\)".*/\1/'); }
 boot() { call "$URL/api/reports" -H "Authorization: Bearer $key" -H 'Content-Type: application/json' -d "@$1"; }
 
 largest_boot 5 > newer
@@ -39,7 +40,7 @@ largest_boot 4 > older
 start
 call -c cookies "$URL/login" -d "name=$ADMIN_NAME&password=$ADMIN_PASSWORD"
 device=$(printf '%064d' 1)
-key=$(call -b cookies "$URL/devices" -H 'Accept: application/json' -d "id=$device" | sed 's/.*"key":"\([^"]*\)".*/\1/')
+enroll "$device"
 boot newer > receipt
 ! grep -q '"rollback":true' receipt || fail "a first report was flagged"
 
@@ -61,6 +62,24 @@ for path in / /reports "/devices/$device" "/devices/$device/reports" "/component
   call -b cookies "$URL$path" > page
   grep -q '>Rollback</td>' page || fail "$path shows no rollback"
 done
+
+# One value may fill the body, and be nested all the way.
+{ printf '{"versions":{"%064d":"1","deep":' 1; printf '[%.0s' $(seq 32700); printf ']%.0s' $(seq 32700); printf '}}'; } > deep
+boot deep > receipt
+grep -q '"rollback":true' receipt || fail "a deep value hid a rollback"
+
+# More than a page of devices, each with 63 refused entries that fill a body and have to be escaped.
+long=$(printf '&%.0s' $(seq 510))
+printf '{"versions":{"radio":"1",%s}}' "$(printf "\"$long%d\":\"$long\"\n" $(seq 63) | paste -sd, -)" > odd
+for n in $(seq 51); do
+  enroll "odd-$n"
+  boot odd > receipt
+done
+
+count() { call -b cookies "$URL$1" | grep -o "$2" | wc -l; }
+[ "$(count /refusals '<li>')" -eq 3150 ] || fail "the first page of refusals is incomplete"
+[ "$(count /devices/odd-1 '<li>')" -eq 63 ] || fail "a device's refusals are incomplete"
+[ "$(count / 'refused entries: 52<')" -eq 1 ] || fail "the dashboard miscounts the refusals"
 
 kill $server
 wait $server || fail "the server didn't stop cleanly"
