@@ -1,19 +1,7 @@
 # Notes
 
 ## Open questions about the spec
-- **A floor that's too high can't be corrected.** The spec says that a floor never decreases, so
-  there's no reset. If a device reports 999 by mistake, or its key is stolen, each honest report of
-  that component is flagged from then on. The only way out is to enroll the device under a new id.
-  Should an admin be able to retire a floor?
-- **A report that arrives late looks like a rollback.** Reports are judged in the order that they
-  arrive, since a device's own clock can't be trusted. A device has to give up on one boot's report
-  before it sends the next boot's. An `Idempotency-Key` doesn't change that, since a rollback can
-  bring back an old one.
-- **Someone who leaves keeps any device keys that they copied,** and could use one to raise a floor
-  for good. Revoking their keys would silence the devices that they enrolled, so it isn't done, and
-  no page says who issued a key. Should those devices be listed, so that they can get new keys?
-- **Are the boot loader, the radio and the main image the only components?** They're taken as
-  examples, so a component exists once a device reports it or staff give it a baseline.
+None.
 
 ## Rules that must always hold
 1. A device's floor for a component never goes down, and is never forgotten.
@@ -35,6 +23,12 @@
 ## Other rules
 - A version is 1 to 16 whole numbers with dots between them, each below 2^64. Leading zeros are
   dropped. Anything else is refused, including a JSON number, since that can't tell 2.10 from 2.1.
+- A floor is never reset or retired. If a device reports 999 by mistake, each honest report of that
+  component is flagged from then on, unless the device is enrolled under a new id.
+- Reports are judged in the order that they arrive, so one that comes after a later, higher boot's is
+  flagged. README.md's rule for retries makes no exception for that.
+- Any valid component name is accepted. A component exists once a report of it is accepted, or staff
+  give it a baseline.
 - A device's first report of a component is never a rollback. Every report below the floor is
   flagged, even if the one before it was the same.
 - A boot's accepted entries and its refusals are saved together or not at all.
@@ -44,7 +38,7 @@
 - A device's id is 1 to 64 letters, digits or any of `-_.:`, and starts with a letter or a digit.
   Case matters. A component's name is the same, but can't have capitals.
 - Devices, components and reports are never removed. A device has at most one key, and keeps its
-  floors when that's replaced or revoked. A key outlasts the member of staff who issued it.
+  floors when that's replaced or revoked. A key outlasts whoever issued it, staff or admin.
 - A baseline may be raised, lowered or cleared. With none, a report neither meets it nor misses it,
   and `meets_baseline` is null.
 - Lists of reports and the CSV show the floor and the baseline as they were when each report arrived.

@@ -35,7 +35,10 @@ A device gets its key when it's enrolled, on the Devices page or by a script:
     KEY=$(curl -s -b cookies 127.0.0.1:8080/devices -d id=SN-1 -H 'Accept: application/json' | cut -d'"' -f8)
     curl -b cookies 127.0.0.1:8080/baselines -d 'component=radio&baseline=2.5'
 
-It sends its versions, as strings, after each boot:
+The key outlasts whoever issued it, and others may have copied it too. Removing a person doesn't shut
+a copy out. Only replacing or revoking the key does, on the device's page.
+
+A device sends its versions, as strings, after each boot:
 
     curl 127.0.0.1:8080/api/reports -H "Authorization: Bearer $KEY" \
       --json '{"versions": {"boot-loader": "1.4", "radio": "2.10", "main-image": "7"}}'
