@@ -19,6 +19,9 @@ None.
    else the boot holds.
 10. A boot's refused entries reach staff, survive a restart, and never change a floor.
 11. One admin always remains, even if two remove each other at once.
+12. An incident stays new until someone who has seen its latest alarm acknowledges or closes it.
+13. Every flagged report is in exactly one incident, and a closed incident never changes.
+14. Nothing that staff do to an incident changes a floor or a report.
 
 ## Other rules
 - A version is 1 to 16 whole numbers with dots between them, each below 2^64. Leading zeros are
@@ -37,17 +40,28 @@ None.
 - Half of a surrogate pair in a boot is read as U+FFFD, so two names that differ only there repeat.
 - A device's id is 1 to 64 letters, digits or any of `-_.:`, and starts with a letter or a digit.
   Case matters. A component's name is the same, but can't have capitals.
-- Devices, components and reports are never removed. A device has at most one key, and keeps its
-  floors when that's replaced or revoked. A key outlasts whoever issued it, staff or admin.
+- Devices, components, reports, incidents and their actions are never removed. A device has at most
+  one key, and keeps its floors when that's replaced or revoked. A key outlasts whoever issued it,
+  staff or admin.
 - A baseline may be raised, lowered or cleared. With none, a report neither meets it nor misses it,
   and `meets_baseline` is null.
 - Lists of reports and the CSV show the floor and the baseline as they were when each report arrived.
   A device's or a component's page compares the latest report with today's baseline.
 - An open dashboard updates its count of devices with refused entries at the next rollback or reload.
 - "Rolled back now" counts the components or devices whose latest report is a rollback.
-- The CSV is oldest first, and is made for spreadsheets. It starts with a byte-order mark, and has a
-  `'` before a cell that one might change. That's any name or version with a digit, except a plain
-  whole number, so 2.10 is written `'2.10` and SN-1 is written `'SN-1`.
+- An acknowledged incident may be acknowledged again, which makes the caller its handler. An alarm
+  leaves the handler as it was.
+- A note's characters are Unicode code points. It's kept as it was sent, and is blank if it has only
+  white space.
+- A key that was revoked and then replaced no longer counts as revoked, so closing needs a recovery.
+- An incident's page lists its flagged reports newest first, a page at a time, and all of its actions
+  oldest first.
+- A `component` filter that names no component matches nothing. An empty `status` gets 400.
+- An incident that changes while someone pages through the list may be on two pages or on none. One
+  that changes during a download is in the file at most once, as it was before or after.
+- Both CSV files are oldest first, and are made for spreadsheets. Each starts with a byte-order mark,
+  and has a `'` before a cell that one might change. That's any name or version with a digit, except
+  a plain whole number, so 2.10 is written `'2.10` and SN-1 is written `'SN-1`.
 - Times are the server's, in UTC. "Newest" and "oldest" go by the order of arrival, even if its clock
   is set back.
 - A busy server still saves a report whose device hangs up while it waits.
