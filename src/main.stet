@@ -15,7 +15,7 @@ import ./access
 import ./accounts
 import ./components
 import ./devices
-import ./incidents
+import ./downloads
 import ./intake
 import ./layout
 import ./refusals
@@ -42,7 +42,7 @@ fn add_routes(edit router: http.Router<Text>) {
   accounts.add_routes(edit router)
   components.add_routes(edit router)
   devices.add_routes(edit router)
-  incidents.add_routes(edit router)
+  downloads.add_routes(edit router)
   intake.add_routes(edit router)
   layout.add_routes(edit router)
   refusals.add_routes(edit router)
