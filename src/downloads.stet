@@ -18,9 +18,10 @@ table Column     | format: csv.ColumnFormat {
   floor          | :codes
   baseline       | :codes
   meets_baseline | :general
+  incident       | :general
 }
 
-fn cell(column: Column, id: Str, report: Report) -> Text {
+fn cell(column: Column, id: Str, report: Report, incident: Int) -> Text {
   match column {
     :report_id => id
     :received_at => "{report.received_at}"
@@ -34,6 +35,7 @@ fn cell(column: Column, id: Str, report: Report) -> Text {
       some(false) => "no"
       none => ""
     }
+    :incident => "{incident}"
   }
 }
 
@@ -49,20 +51,23 @@ fn download(_: Staff, edit out: http.Stream, request: Request) {
     var last_id = ""
     loop {
       batch = database.read(request, state => {
-        state.reports.all_by(it => it.rollback).after(last_id).limit(batch_size).to_list()
+        flagged = state.reports.all_by(it => it.rollback).after(last_id).limit(batch_size)
+        flagged.to_list().map<(Text, Report, Int)>(((id, report)) => {
+          (id, report, state.desk.filings.get(id) else panic("a rollback is in an incident"))
+        })
       })
 
-      (id, _) = batch.last() else break
+      (id, _, _) = batch.last() else break
       last_id = id
       to.add(lines_for(batch))
     }
   })
 }
 
-fn lines_for(reports: [(Text, Report)]) -> Text {
+fn lines_for(reports: [(Text, Report, Int)]) -> Text {
   var sheet = csv.Writer.for_people(',', Column.all.map(column => column.format))
-  for (id, report) in reports {
-    for column in Column.all { sheet.write_cell(cell(column, id, report)) }
+  for (id, report, incident) in reports {
+    for column in Column.all { sheet.write_cell(cell(column, id, report, incident)) }
     sheet.end_row()
   }
 

@@ -10,7 +10,7 @@ test "with no rollbacks, the file has just its headings" {
     expect file.header("content-type") == "text/csv; charset=utf-8"
     expect file.header("content-disposition").contains("rollbacks.csv")
     expect file.body
-      == "\u{feff}report_id,received_at,device,component,version,floor,baseline,meets_baseline\r\n"
+      == "\u{feff}report_id,received_at,device,component,version,floor,baseline,meets_baseline,incident\r\n"
   })
 }
 
@@ -25,8 +25,22 @@ test "the file has the flagged reports alone, oldest first, with versions that a
 
     rows = exported(admin)
     expect rows[0][0] == first_id and rows[0][1].starts_with("2027-03-01T09:00:")
-    expect rows.map(row => row[2..].join("|"))
-      == ["'d1|radio|'2.9|'2.10||", "'d1|radio|'2.8|'2.10|'2.5|yes", "'d1|radio|1|'2.20|'2.5|no"]
+    expect rows.map(row => row[2..].join("|")) == [
+      "'d1|radio|'2.9|'2.10|||1", "'d1|radio|'2.8|'2.10|'2.5|yes|1", "'d1|radio|1|'2.20|'2.5|no|1",
+    ]
+  })
+}
+
+test "each device's component has its own incident, and a boot's are numbered in the order sent" {
+  with_server(() => {
+    admin = log_in("admin")
+    devices = [new_device(admin, "d1"), new_device(admin, "d2")]
+    for device in devices { _ = scenes.boot(device, [("loader", "5"), ("radio", "5")]) }
+    _ = scenes.boot(devices[1], [("radio", "4"), ("loader", "4")])
+    _ = report(devices[0], "radio", "4")
+    _ = scenes.boot(devices[1], [("loader", "3"), ("radio", "4")])
+    expect exported(admin).map(row => "{row[2]} {row[3]} {row[8]}")
+      == ["'d2 radio 1", "'d2 loader 2", "'d1 radio 3", "'d2 loader 2", "'d2 radio 1"]
   })
 }
 

@@ -111,11 +111,15 @@ fn Sent.hour(self) -> Text { hour_of(@at) }
 data Refused { name: Name, value: Value, reason: Text }
 data RefusedBoot { unit: Unit, entries: List<Refused>, at: Moment }
 
+// An incident is just its flagged reports, oldest first.
+data Case { number: Int, unit: Unit, part: Text, reports: List<Sent> = [] }
+
 data Model {
   boots: List<Boot> = [],
   refused_boots: List<RefusedBoot> = [],
   history: List<Sent> = [],
   baselines: Map<Text, Build?> = Map(),
+  cases: List<Case> = [],
 }
 
 fn Model.baseline(self, part: Str) -> Build? { @baselines.get(part) else none }
@@ -135,6 +139,16 @@ fn Model.floor(self, unit: Unit, part: Str) -> Build? {
 }
 
 fn meets(build: Build, baseline: Build?) -> Bool? { build.rank >= (try baseline).rank }
+
+fn Model.add(edit self, sent: Sent) {
+  @history.push(sent)
+  if not sent.is_flagged { return }
+
+  (unit, part) = (sent.unit, sent.part)
+  at = @cases.find_where(case => case.unit == unit and case.part == part) else @cases.size
+  if at == @cases.size { @cases.push(Case { number: at + 1, unit, part }) }
+  @cases[at].reports.push(sent)
+}
 
 // ## Replies
 
@@ -207,7 +221,7 @@ fn Model.send(edit self, devices: [TestClient], boot: Boot) {
       id = reply.text_at("reports.{index}.id")
       expect not @history.any(earlier => earlier.id == id)
       (floor, baseline) = (@floor(unit, part), @baseline(part))
-      @history.push(Sent { id, unit, part, build, tag, floor, baseline, is_flagged, at })
+      @add(Sent { id, unit, part, build, tag, floor, baseline, is_flagged, at })
     }
 
     sent = @from(unit, part).pop() else panic("it was just sent")
@@ -355,7 +369,8 @@ fn Model.check_file(self, staff: TestClient) {
     }
 
     part = if sent.part is "loader" | "radio" { sent.part } else { "'{sent.part}" }
-    "{sent.id}|{sent.hour()}|'{sent.unit.name}|{part}|{builds}|{answer}"
+    cases = @cases.filter(case => case.reports.has(sent)).map(case => "{case.number}").join(",")
+    "{sent.id}|{sent.hour()}|'{sent.unit.name}|{part}|{builds}|{answer}|{cases}"
   })
 }
 

@@ -2,6 +2,7 @@
 import server/saved_state { Tx }
 import server/store
 import ./access
+import ./desk { Desk }
 import ./entries { Reason }
 import ./judging
 import ./names { ComponentName }
@@ -141,9 +142,13 @@ pub type State {
   // Each device's latest boot that had a refused entry.
   pub readonly refusals: store.Table<Text, RefusedBoot, store.InMemory, RefusalIndexes> =
     store.Table(),
+
+  pub desk: Desk = Desk(),
 }
 
 pub State is store.Tables
+
+pub fn State.new() -> State { State {} }
 
 pub const database = saved_state.Database<State>.new()
 
@@ -261,6 +266,7 @@ fn State.record(
     retry_key,
   })
 
+  @desk.file(id, report)
   (id, report)
 }
 
@@ -285,7 +291,7 @@ pub State is saved_state.Stored {
   // This runs after every change. If a rule is broken, nothing is saved.
   fn rules(before: State, after: State, edit tx: Tx) {
     // A new table won't compile until it's listed here.
-    State { devices, components, standings, reports, refusals } = after
+    State { devices, components, standings, reports, refusals, desk } = after
 
     devices_stay = devices.all_changes(before.devices, (_, _, device) => device is not none)
     kept_devices_stay = tx.keeps_rule("a device is never removed", devices_stay)
@@ -367,6 +373,44 @@ pub State is saved_state.Stored {
     kept_refusals_stay =
       tx.keeps_rule("only new refusals replace a device's refusals", refusals_stay)
     proved require kept_refusals_stay
+
+    filed_on_arrival = reports.all_changes(before.reports, (id, _, row) => {
+      report = row else return true
+      desk.filings.has(id) or not report.is_rollback()
+    })
+
+    kept_filed_on_arrival =
+      tx.keeps_rule("a flagged report is put in an incident as it arrives", filed_on_arrival)
+    proved require kept_filed_on_arrival
+
+    filed_rightly = desk.filings.all_changes(before.desk.filings, (id, old_row, new_row) => {
+      old_row is none
+        and new_row is some(number)
+        and reports.get(id) is some(report)
+        and report.is_rollback()
+        and desk.incidents.get(number) is some(incident)
+        and (incident.device, incident.component) == (report.device, report.component)
+        and before.desk.incidents.get(number)?.status != :closed
+    })
+
+    kept_filed_rightly = tx.keeps_rule(
+      "only a flagged report joins an incident, its own unclosed one, and it stays there",
+      filed_rightly,
+    )
+    proved require kept_filed_rightly
+
+    incidents_stay = desk.incidents.all_changes(before.desk.incidents, (_, old_row, new_row) => {
+      was = old_row else return true
+      was.status is not :closed
+        and new_row is some(now)
+        and (now.device, now.component) == (was.device, was.component)
+    })
+
+    kept_incidents_stay = tx.keeps_rule(
+      "an incident is never removed or moved, and a closed one never changes",
+      incidents_stay,
+    )
+    proved require kept_incidents_stay
 
     set_by_staff = components.all_changes(before.components, (_, old_row, new_row) => {
       old_row?.baseline == new_row?.baseline or tx.role >= access.staff_role
