@@ -2,17 +2,31 @@
 // to edit.
 import server/store
 import ./state { Report }
-import ./triage { Incident }
+import ./triage { Incident, Status }
 
-// `unclosed` is by device and component.
-pub data IncidentIndexes { unclosed: store.Index<(Text, Text)> }
+pub data IncidentIndexes {
+  // By device and component.
+  unclosed: store.Index<(Text, Text)>,
+
+  // By component, urgency and latest alarm. Each is also here under "", for a list of them all.
+  queue: store.Index<(Text, Int, Text)>,
+}
 
 pub IncidentIndexes is store.Indexes<Int, Incident> {
   fn add_keys(edit self, _number: Int, incident: Incident) {
     if incident.status is not :closed {
       @unclosed.add_unique((incident.device, incident.component))
     }
+
+    @queue.add(("", incident.status.urgency, incident.latest_alarm.report_id))
+    @queue.add((incident.component, incident.status.urgency, incident.latest_alarm.report_id))
   }
+}
+
+pub data FilingIndexes { incident: store.Index<Int> }
+
+pub FilingIndexes is store.Indexes<Text, Int> {
+  fn add_keys(edit self, _report_id: Text, number: Int) { @incident.add(number) }
 }
 
 pub type Desk {
@@ -21,12 +35,16 @@ pub type Desk {
     store.Table(),
 
   // The number of each flagged report's incident, by the report's id.
-  pub readonly filings: store.Table<Text, Int, store.OnDisk> = store.Table(),
+  pub readonly filings: store.Table<Text, Int, store.OnDisk, FilingIndexes> = store.Table(),
 }
 
 pub Desk is store.Tables
 
 pub fn Desk.new() -> Desk { Desk {} }
+
+pub fn Desk.count_new(self) -> Int {
+  @incidents.all_by(it => it.queue).under(("", Status.new.urgency)).count()
+}
 
 // Has to be given every report, flagged or not, once and in the order of arrival.
 pub fn Desk.file(edit self, id: Str, report: Report) {

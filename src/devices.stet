@@ -73,12 +73,24 @@ fn show(_: Staff, request: Request, id: DeviceId) -> Response {
     content: Html = """
       {layout.listing(["Component"] + cells.standing_headings, rows, "It hasn't reported yet.")}
       <p><a href="/devices/{id}/reports">All of its reports</a></p>
+      {incidents_section(state, id)}
       {refusals_section(state.refusals.get(id))}
       {key_section(id, device)}
       """
 
     layout.staff_page("Device {id}", content)
   })
+}
+
+fn incidents_section(state: State, id: Str) -> Html {
+  unclosed = state.desk.incidents.all_by(it => it.unclosed).under(id).to_list()
+  if unclosed.is_empty() { return "" }
+
+  links = unclosed.map<Html>(((number, incident)) => {
+    "<p><a href='/incidents/{number}'>Incident {number}</a>: {incident.component}, {incident.status.name}</p>"
+  })
+
+  "<h2>Unclosed incidents</h2>{links}"
 }
 
 fn refusals_section(latest: RefusedBoot?) -> Html {

@@ -45,6 +45,7 @@ pub fn staff_page(title: Str, content: Html) -> Response {
   menu: Html = """
     <nav>
     <a href="/">Rollbacks</a>
+    <a href="/incidents">Incidents</a>
     <a href="/devices">Devices</a>
     <a href="/components">Components</a>
     <a href="/reports">Reports</a>

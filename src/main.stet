@@ -16,6 +16,7 @@ import ./accounts
 import ./components
 import ./devices
 import ./downloads
+import ./incidents
 import ./intake
 import ./layout
 import ./refusals
@@ -43,6 +44,7 @@ fn add_routes(edit router: http.Router<Text>) {
   components.add_routes(edit router)
   devices.add_routes(edit router)
   downloads.add_routes(edit router)
+  incidents.add_routes(edit router)
   intake.add_routes(edit router)
   layout.add_routes(edit router)
   refusals.add_routes(edit router)

@@ -35,6 +35,7 @@ fn dashboard(_: Staff, request: Request, paging: Paging) -> Response {
       <p><a href="/rollbacks.csv">Download them all as CSV</a></p>
       {live}
       <div id="rollbacks">
+      <p><a href="/incidents">New incidents: {state.desk.count_new()}</a></p>
       <p><a href="/refusals">Devices with refused entries: {state.refusals.size()}</a></p>
       {layout.listing(cells.report_headings, rows.items, "No rollbacks have been reported.")}
       {layout.next_link(rows.next)}

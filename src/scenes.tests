@@ -57,13 +57,14 @@ pub fn rows_of(page: Reply) -> List<Text> {
 pub fn has_row(page: Reply, start: Str) -> Bool { rows_of(page).any(row => row.starts_with(start)) }
 
 // The rows of a list, from all of its pages.
-pub fn all_rows(staff: TestClient, path: Str) -> List<Text> {
-  var rows = List<Text>(), query = ""
+pub fn all_rows(staff: TestClient, address: Str) -> List<Text> {
+  var rows = List<Text>(), next: Text = address
   loop {
-    page = staff.get("{path}{query}")
+    page = staff.get(next)
     expect page.status() == 200
     rows.append(rows_of(page))
     query = next_page(page) else return rows
+    next = "{address.cut('?').0}{query}"
   }
 }
 

@@ -26,7 +26,7 @@ a:hover { text-decoration: underline; }
 .quiet { color: var(--quiet); }
 
 label { display: grid; color: var(--quiet); }
-input, button { padding: 0.3rem 0.6rem; font: inherit; }
+input, select, button { padding: 0.3rem 0.6rem; font: inherit; }
 
 table { width: 100%; border-collapse: collapse; font-variant-numeric: tabular-nums; }
 th, td { padding: 0.4rem 0.6rem; border-bottom: 1px solid var(--line); text-align: left; }

@@ -1,0 +1,85 @@
+// The pages about incidents.
+import error
+import markup
+import server/http { Request, Response }
+import server/verbs { Verbs }
+import ./access { Staff }
+import ./cells
+import ./filters { Filter }
+import ./layout { Paging }
+import ./state { database }
+import ./triage { Incident }
+
+pub fn add_routes(edit router: http.Router<Text>) {
+  router.read("GET /incidents", list)
+  router.read("GET /incidents/:number", show)
+}
+
+const headings: List<Text> = [
+  "Incident", "Status", "Device", "Component", "Lowest version", "Floor", "Reports", "First",
+  "Latest", "Recovered",
+]
+
+fn row(number: Int, incident: Incident) -> Html {
+  status: Html = match incident.status {
+    :new => "<td class='bad'>new</td>"
+    :acknowledged => "<td class='warning'>acknowledged</td>"
+    :closed => "<td class='quiet'>closed</td>"
+  }
+
+  facts = Html.join([
+    "<td><a href='/incidents/{number}'>{number}</a></td>",
+    status,
+    cells.device(incident.device),
+    cells.component(incident.component),
+    cells.version(incident.lowest),
+    cells.version(incident.floor),
+    "<td>{incident.report_count}</td>",
+    cells.time(incident.first_at),
+    cells.time(incident.last_at),
+    "<td>{if incident.is_recovered { "yes" } else { "no" }}</td>",
+  ])
+
+  "<tr>{facts}</tr>"
+}
+
+fn list(_: Staff, request: Request, filter: Filter, paging: Paging) -> Response {
+  database.read(request, state => {
+    (least, most) = filter.urgencies()
+    component = filter.exact_component() else ""
+    queue = state.desk.incidents.all_by(it => it.queue)
+    matching = queue.from((component, least)).through((component, most)).reversed()
+    rows = matching.page<Html>(paging.from, layout.page_size, row)
+    next: Html = match rows.next {
+      some(cursor) => "<p><a rel='next' href='?component={component}&amp;status={filter.status}&amp;from={cursor}'>Next page</a></p>"
+      none => ""
+    }
+
+    content: Html = """
+      {filter.form()}
+      {layout.listing(headings, rows.items, "No incidents.")}
+      {next}
+      """
+
+    layout.staff_page("Incidents", content)
+  })
+}
+
+fn show(_: Staff, request: Request, number: Int, paging: Paging) -> Response {
+  database.read(request, state => {
+    incident = error.found(state.desk.incidents.get(number))
+    filed = state.desk.filings.all_with_key(it => it.incident, number).reversed()
+    reports = filed.page<Html>(paging.from, layout.page_size, (id, _) => {
+      cells.report_row(state.reports.get(id) else panic("a report is never removed"))
+    })
+
+    content: Html = """
+      {layout.listing(headings, [row(number, incident)], "")}
+      <h2>Flagged reports</h2>
+      {layout.listing(cells.report_headings, reports.items, "No more reports.")}
+      {layout.next_link(reports.next)}
+      """
+
+    layout.staff_page("Incident {number}", content)
+  })
+}
