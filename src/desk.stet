@@ -2,7 +2,7 @@
 // to edit.
 import server/store
 import ./state { Report }
-import ./triage { Incident, Status }
+import ./triage { Action, Incident, Refusal, Status }
 
 pub data IncidentIndexes {
   // By device and component.
@@ -36,6 +36,9 @@ pub type Desk {
 
   // The number of each flagged report's incident, by the report's id.
   pub readonly filings: store.Table<Text, Int, store.OnDisk, FilingIndexes> = store.Table(),
+
+  // By incident, and then counted from 1.
+  pub readonly actions: store.Table<(Int, Int), Action, store.OnDisk> = store.Table(),
 }
 
 pub Desk is store.Tables
@@ -65,4 +68,17 @@ pub fn Desk.file(edit self, id: Str, report: Report) {
     @incidents.insert(number, Incident(id, report))
     @filings.insert(id, number)
   }
+}
+
+// Returns none if the action was taken.
+pub fn Desk.act(edit self, number: Int, action: Action, is_revoked: Bool) -> Refusal? {
+  var incident = @incidents.get(number) else panic("an incident is never removed")
+  if incident.refusal(action, is_revoked) is some(refusal) { return refusal }
+
+  incident.status = action.verb.outcome
+  incident.handler = action.author
+  incident.action_count += 1
+  @actions.insert((number, incident.action_count), action)
+  @incidents.put(number, incident)
+  none
 }

@@ -1,7 +1,9 @@
 // These tests break each of `State.rules` about incidents on purpose, as state.tests does the rest.
 import server/saved_state { Tx }
+import ./access
 import ./names { ComponentName }
 import ./state { Device, State }
+import ./triage { Verb }
 import ./version_samples { version }
 import ./versions { Version }
 
@@ -11,17 +13,22 @@ fn report(edit state: State, edit tx: Tx, component: ComponentName, reported: St
   state.record_boot(edit tx, "d1", versions, none)[0].0
 }
 
-// Returns the rule that refuses this edit by d1's key, or "" if none does. Its radio and its loader
-// have fallen from 5 to 4. The radio's incident, 1, is closed, and the loader's, 2, is new.
-fn broken_rule(make_edit: fn(edit State, edit Tx)) -> Text {
-  var before = State(), tx = saved_state.fake_tx("key:k1", Moment.epoch())
+fn action(verb: Verb, seen: Int) -> Action {
+  Action { verb, seen, note: "done", author: "ann", at: Moment.epoch() }
+}
+
+// Returns the rule that refuses this edit, or "" if none does. It's made with d1's key and this
+// role. d1's radio and its loader have fallen from 5 to 4. The radio's incident, 1, is closed, and
+// the loader's, 2, is new.
+fn broken_rule(role: Int = access.staff_role, make_edit: fn(edit State, edit Tx)) -> Text {
+  var before = State(), tx = saved_state.fake_tx("key:k1", Moment.epoch(), role)
   before.devices.insert("d1", Device { enrolled_at: tx.now, key_id: "k1" })
   for reported in ["5", "4"] {
     _ = report(edit before, edit tx, "radio", reported)
     _ = report(edit before, edit tx, "loader", reported)
   }
 
-  expect before.desk.incidents.update(1, incident => { incident.status = :closed })
+  expect before.desk.act(1, action(:close, 1), is_revoked: true) is none
   var after = copy before
   make_edit(edit after, edit tx)
   saved_state.run_rules(before, after, edit tx)
@@ -82,4 +89,43 @@ test "an incident is never removed or moved, and a closed one never changes" {
   ]
 
   expect rules.all(rule => rule.contains("a closed one never changes"))
+}
+
+test "only staff act on an incident" {
+  role = each(0, access.staff_role)
+  verb = each(Verb.all)
+  rule = broken_rule(role, (state, _) => { _ = state.desk.act(2, action(verb, 1), true) })
+  expect if role == 0 { rule.contains("only staff") } else { rule == "" }
+}
+
+test "an action is on an unclosed incident, and never changes" {
+  key = each((1, 1), (1, 2), (3, 1))
+  rules = [
+    broken_rule((state, _) => state.desk.actions.put(key, action(:acknowledge, 1))),
+    broken_rule((state, _) => state.desk.actions.remove((1, 1))),
+  ]
+
+  expect rules.all(rule => rule.contains("an action is on an unclosed incident"))
+}
+
+test "an incident is new until someone who has seen its latest alarm acts on it" {
+  taken = each<Action?>(none, action(:acknowledge, 0), action(:acknowledge, 2), action(:close, 1))
+  rule = broken_rule((state, _) => {
+    if taken is some(row) { state.desk.actions.put((2, 1), row) }
+    _ = state.desk.incidents.update(2, incident => {
+      incident.status = :acknowledged
+      incident.action_count = 1
+    })
+  })
+
+  expect rule.contains("seen its latest alarm")
+}
+
+test "an action changes no floor and no report" {
+  rule = broken_rule((state, tx) => {
+    _ = state.desk.act(2, action(:acknowledge, 1), false)
+    _ = report(edit state, edit tx, "loader", "6")
+  })
+
+  expect rule.contains("no floor and no report")
 }

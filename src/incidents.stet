@@ -8,7 +8,7 @@ import ./cells
 import ./filters { Filter }
 import ./layout { Paging }
 import ./state { database }
-import ./triage { Incident }
+import ./triage { Action, Incident }
 
 pub fn add_routes(edit router: http.Router<Text>) {
   router.read("GET /incidents", list)
@@ -17,7 +17,7 @@ pub fn add_routes(edit router: http.Router<Text>) {
 
 const headings: List<Text> = [
   "Incident", "Status", "Device", "Component", "Lowest version", "Floor", "Reports", "First",
-  "Latest", "Recovered",
+  "Latest", "Recovered", "Handler",
 ]
 
 fn row(number: Int, incident: Incident) -> Html {
@@ -38,6 +38,7 @@ fn row(number: Int, incident: Incident) -> Html {
     cells.time(incident.first_at),
     cells.time(incident.last_at),
     "<td>{if incident.is_recovered { "yes" } else { "no" }}</td>",
+    "<td>{incident.handler else ""}</td>",
   ])
 
   "<tr>{facts}</tr>"
@@ -73,8 +74,12 @@ fn show(_: Staff, request: Request, number: Int, paging: Paging) -> Response {
       cells.report_row(state.reports.get(id) else panic("a report is never removed"))
     })
 
+    actions = state.desk.actions.all().under(number).values().map(action_row)
     content: Html = """
       {layout.listing(headings, [row(number, incident)], "")}
+      {forms(number, incident)}
+      <h2>Actions</h2>
+      {layout.listing(["Time", "Action", "By", "Note"], actions, "Nobody has acted on it yet.")}
       <h2>Flagged reports</h2>
       {layout.listing(cells.report_headings, reports.items, "No more reports.")}
       {layout.next_link(reports.next)}
@@ -82,4 +87,25 @@ fn show(_: Staff, request: Request, number: Int, paging: Paging) -> Response {
 
     layout.staff_page("Incident {number}", content)
   })
+}
+
+fn action_row(action: Action) -> Html {
+  "<tr>{cells.time(action.at)}<td>{action.verb.outcome.name}</td><td>{action.author}</td><td class='note'>{action.note}</td></tr>"
+}
+
+fn forms(number: Int, incident: Incident) -> Html {
+  if incident.status is :closed { return "" }
+
+  seen: Html = "<input type='hidden' name='seen' value='{incident.report_count}'>"
+  """
+    <form method="post" action="/incidents/{number}/acknowledge">{seen}
+    <label>Note, if any <input name="note" size="60" maxlength="500"></label>
+    <button>Acknowledge</button>
+    </form>
+    <form method="post" action="/incidents/{number}/close">{seen}
+    <label>Why it's over <input name="note" size="60" maxlength="500" required></label>
+    <button>Close</button>
+    </form>
+    <p class="quiet">It can be closed once it's recovered, or the device's key is revoked.</p>
+    """
 }

@@ -13,6 +13,7 @@ import server/saved_state
 import server/saved_state_disk
 import ./access
 import ./accounts
+import ./actions
 import ./components
 import ./devices
 import ./downloads
@@ -41,6 +42,7 @@ fn add_routes(edit router: http.Router<Text>) {
   }
 
   accounts.add_routes(edit router)
+  actions.add_routes(edit router)
   components.add_routes(edit router)
   devices.add_routes(edit router)
   downloads.add_routes(edit router)

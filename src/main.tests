@@ -5,8 +5,8 @@ import server/request_search
 import server/scenarios { Reply, TestClient, anonymous }
 import server/two_worlds
 import ./scenes {
-  as_script, boot, exported, is_flagged, listed_reports, log_in, new_device, new_staff,
-  removal_address, report, set_baseline, with_server,
+  act, as_script, listed_incidents, boot, exported, is_flagged, listed_reports, log_in, new_device,
+  new_staff, removal_address, report, set_baseline, with_server,
 }
 
 with scenarios
@@ -49,9 +49,13 @@ fn set_up_fleet(name: Str) -> Customer {
   set_baseline(member, "radio", "2")
   for version in ["3", "2"] { _ = report(device, "radio", version) }
   _ = boot(device, [("radio", "3"), ("main", "1.0-rc1")])
-  _ = new_device(member, "{name}-spare")
+  spare = new_device(member, "{name}-spare")
+  for version in ["3", "2"] { _ = report(spare, "radio", version) }
   _ = member.post("/devices/{name}-spare/key", "", :form)
   _ = member.post("/devices/{name}-spare/revoke", "", :form)
+  newest = listed_incidents(member, "?status=all").size
+  expect act(member, "acknowledge", newest - 1, 1, "{name}-note") == 303
+  expect act(member, "close", newest, 1, "{name}-note") == 303
   leaver_form = "current={name}-leaver-password&password={name}-other-password"
   _ = leaver.post("/account/password", leaver_form, :form)
   _ = admin.post(removal_address(admin, "{name}-leaver"), "", :form)

@@ -80,6 +80,29 @@ pub fn exported(staff: TestClient) -> List<List<Text>> {
   csv.rows(file.body, ',')[1..]
 }
 
+// `verb` is "acknowledge" or "close". Returns the status.
+pub fn act(staff: TestClient, verb: Str, number: Int, seen: Int, note: Str = "") -> Int {
+  form = "seen={seen}&note={note.percent_encode()}"
+  reply = staff.post("/incidents/{number}/{verb}", form, :form)
+  if reply.status() == 303 { expect reply.header("location") == "/incidents/{number}" }
+  reply.status()
+}
+
+// The rows of a list of incidents, without their times.
+pub fn listed_incidents(staff: TestClient, query: Str = "") -> List<Text> {
+  all_rows(staff, "/incidents{query}").map(row => {
+    cells = row.split('|').list()
+    "{cells[..7].join("|")}|{cells[9..].join("|")}"
+  })
+}
+
+// The actions on an incident's page, without their times.
+pub fn listed_actions(staff: TestClient, number: Int) -> List<Text> {
+  page = staff.get("/incidents/{number}")
+  section = (page.body.cut_text("<h2>Actions</h2>").1 else "").cut_text("<h2>").0
+  rows_of(Reply { ..page, body: section }).map<Text>(row => row.cut('|').1 else "")
+}
+
 pub fn new_staff(admin: TestClient, name: Str) -> TestClient {
   expect admin.post("/staff", "name={name}&password={name}-password", :form).status() == 303
   log_in(name)

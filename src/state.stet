@@ -412,6 +412,43 @@ pub State is saved_state.Stored {
     )
     proved require kept_incidents_stay
 
+    actions_stay = desk.actions.all_changes(before.desk.actions, ((number, _), old_row, _) => {
+      old_row is none
+        and before.desk.incidents.get(number) is some(was)
+        and was.status is not :closed
+    })
+
+    kept_actions_stay =
+      tx.keeps_rule("an action is on an unclosed incident, and never changes", actions_stay)
+    proved require kept_actions_stay
+
+    alarms_are_seen = desk.incidents.all_changes(before.desk.incidents, (number, was, row) => {
+      now = row else return true
+      latest = (number, now.action_count)
+      now.status is :new
+        or (was?.status == now.status and was?.latest_alarm == now.latest_alarm)
+        or (not before.desk.actions.has(latest)
+          and desk.actions.get(latest) is some(action)
+          and action.verb.outcome == now.status
+          and now.latest_alarm.position <= action.seen <= now.report_count)
+    })
+
+    kept_alarms_are_seen = tx.keeps_rule(
+      "an incident is new until someone who has seen its latest alarm acts on it",
+      alarms_are_seen,
+    )
+    proved require kept_alarms_are_seen
+
+    has_no_action = desk.actions.all_changes(before.desk.actions, (_, _, _) => false)
+    fleet_stays = has_no_action
+      or (standings.all_changes(before.standings, (_, _, _) => false)
+        and reports.all_changes(before.reports, (_, _, _) => false))
+
+    kept_fleet_stays = tx.keeps_rule("an action changes no floor and no report", fleet_stays)
+    proved require kept_fleet_stays
+
+    tx.guard_rule("only staff act on an incident", has_no_action or tx.role >= access.staff_role)
+
     set_by_staff = components.all_changes(before.components, (_, old_row, new_row) => {
       old_row?.baseline == new_row?.baseline or tx.role >= access.staff_role
     })

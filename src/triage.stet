@@ -1,4 +1,4 @@
-// An incident, and what each report of its device and component does to it.
+// An incident, and what reports and staff do to it.
 import ./state { Report }
 import ./versions { Version }
 
@@ -13,7 +13,8 @@ pub table Status | urgency: Int {
 // whatever the clock does.
 pub data Alarm { position: Int, report_id: Text }
 
-// `floor` is the one that its latest flagged report was below.
+// `floor` is the one that its latest flagged report was below. `handler` is the author of its
+// latest action.
 pub data Incident {
   device: Text,
   component: Text,
@@ -25,7 +26,11 @@ pub data Incident {
   last_at: Moment,
   latest_alarm: Alarm,
   is_recovered: Bool,
+  action_count: Int,
+  handler: Text?,
 } where 1 <= latest_alarm.position <= report_count
+
+// ## Reports
 
 // The incident that a flagged report opens.
 pub fn Incident.new(report_id: Str, report: Report) -> Incident {
@@ -40,6 +45,8 @@ pub fn Incident.new(report_id: Str, report: Report) -> Incident {
     last_at: report.received_at,
     latest_alarm: Alarm { position: 1, report_id },
     is_recovered: false,
+    action_count: 0,
+    handler: none,
   }
 }
 
@@ -56,4 +63,30 @@ pub fn Incident.add(edit self, report_id: Str, report: Report) {
   @floor = report.floor else panic("a rollback has a floor")
   @last_at = report.received_at
   @is_recovered = false
+}
+
+// ## Actions
+
+pub table Verb | outcome: Status {
+  acknowledge  | :acknowledged
+  close        | :closed
+}
+
+pub type Note = Text where it.char_count() <= 500, "must have at most 500 characters"
+
+// `seen` is how many of the incident's reports its author had been shown. `author` is their name,
+// so that it outlasts their account.
+pub data Action { verb: Verb, seen: Int, note: Note, author: Text, at: Moment }
+
+// In the order that they're tested.
+pub type Refusal = bad_seen | no_note | closed | unseen_alarm | not_over
+
+// `is_revoked` is whether the device's key is.
+pub fn Incident.refusal(self, action: Action, is_revoked: Bool) -> Refusal? {
+  if not 1 <= action.seen <= @report_count { return :bad_seen }
+  if action.verb is :close and action.note.is_blank() { return :no_note }
+  if @status is :closed { return :closed }
+  if action.seen < @latest_alarm.position { return :unseen_alarm }
+  if action.verb is :close and not (@is_recovered or is_revoked) { return :not_over }
+  none
 }

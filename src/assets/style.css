@@ -33,6 +33,8 @@ th, td { padding: 0.4rem 0.6rem; border-bottom: 1px solid var(--line); text-alig
 th { color: var(--quiet); font-weight: 500; }
 output { padding: 0.5rem; border: 1px solid var(--line); font-family: monospace; user-select: all; }
 
+.note { white-space: pre-wrap; overflow-wrap: anywhere; }
+
 .refused { margin: 0; padding: 0; list-style: none; }
 .refused code { display: inline-block; padding: 0 0.3rem; background: var(--line); white-space: pre-wrap; overflow-wrap: anywhere; }
 

@@ -1,0 +1,58 @@
+// The routes where staff acknowledge and close incidents.
+import error
+import server/http { Later, Request, Response }
+import server/verbs { Verbs }
+import ./access { Staff }
+import ./state { database, State }
+import ./triage { Action, Note, Refusal, Verb }
+
+pub fn add_routes(edit router: http.Router<Text>) {
+  router.write("POST /incidents/:number/acknowledge", acknowledge)
+  router.write("POST /incidents/:number/close", close)
+}
+
+data ActionForm is http.Form { seen: Int, note: Note = "" }
+
+fn acknowledge(staff: Staff, request: Request, number: Int, form: Later<ActionForm>) -> Response {
+  post(staff, request, number, :acknowledge, form)
+}
+
+fn close(staff: Staff, request: Request, number: Int, form: Later<ActionForm>) -> Response {
+  post(staff, request, number, :close, form)
+}
+
+fn post(
+  staff: Staff,
+  request: Request,
+  number: Int,
+  verb: Verb,
+  sent: Later<ActionForm>,
+) -> Response {
+  // An unknown incident is 404 whatever the form holds.
+  if not database.state().desk.incidents.has(number) { fail error.not_found() }
+
+  form = sent.read()
+  database.write(request, staff, (state, tx) => {
+    author = tx.members.get(tx.user_id) else panic("a write checks that its caller is a member")
+    action = Action { verb, seen: form.seen, note: form.note, author: author.name, at: tx.now }
+    if take_action(edit state, number, action) is some(refusal) { fail explain(refusal) }
+    http.redirect("/incidents/{number}")
+  })
+}
+
+fn take_action(edit state: State, number: Int, action: Action) -> Refusal? {
+  incident = state.desk.incidents.get(number) else panic("an incident is never removed")
+  device = state.devices.get(incident.device) else panic("a device is never removed")
+  state.desk.act(number, action, is_revoked: device.key_id is none)
+}
+
+fn explain(refusal: Refusal) -> error.Error {
+  match refusal {
+    :bad_seen => error.bad_request("seen must be from 1 to the incident's count of reports.")
+    :no_note => error.bad_request("Closing an incident needs a note.")
+    :closed => error.conflict("This incident is already closed.")
+    :unseen_alarm =>
+      error.conflict("There's been an alarm since that page was shown. Reload it, and look again.")
+    :not_over => error.conflict("Closing needs the device to recover, or its key to be revoked.")
+  }
+}
