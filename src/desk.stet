@@ -39,6 +39,9 @@ pub type Desk {
 
   // By incident, and then counted from 1.
   pub readonly actions: store.Table<(Int, Int), Action, store.OnDisk> = store.Table(),
+
+  // Goes up whenever an incident opens or changes, so that open lists can be told.
+  pub readonly revision: Int = 0,
 }
 
 pub Desk is store.Tables
@@ -62,10 +65,11 @@ pub fn Desk.file(edit self, id: Str, report: Report) {
       incident.is_recovered = true
     }
 
-    @incidents.put(number, incident)
+    @save(number, incident)
   } else if report.is_rollback() {
     number = @incidents.size() + 1
     @incidents.insert(number, Incident(id, report))
+    @revision += 1
     @filings.insert(id, number)
   }
 }
@@ -79,6 +83,11 @@ pub fn Desk.act(edit self, number: Int, action: Action, is_revoked: Bool) -> Ref
   incident.handler = action.author
   incident.action_count += 1
   @actions.insert((number, incident.action_count), action)
-  @incidents.put(number, incident)
+  @save(number, incident)
   none
+}
+
+fn Desk.save(edit self, number: Int, take incident: Incident) {
+  @incidents.put(number, incident)
+  @revision += 1
 }

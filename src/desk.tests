@@ -91,6 +91,14 @@ test "an incident is never removed or moved, and a closed one never changes" {
   expect rules.all(rule => rule.contains("a closed one never changes"))
 }
 
+test "open lists are told of each change to an incident" {
+  rule = broken_rule((state, _) => {
+    _ = state.desk.incidents.update(2, incident => { incident.is_recovered = true })
+  })
+
+  expect rule.contains("open lists are told")
+}
+
 test "only staff act on an incident" {
   role = each(0, access.staff_role)
   verb = each(Verb.all)
@@ -116,6 +124,8 @@ test "an incident is new until someone who has seen its latest alarm acts on it"
       incident.status = :acknowledged
       incident.action_count = 1
     })
+
+    state.desk.revision += 1
   })
 
   expect rule.contains("seen its latest alarm")

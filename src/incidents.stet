@@ -2,6 +2,7 @@
 import error
 import markup
 import server/http { Request, Response }
+import server/updates
 import server/verbs { Verbs }
 import ./access { Staff }
 import ./cells
@@ -12,6 +13,7 @@ import ./triage { Action, Incident }
 
 pub fn add_routes(edit router: http.Router<Text>) {
   router.read("GET /incidents", list)
+  router.stream("GET /incidents/live", watch)
   router.read("GET /incidents/:number", show)
 }
 
@@ -58,12 +60,20 @@ fn list(_: Staff, request: Request, filter: Filter, paging: Paging) -> Response 
 
     content: Html = """
       {filter.form()}
+      {layout.live_status(paging, "incidents", "/incidents/live")}
+      <div id="incidents">
       {layout.listing(headings, rows.items, "No incidents.")}
       {next}
+      </div>
       """
 
     layout.staff_page("Incidents", content)
   })
+}
+
+// Sends an event at once, and again whenever any incident opens or changes.
+fn watch(staff: Staff, edit out: http.Stream, request: Request) {
+  updates.notify_on_change(request, staff.id, edit out, () => some(database.state().desk.revision))
 }
 
 fn show(_: Staff, request: Request, number: Int, paging: Paging) -> Response {

@@ -65,8 +65,8 @@ test "the list's pages keep its filters" {
     for n in 0..51 { roll_back(new_device(admin, "d{n}"), ["a:b", "a:b2"]) }
     expect numbers(admin, "") == List.filled_by(102, i => 102 - i)
     expect numbers(admin, "?component=a:b&status=new") == List.filled_by(51, i => 101 - 2 * i)
-    expect next_page(admin.get("/incidents?status=all")) is some(next)
-      and next.contains("status=all")
+    next = next_page(admin.get("/incidents?status=all")) else panic("there's more than a page")
+    expect next.contains("status=all") and not admin.get("/incidents{next}").contains("/live.js")
   })
 }
 

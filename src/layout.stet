@@ -11,9 +11,11 @@ pub const page_size = 50
 pub data Paging is http.Query { from: Text = "" }
 
 const style: Literal = embed "assets/style.css"
+const script: Literal = embed "assets/live.js"
 
 pub fn add_routes(edit router: http.Router<Text>) {
   router.read("GET /style.css", (_: Anyone) => http.asset("text/css; charset=utf-8", style))
+  router.read("GET /live.js", (_: Anyone) => http.asset("text/javascript; charset=utf-8", script))
 }
 
 fn document(title: Str, menu: Html, content: Html) -> Html {
@@ -68,6 +70,17 @@ pub fn listing(headings: [Text], rows: [Html], if_empty: Str) -> Html {
 pub fn next_link(next: Text?) -> Html {
   cursor = next else return ""
   "<p><a rel='next' href='?from={cursor}'>Next page</a></p>"
+}
+
+// Has the element with the id `list` read again at each event from `stream`. New rows belong on the
+// first page alone, so the others stay as they are.
+pub fn live_status(paging: Paging, list: Literal, stream: Literal) -> Html {
+  if paging.from != "" { return "" }
+
+  """
+    <p id="live" class="quiet" role="status" data-list="{list}" data-stream="{stream}">Connecting…</p>
+    <script type="module" src="/live.js"></script>
+    """
 }
 
 // For a form whose route uses `access.password_grace`.

@@ -1,7 +1,7 @@
 // Nothing here can run live.js. So these tests take its steps for it, with the addresses, the ids
 // and the event's name that they find in the script, and fail if the server doesn't match those.
-import server/scenarios { Reply, TestClient }
-import ./scenes { log_in, new_device, report, rows_of, with_server }
+import server/scenarios { OpenStream, Reply, TestClient }
+import ./scenes { act, log_in, new_device, report, rows_of, with_server }
 
 with scenarios
 
@@ -18,12 +18,38 @@ fn script_of(staff: TestClient, page: Reply) -> Text {
   script.body
 }
 
-// The versions in the rows of the <div> that has this id.
-fn versions_in(page: Reply, id: Str) -> List<Text> {
-  pieces = page.body.split_text("<div id=\"{id}\">").list()
+// A page that the script is running on.
+type LivePage { address: Text, list_id: Text, event: Text, stream: OpenStream }
+
+fn open_page(staff: TestClient, address: Str) -> LivePage {
+  page = staff.get(address)
+  script = script_of(staff, page)
+  for step in [
+    "listed = status.dataset.list;",
+    "list = page.getElementById(listed)",
+    "shown = document.getElementById(listed)",
+    "new EventSource(status.dataset.stream)",
+    "await fetch(location.href,",
+  ] {
+    expect script.contains(step)
+  }
+
+  status_id = quoted_after(script, "status = document.getElementById(")
+  status = (page.body.cut_text("id=\"{status_id}\"").1 else "").cut('>').0
+  stream = staff.stream(quoted_after(status, "data-stream="))
+  expect stream.response.header("content-type").starts_with("text/event-stream")
+  event = quoted_after(script, "source.addEventListener(")
+  LivePage { address, list_id: quoted_after(status, "data-list="), event, stream }
+}
+
+// Waits for an event, and returns these columns of each row that the script would then show.
+fn LivePage.next_rows(self, staff: TestClient, columns: [Int]) -> List<Text> {
+  expect @stream.next(2s).header("event") == @event
+  page = staff.get(@address)
+  pieces = page.body.split_text("<div id=\"{@list_id}\">").list()
   expect pieces.size == 2
   inside = Reply { ..page, body: pieces[1].cut_text("</div>").0 }
-  rows_of(inside).map<Text>(row => row.split('|').list()[3])
+  rows_of(inside).map(row => columns.map<Text>(at => row.split('|').list()[at]).join("|"))
 }
 
 test "the dashboard's script listens to the server's event, and finds each new rollback" {
@@ -32,31 +58,48 @@ test "the dashboard's script listens to the server's event, and finds each new r
     device = new_device(admin, "d1")
     _ = report(device, "radio", "5")
 
-    page = admin.get("/")
-    script = script_of(admin, page)
-    expect page.body.contains("id=\"{quoted_after(script, "status = document.getElementById(")}\"")
-    list_id = quoted_after(script, "list = page.getElementById(")
-    expect quoted_after(script, "shown = document.getElementById(") == list_id
-    expect versions_in(page, list_id).is_empty()
-
-    live = admin.stream(quoted_after(script, "new EventSource("))
-    expect live.response.header("content-type").starts_with("text/event-stream")
-    event = quoted_after(script, "source.addEventListener(")
-    expect live.next(2s).header("event") == event
-
+    page = open_page(admin, "/")
+    expect page.next_rows(admin, [3]).is_empty()
     var expected = List<Text>()
     for version in ["4", "3"] {
       _ = report(device, "radio", version)
       expected.insert(0, version)
-      expect live.next(2s).header("event") == event
-      expect versions_in(admin.get(quoted_after(script, "await fetch(")), list_id) == expected
+      expect page.next_rows(admin, [3]) == expected
     }
   })
 }
 
-test "the dashboard's headers let its script run, connect and get a fresh list" {
+test "the list of incidents follows each change to one, and keeps its filters" {
   with_server(() => {
-    page = log_in("admin").get("/")
+    admin = log_in("admin")
+    device = new_device(admin, "d1")
+    for version in ["5", "4"] { _ = report(device, "loader", version) }
+    page = open_page(admin, "/incidents?component=radio&status=all")
+    columns = [0, 1, 6, 9]
+    expect page.next_rows(admin, columns).is_empty()
+
+    // Neither this nor a refused action changes an incident.
+    _ = report(device, "radio", "5")
+    expect act(admin, "close", 1, 1, "too soon") == 409
+    expect page.stream.read_for(2s).is_empty()
+
+    for (version, row) in [("4", "2|new|1|no"), ("4", "2|new|2|no"), ("5", "2|new|2|yes")] {
+      _ = report(device, "radio", version)
+      expect page.next_rows(admin, columns) == [row]
+    }
+
+    _ = report(device, "radio", "6")
+    expect page.stream.read_for(2s).is_empty()
+    for (verb, row) in [("acknowledge", "2|acknowledged|2|yes"), ("close", "2|closed|2|yes")] {
+      expect act(admin, verb, 2, 2, "fine") == 303
+      expect page.next_rows(admin, columns) == [row]
+    }
+  })
+}
+
+test "a live page's headers let its script run, connect and get a fresh list" {
+  with_server(() => {
+    page = log_in("admin").get(each("/", "/incidents"))
     policy = page.header("content-security-policy")
     expect policy.contains("script-src 'self'")
     expect not policy.contains("connect-src") and not policy.contains("default-src")

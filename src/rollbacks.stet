@@ -1,6 +1,6 @@
 // The dashboard of flagged reports, and the stream that keeps it up to date.
 import markup
-import server/http { Anyone, Request, Response }
+import server/http { Request, Response }
 import server/store
 import server/updates
 import server/verbs { Verbs }
@@ -9,18 +9,10 @@ import ./cells
 import ./layout { Paging }
 import ./state { database }
 
-const script: Literal = embed "assets/live.js"
-
 pub fn add_routes(edit router: http.Router<Text>) {
   router.read("GET /", dashboard)
-  router.read("GET /live.js", (_: Anyone) => http.asset("text/javascript; charset=utf-8", script))
   router.stream("GET /rollbacks/live", watch)
 }
-
-const live_status: Html = """
-  <p id="live" class="quiet" role="status">Connecting…</p>
-  <script type="module" src="/live.js"></script>
-  """
 
 fn dashboard(_: Staff, request: Request, paging: Paging) -> Response {
   database.read(request, state => {
@@ -28,12 +20,10 @@ fn dashboard(_: Staff, request: Request, paging: Paging) -> Response {
     rows =
       flagged.page<Html>(paging.from, layout.page_size, (_, report) => cells.report_row(report))
 
-    // New rollbacks belong on the first page alone.
-    live: Html = if paging.from == "" { live_status } else { "" }
     content: Html = """
       <p class="quiet">Reports below the device's own floor, whether or not they meet the baseline.</p>
       <p><a href="/rollbacks.csv">Download them all as CSV</a></p>
-      {live}
+      {layout.live_status(paging, "rollbacks", "/rollbacks/live")}
       <div id="rollbacks">
       <p><a href="/incidents">New incidents: {state.desk.count_new()}</a></p>
       <p><a href="/refusals">Devices with refused entries: {state.refusals.size()}</a></p>
@@ -46,12 +36,14 @@ fn dashboard(_: Staff, request: Request, paging: Paging) -> Response {
   })
 }
 
-// Sends an event at once, and again whenever there's a newer rollback. The page reads its list
-// again at each, so it catches up on whatever came while it was loading or disconnected.
+// Sends an event at once, and again whenever there's a newer rollback or fewer new incidents. The
+// page reads its list again at each, so it catches up on whatever came while it was loading or
+// disconnected.
 fn watch(staff: Staff, edit out: http.Stream, request: Request) {
   updates.notify_on_change(request, staff.id, edit out, () => {
     some(store.read_state(database.state(), state => {
-      state.reports.all_by(it => it.rollback).reversed().limit(1).keys()
+      latest = state.reports.all_by(it => it.rollback).reversed().limit(1).keys()
+      (latest, state.desk.count_new())
     }))
   })
 }

@@ -10,7 +10,7 @@ test "each open dashboard is told of new rollbacks, and of no other reports" {
   with_server(() => {
     admin = log_in("admin")
     device = new_device(admin, "d1")
-    expect admin.get("/").contains("/live.js") and admin.get("/live.js").contains("/rollbacks/live")
+    expect admin.get("/").contains("/live.js") and admin.get("/").contains("/rollbacks/live")
     tabs = [admin.stream("/rollbacks/live"), admin.stream("/rollbacks/live")]
     for tab in tabs { expect events(tab) == 1 }
     for (version, expected) in [("5", 0), ("4", 1), ("4", 1), ("6", 0), ("5", 1)] {
@@ -23,6 +23,17 @@ test "each open dashboard is told of new rollbacks, and of no other reports" {
     for tab in tabs { expect events(tab) == 0 }
     _ = report(device, "radio", "7")
     for tab in tabs { expect events(tab) == 1 }
+  })
+}
+
+test "an open dashboard is told when its count of new incidents falls" {
+  with_server(() => {
+    admin = log_in("admin")
+    device = new_device(admin, "d1")
+    for version in ["5", "4"] { _ = report(device, "radio", version) }
+    live = admin.stream("/rollbacks/live")
+    expect events(live) == 1
+    expect scenes.act(admin, "acknowledge", 1, 1) == 303 and events(live) == 1
   })
 }
 

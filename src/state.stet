@@ -412,6 +412,13 @@ pub State is saved_state.Stored {
     )
     proved require kept_incidents_stay
 
+    lists_are_told = desk.revision > before.desk.revision
+      or desk.incidents.all_changes(before.desk.incidents, (_, _, _) => false)
+
+    kept_lists_are_told =
+      tx.keeps_rule("open lists are told of each change to an incident", lists_are_told)
+    proved require kept_lists_are_told
+
     actions_stay = desk.actions.all_changes(before.desk.actions, ((number, _), old_row, _) => {
       old_row is none
         and before.desk.incidents.get(number) is some(was)

@@ -1,5 +1,8 @@
-// Reads the dashboard's list again whenever the server says that there's a new rollback.
+// Reads the page's list again whenever the server says that it has changed.
 const status = document.getElementById("live");
+
+// The id of the list's element, which is also the word for what it lists.
+const listed = status.dataset.list;
 
 function showStatus(text, className) {
   status.textContent = text;
@@ -7,15 +10,16 @@ function showStatus(text, className) {
 }
 
 async function readList() {
-  const response = await fetch("/", { signal: AbortSignal.timeout(30000) });
+  // The page's own address has its filters.
+  const response = await fetch(location.href, { signal: AbortSignal.timeout(30000) });
   const page = new DOMParser().parseFromString(await response.text(), "text/html");
-  const list = page.getElementById("rollbacks");
+  const list = page.getElementById(listed);
   if (!list) throw new Error("The reply was an error or the login page.");
   return list;
 }
 
 function showList(list) {
-  const shown = document.getElementById("rollbacks");
+  const shown = document.getElementById(listed);
   const seen = new Set([...shown.querySelectorAll("tr")].map((row) => row.innerHTML));
   for (const row of list.querySelectorAll("tr")) {
     if (!seen.has(row.innerHTML)) row.className = "new";
@@ -25,7 +29,7 @@ function showList(list) {
 }
 
 function connect() {
-  const source = new EventSource("/rollbacks/live");
+  const source = new EventSource(status.dataset.stream);
   let isOpen = true;
   let isStale = false;
   let isReading = false;
@@ -35,7 +39,7 @@ function connect() {
     if (!isOpen) return;
     isOpen = false;
     source.close();
-    showStatus("Not connected, so rollbacks may be missing. If this lasts, reload the page.", "bad");
+    showStatus(`Not connected, so ${listed} may be missing. If this lasts, reload the page.`, "bad");
     setTimeout(connect, 3000);
   }
 
@@ -51,7 +55,7 @@ function connect() {
       // A later connection may have shown a newer list by now.
       if (!isOpen) return;
       showList(list);
-      showStatus("Live: new rollbacks appear as they arrive.", "quiet");
+      showStatus(`Live: new ${listed} appear as they arrive.`, "quiet");
     }
 
     isReading = false;
