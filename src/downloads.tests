@@ -90,3 +90,50 @@ test "rollbacks that arrive during a download neither hide nor repeat another" {
     expect afterward.size == 514 and during.size >= 512 and during == afterward[..during.size]
   })
 }
+
+test "the file of incidents has their facts, in cells that a spreadsheet keeps" {
+  with_server(() => {
+    admin = log_in("admin")
+    device = new_device(admin, "SN-1")
+    for version in ["2.10", "2.9"] { _ = report(device, "mar12", version) }
+    move_clock(1h)
+    _ = report(device, "mar12", "2.9.0")
+    expect scenes.act(scenes.new_staff(log_in("admin"), "dec1"), "acknowledge", 1, 2) == 303
+
+    file = admin.get("/incidents.csv")
+    expect file.header("content-type") == "text/csv; charset=utf-8"
+    expect file.header("content-disposition").contains("incidents.csv")
+    expect file.body.starts_with(
+      "\u{feff}incident,status,device,component,lowest_version,floor,reports,first_at,last_at,recovered,handler\r\n"
+    )
+    expect exported(admin, "/incidents.csv").map(row => row.map(cell => cell.cut(':').0).join(","))
+      == ["1,acknowledged,'SN-1,'mar12,'2.9,'2.10,2,2027-03-01T09,2027-03-01T10,no,'dec1"]
+  })
+}
+
+test "the file of incidents takes the list's filters, even where a whole batch has no match" {
+  with_server(() => {
+    admin = log_in("admin")
+    components = List.filled_by(64, i => "c{i}")
+    for n in 0..8 {
+      device = new_device(admin, "d{n}")
+      for version in ["2", "1"] {
+        _ = scenes.boot(device, components.map(name => (name[..], version[..])))
+      }
+    }
+
+    expect scenes.act(admin, "acknowledge", 505, 1) == 303
+    for (query, numbers) in [
+      ("", List.filled_by(512, i => "{i + 1}")),
+      ("component=c1", List.filled_by(8, i => "{64 * i + 2}")),
+      ("status=acknowledged", ["505"]),
+      ("status=closed", []),
+    ] {
+      expect exported(admin, "/incidents.csv?{query}").map<Text>(row => row[0]) == numbers
+    }
+
+    expect admin.get("/incidents.csv?status=x").status() == 400
+    expect admin.get("/incidents?component=c1&status=new")
+      .contains("/incidents.csv?component=c1&status=new")
+  })
+}

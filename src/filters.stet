@@ -1,7 +1,7 @@
 // Which incidents staff have asked for.
 import markup
 import server/http
-import ./triage { Status }
+import ./triage { Incident, Status }
 
 // Each choice is a range of the statuses, in order of urgency.
 table Choice   | word: Str      | least: Status | most: Status {
@@ -28,6 +28,12 @@ pub fn Filter.exact_component(self) -> Str? {
 pub fn Filter.urgencies(self) -> (Int, Int) {
   choice = choice_for(@status) else panic("a StatusWord is a choice's")
   (choice.least.urgency, choice.most.urgency)
+}
+
+pub fn Filter.matches(self, incident: Incident) -> Bool {
+  (least, most) = @urgencies()
+  least <= incident.status.urgency <= most
+    and (@exact_component() is none or incident.component == @component)
 }
 
 pub fn Filter.form(self) -> Html {

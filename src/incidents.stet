@@ -60,6 +60,7 @@ fn list(_: Staff, request: Request, filter: Filter, paging: Paging) -> Response 
 
     content: Html = """
       {filter.form()}
+      <p><a href="/incidents.csv?component={component}&amp;status={filter.status}">Download these as CSV</a></p>
       {layout.live_status(paging, "incidents", "/incidents/live")}
       <div id="incidents">
       {layout.listing(headings, rows.items, "No incidents.")}

@@ -73,9 +73,9 @@ pub fn listed_reports(staff: TestClient, path: Str) -> List<Text> {
   all_rows(staff, path).map<Text>(row => row.cut('|').1 else "")
 }
 
-// The rows of the incident desk's file, after its headings.
-pub fn exported(staff: TestClient) -> List<List<Text>> {
-  file = staff.get("/rollbacks.csv")
+// The rows of one of the incident desk's files, after its headings.
+pub fn exported(staff: TestClient, address: Str = "/rollbacks.csv") -> List<List<Text>> {
+  file = staff.get(address)
   expect file.status() == 200
   csv.rows(file.body, ',')[1..]
 }
