@@ -1,7 +1,7 @@
 // The incident desk's tables. Only this module edits them, and it's never given a floor or a report
 // to edit.
 import server/store
-import ./state { Report }
+import ./state { Report, ReportIndexes }
 import ./triage { Action, Incident, Refusal, Status }
 
 pub data IncidentIndexes {
@@ -29,6 +29,9 @@ pub FilingIndexes is store.Indexes<Text, Int> {
   fn add_keys(edit self, _report_id: Text, number: Int) { @incident.add(number) }
 }
 
+// Which reports from before there were incidents are still to be filed, by their ids.
+pub type Backlog = after(Text) | done
+
 pub type Desk {
   // By number.
   pub readonly incidents: store.Table<Int, Incident, store.InMemory, IncidentIndexes> =
@@ -42,6 +45,8 @@ pub type Desk {
 
   // Goes up whenever an incident opens or changes, so that open lists can be told.
   pub readonly revision: Int = 0,
+
+  pub readonly backlog: Backlog = :after(""),
 }
 
 pub Desk is store.Tables
@@ -72,6 +77,18 @@ pub fn Desk.file(edit self, id: Str, report: Report) {
     @revision += 1
     @filings.insert(id, number)
   }
+}
+
+// Files the next reports of the backlog, up to `limit` of them.
+pub fn Desk.file_backlog(
+  edit self,
+  reports: store.Table<Text, Report, store.OnDisk, ReportIndexes>,
+  limit: Size,
+) {
+  :after(last_id) = @backlog else return
+  batch = reports.all().after(last_id).limit(limit).to_list()
+  for (id, report) in batch { @file(id, report) }
+  @backlog = if batch.last() is some((id, _)) { :after(id) } else { :done }
 }
 
 // Returns none if the action was taken.

@@ -1,4 +1,3 @@
-// These tests break each of `State.rules` about incidents on purpose, as state.tests does the rest.
 import server/saved_state { Tx }
 import ./access
 import ./names { ComponentName }
@@ -12,6 +11,29 @@ fn report(edit state: State, edit tx: Tx, component: ComponentName, reported: St
   versions = Map.of_pairs<ComponentName, Version>([(component, version(reported))])
   state.record_boot(edit tx, "d1", versions, none)[0].0
 }
+
+// ## The backlog
+
+type Level = Int where 1 <= it <= 4
+
+test "reports that are filed late, in batches of any size, make the same incidents" (
+  history: List<(Bool, Level)>,
+  limit: Level,
+) {
+  var state = State(), tx = saved_state.fake_tx("key:k1", Moment.epoch())
+  for (is_radio, level) in history {
+    _ = report(edit state, edit tx, if is_radio { "radio" } else { "loader" }, "{level}")
+  }
+
+  var late = Desk()
+  while late.backlog is not :done { late.file_backlog(state.reports, limit) }
+  expect late.incidents.all().to_list() == state.desk.incidents.all().to_list()
+  expect late.filings.all().to_list() == state.desk.filings.all().to_list()
+}
+
+// ## Rules
+
+// These tests break each of `State.rules` about incidents on purpose, as state.tests does the rest.
 
 fn action(verb: Verb, seen: Int) -> Action {
   Action { verb, seen, note: "done", author: "ann", at: Moment.epoch() }

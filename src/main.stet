@@ -25,6 +25,7 @@ import ./reports
 import ./rollbacks
 import ./staff
 import ./state { database }
+import ./upgrade
 
 const store_options = saved_state.Options { members: members.Options { token_transport: :cookie } }
 
@@ -86,6 +87,7 @@ fn main() {
   http_config.validate(host)
   with saved_state.Store = saved_state_disk.open(database, store_options) {
     members.add_admin_from_env("ADMIN_NAME", "ADMIN_PASSWORD", database, access.admin_role)
+    database.upkeep().run(() => upgrade.file_old_reports())
     cores.each(config.core_count(port), _ => {
       http.serve(
         host,
