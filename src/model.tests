@@ -3,7 +3,10 @@
 import json
 import time
 import server/scenarios { Reply, TestClient, checkpoint, move_clock, power_loss, start }
-import ./scenes { exported, log_in, new_device, refused_entries, set_baseline, with_server }
+import ./scenes {
+  act, as_script, listed_actions, new_staff, with_key, exported, log_in, new_device,
+  refused_entries, set_baseline, with_server,
+}
 
 with scenarios
 
@@ -86,11 +89,42 @@ type Step =
   | fills(Unit)
   | resends(Back)
   | baseline(Part, Build?)
+  | acts(Attempt)
   | outage
   | hour_on
   | hour_back
 
 type Back = Int where 0 <= it <= 3
+
+type Person = admin | ann
+
+table Remark | is_allowed: Bool | is_blank: Bool {
+  empty      | true             | true
+  spaces     | true             | true
+  longest    | true             | false
+  too_long   | false            | false
+}
+
+table Remark.written(self) -> Text {
+  :empty    => ""
+  :spaces   => "   "
+  :longest  => "é".repeat(500)
+  :too_long => "x".repeat(501)
+}
+
+// `missed` is how many of the incident's latest reports they haven't seen. With `is_revoked`, the
+// device's key is revoked first, and replaced afterward.
+data Attempt {
+  by: Person = :ann,
+  number: Number,
+  closes: Bool = false,
+  missed: Missed = 0,
+  note: Remark = :longest,
+  is_revoked: Bool = false,
+}
+
+type Number = Int where 1 <= it <= 3
+type Missed = Int where -1 <= it <= 2
 
 data Sent {
   id: Text,
@@ -111,8 +145,19 @@ fn Sent.hour(self) -> Text { hour_of(@at) }
 data Refused { name: Name, value: Value, reason: Text }
 data RefusedBoot { unit: Unit, entries: List<Refused>, at: Moment }
 
-// An incident is just its flagged reports, oldest first.
-data Case { number: Int, unit: Unit, part: Text, reports: List<Sent> = [] }
+// An action that succeeded. `after` is how long the history was by then.
+data Acted { attempt: Attempt, after: Int, at: Moment }
+
+// An incident is just its flagged reports and its actions, oldest first.
+data Case {
+  number: Int,
+  unit: Unit,
+  part: Text,
+  reports: List<Sent> = [],
+  actions: List<Acted> = [],
+}
+
+fn Case.is_closed(self) -> Bool { @actions.any(acted => acted.attempt.closes) }
 
 data Model {
   boots: List<Boot> = [],
@@ -145,7 +190,8 @@ fn Model.add(edit self, sent: Sent) {
   if not sent.is_flagged { return }
 
   (unit, part) = (sent.unit, sent.part)
-  at = @cases.find_where(case => case.unit == unit and case.part == part) else @cases.size
+  at = @cases.find_where(case => case.unit == unit and case.part == part and not case.is_closed())
+    else @cases.size
   if at == @cases.size { @cases.push(Case { number: at + 1, unit, part }) }
   @cases[at].reports.push(sent)
 }
@@ -374,12 +420,145 @@ fn Model.check_file(self, staff: TestClient) {
   })
 }
 
+// ## Incidents
+
+// Whether its device's latest report of its component, among the first `end`, wasn't flagged.
+fn Model.is_recovered(self, case: Case, end: Int) -> Bool {
+  @history[..end].last_where(sent => sent.unit == case.unit and sent.part == case.part)
+      is some(latest)
+    and not latest.is_flagged
+}
+
+fn Model.place(self, sent: Sent) -> Int { @history.find(sent) else panic("it was sent") }
+
+fn Model.is_alarm(self, case: Case, at: Int) -> Bool {
+  sent = case.reports[at]
+  at == 0
+    or case.reports[..at].all(earlier => sent.build.rank < earlier.build.rank)
+    or @is_recovered(case, @place(sent))
+}
+
+// Where its latest alarm is in the history.
+fn Model.latest_alarm(self, case: Case) -> Int {
+  for at, sent in reverse case.reports {
+    if @is_alarm(case, at) { return @place(sent) }
+  }
+
+  panic("its first report is an alarm")
+}
+
+fn Model.status(self, case: Case) -> Text {
+  if case.is_closed() { return "closed" }
+  if case.actions.any(acted => acted.after > @latest_alarm(case)) { "acknowledged" } else { "new" }
+}
+
+fn Model.answer(self, case: Case, attempt: Attempt, seen: Int) -> Int {
+  if not (1 <= seen <= case.reports.size and attempt.note.is_allowed) { return 400 }
+  if attempt.closes and attempt.note.is_blank { return 400 }
+  for later in seen..case.reports.size {
+    if @is_alarm(case, later) { return 409 }
+  }
+
+  is_over = @is_recovered(case, @history.size) or attempt.is_revoked
+  if case.is_closed() or (attempt.closes and not is_over) { 409 } else { 303 }
+}
+
+fn Model.attempt(edit self, staff: TestClient, edit devices: List<TestClient>, attempt: Attempt) {
+  verb = if attempt.closes { "close" } else { "acknowledge" }
+  case = @cases.get(attempt.number - 1) else {
+    expect act(staff, verb, attempt.number, 1 - attempt.missed, attempt.note.written()) == 404
+    return
+  }
+
+  device = "/devices/{case.unit.name}"
+  if attempt.is_revoked {
+    expect staff.post("{device}/revoke", "", :form).status() == 303
+  }
+
+  (seen, at) = (case.reports.size - attempt.missed, Moment.from_ms(checkpoint().at))
+  status = act(staff, verb, case.number, seen, attempt.note.written())
+  expect status == @answer(case, attempt, seen)
+  if attempt.is_revoked {
+    issued = as_script(staff).post("{device}/key", "password={attempt.by.name}-password", :form)
+    devices[Int(case.unit)] = with_key(case.unit.name, issued)
+  }
+
+  if status == 303 {
+    @cases[attempt.number - 1].actions.push(Acted { attempt, after: @history.size, at })
+  }
+}
+
+fn Model.incident_row(self, case: Case, is_for_csv: Bool) -> Text {
+  (first, latest) = (case.reports[0], case.reports[case.reports.size - 1])
+  builds = case.reports.map(sent => sent.build)
+  lowest = builds.first_where(build => builds.all(other => build.rank <= other.rank))
+  versions = [lowest, latest.floor].map<Text>(build => {
+    if is_for_csv { build?.in_csv else "" } else { shown(build) }
+  })
+
+  names = [case.unit.name, case.part[..]].map<Text>(name => {
+    if is_for_csv and name.bytes.any(c => c.is_digit()) { "'{name}" } else { name }
+  })
+
+  end = case.actions.first_where(acted => acted.attempt.closes)?.after else @history.size
+  recovered = if @is_recovered(case, end) { "yes" } else { "no" }
+  handler = if case.actions.last() is some(acted) { acted.attempt.by.name } else { "" }
+  "{case.number}|{@status(case)}|{(names + versions).join("|")}|{case.reports.size}|{first.hour()}|{latest.hour()}|{recovered}|{handler}"
+}
+
+fn Model.check_list(self, staff: TestClient, component: Str, status: Str) {
+  query = "?component={component}&status={status}"
+  cases = @cases.filter(case => {
+    (component == "" or case.part == component)
+      and (status == "all"
+        or status == @status(case)
+        or (status == "open" and not case.is_closed()))
+  })
+
+  newest_first = cases.sorted_by(case => -@latest_alarm(case))
+  expect listed(staff, "/incidents{query}") == ["new", "acknowledged", "closed"].flat_map(group => {
+    newest_first.filter(case => @status(case) == group).map(case => @incident_row(case, false))
+  })
+
+  file = exported(staff, "/incidents.csv{query}")
+  expect file.map(row => row.map(cell => cell.cut(':').0).join("|"))
+    == cases.map(case => @incident_row(case, true))
+}
+
+fn Model.check_incidents(self, staff: TestClient) {
+  @check_list(staff, "", "all")
+  expect staff.get("/").contains(">New incidents: {@cases.count(case => @status(case) == "new")}<")
+  if @cases.is_empty() { return }
+
+  for status in ["open", "new", "acknowledged", "closed"] { @check_list(staff, "radio", status) }
+  for case in @cases {
+    actions = case.actions.map<Text>(acted => {
+      done = if acted.attempt.closes { "closed" } else { "acknowledged" }
+      note = acted.attempt.note.written().replace(" ", "T")
+      "{hour_of(acted.at)}|{done}|{acted.attempt.by.name}|{note}"
+    })
+
+    // Each page of its reports repeats the facts and the actions.
+    reports = @report_rows(sent => case.reports.has(sent))
+    var expected = List<Text>()
+    for page in reports.chunks(50) {
+      expected.append([@incident_row(case, false)] + actions)
+      expected.extend(page)
+    }
+
+    expect listed(staff, "/incidents/{case.number}") == expected
+    expect staff.get("/devices/{case.unit.name}").contains("'/incidents/{case.number}'")
+      == not case.is_closed()
+  }
+}
+
 // ## The tests
 
 fn play(steps: [Step]) {
   with_server(() => {
     admin = log_in("admin")
-    devices = Unit.all.map(unit => new_device(admin, unit.name))
+    ann = new_staff(admin, "ann")
+    var devices = Unit.all.map(unit => new_device(admin, unit.name))
     var model = Model {}
     for step in steps {
       match step {
@@ -400,6 +579,8 @@ fn play(steps: [Step]) {
           set_baseline(admin, part.name, build?.written else "")
           model.baselines[part.name] = build
         }
+        :acts(attempt) =>
+          model.attempt(if attempt.by is :ann { ann } else { admin }, edit devices, attempt)
         :outage => {
           power_loss()
           start([])
@@ -412,6 +593,7 @@ fn play(steps: [Step]) {
     model.check_pages(admin)
     model.check_refusals(admin)
     model.check_file(admin)
+    model.check_incidents(admin)
   })
 }
 
@@ -511,4 +693,39 @@ test "the server agrees with that list through refusals, retries, an outage and 
 
   // The pages show only the latest refusals, so they're compared at several points.
   play(steps[..each(3, 6, steps.size)])
+}
+
+// Each run starts with two incidents, and has a report between any two actions.
+test "the server agrees with that list as reports and actions take turns" (
+  turns: List<(Part, Build, Attempt)>,
+) {
+  set_time_limit(120s)
+  var steps = List<Step>()
+  for build in [Build.two_10, Build.two_9] {
+    for part in Part.all { steps.push(:reports(:d1, part, build, none)) }
+  }
+
+  for (part, build, attempt) in turns {
+    steps.append([:reports(:d1, part, build, none), :acts(attempt)])
+  }
+
+  play(steps)
+}
+
+// Each run acknowledges an incident, and sends two more reports before someone acts on it again.
+test "the server agrees with that list on what's an alarm, and on who has missed one" {
+  set_time_limit(240s)
+  builds = [Build.two, Build.two_0_1, Build.two_9, Build.ten]
+  play([
+    :reports(:d1, :radio, :two_10, none),
+    :reports(:d1, :radio, :two_0_1, none),
+    :acts(Attempt { number: 1 }),
+    :reports(:d1, :radio, each(builds), none),
+    :hour_on,
+    :reports(:d1, :radio, each(builds), none),
+    :acts(Attempt { by: :admin, number: 1, missed: 1 }),
+    :acts(Attempt { number: 1, closes: true }),
+    :outage,
+    :reports(:d1, :radio, :two_0_0, none),
+  ])
 }
