@@ -35,6 +35,8 @@ test "whatever fails, an acknowledged report is kept, and a retry doesn't save i
 
     for device in devices { expect is_flagged(send_boot(device)) }
     expect exported(admin).size == 2 and listed_reports(admin, "/reports").size == 8
+    expect listed_incidents(admin).map<Text>(row => row.cut('|').1 else "").sorted()
+      == ["new|d1|radio|4|5|1|no|", "new|d2|radio|4|5|1|no|"]
     for device in devices { expect is_flagged(report(device, "main", "5")) }
   })
 }
@@ -101,6 +103,6 @@ test "a guest or another device can't tell that a device exists, or what it repo
     })
 
     _ = report(other, "radio", "3")
-    worlds.also_get(["/devices/hidden", "/devices/d1/reports", "/components/radio"])
+    worlds.also_get(["/devices/hidden", "/devices/d1/reports", "/components/radio", "/incidents/1"])
   })
 }
