@@ -60,9 +60,12 @@ fn download_reports(_: Staff, edit out: http.Stream, request: Request) {
 
 fn reports_after(state: State, last_id: Str) -> Batch<Text>? {
   reports = state.reports.all_by(it => it.rollback).after(last_id).limit(batch_size).to_list()
+
+  // These have the same ids, and one walk is faster than a lookup for each.
+  filings = state.desk.filings.all().after(last_id).limit(batch_size).to_map()
   var sheet = csv.Writer.for_people(',', ReportColumn.all.map(column => column.format))
   for (id, report) in reports {
-    incident = state.desk.filings.get(id) else panic("a rollback is in an incident")
+    incident = filings.get(id) else panic("a rollback is in an incident")
     for column in ReportColumn.all { sheet.write_cell(column.cell(id, report, incident)) }
     sheet.end_row()
   }
