@@ -63,6 +63,23 @@ for path in / /reports "/devices/$device" "/devices/$device/reports" "/component
   grep -q '>Rollback</td>' page || fail "$path shows no rollback"
 done
 
+# Each component has an incident of 50 reports. The largest note is 500 characters of four bytes.
+count() { call -b cookies "$URL$1" | grep -o "$2" | wc -l; }
+[ "$(count /incidents '>new</td>')" -eq 50 ] || fail "the first page of incidents is incomplete"
+[ "$(count /incidents.csv ',"*50"*,')" -eq 64 ] || fail "the file of incidents is incomplete"
+: > incident_events
+curl -sN --noproxy '*' --max-time 120 -b cookies "$URL/incidents/live" > incident_events &
+watcher="$watcher $!"
+wait_for incident_events '^event: *changed' 1
+note=$(printf '%%F0%%9F%%93%%A1%.0s' $(seq 500))
+call -b cookies "$URL/incidents/64/acknowledge" -d "seen=1&note=$note"
+wait_for incident_events '^event: *changed' 2
+boot newer > receipt
+call -b cookies "$URL/incidents/64/close" -d "seen=50&note=$note"
+[ "$(count /incidents/64 '>Rollback</td>')" -eq 50 ] || fail "an incident's reports are incomplete"
+[ "$(count /incidents/64 "class='note'")" -eq 2 ] || fail "an incident's actions are incomplete"
+[ "$(count "/devices/$device" "href='/incidents/")" -eq 63 ] || fail "a device's incidents are incomplete"
+
 # One value may fill the body, and be nested all the way.
 { printf '{"versions":{"%064d":"1","deep":' 1; printf '[%.0s' $(seq 32700); printf ']%.0s' $(seq 32700); printf '}}'; } > deep
 boot deep > receipt
@@ -76,7 +93,6 @@ for n in $(seq 51); do
   boot odd > receipt
 done
 
-count() { call -b cookies "$URL$1" | grep -o "$2" | wc -l; }
 [ "$(count /refusals '<li>')" -eq 3150 ] || fail "the first page of refusals is incomplete"
 [ "$(count /devices/odd-1 '<li>')" -eq 63 ] || fail "a device's refusals are incomplete"
 [ "$(count / 'refused entries: 52<')" -eq 1 ] || fail "the dashboard miscounts the refusals"
