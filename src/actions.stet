@@ -3,8 +3,8 @@ import error
 import server/http { Later, Request, Response }
 import server/verbs { Verbs }
 import ./access { Staff }
-import ./state { database, State }
-import ./triage { Action, Note, Refusal, Verb }
+import ./state { database, Device, State }
+import ./triage { Action, Incident, Note, Refusal, Verb }
 
 pub fn add_routes(edit router: http.Router<Text>) {
   router.write("POST /incidents/:number/acknowledge", acknowledge)
@@ -41,9 +41,39 @@ fn post(
 }
 
 fn take_action(edit state: State, number: Int, action: Action) -> Refusal? {
+  claim (old state).desk.incidents.row(number) is some(was)
+    and (old state).devices.row(was.device) is some(device)
+    and (result is none) == is_allowed(was, device, action)
+
+  // It's kept, and changes only its incident's status and handler.
+  claim if result is none {
+    (old state).desk.incidents.row(number) is some(was)
+      and state.desk.incidents.row(number) is some(now)
+      and now.status.name == (if action.verb is :close { "closed" } else { "acknowledged" })
+      and now.handler == action.author
+      and was == Incident {
+        ..now,
+        status: was.status,
+        handler: was.handler,
+        action_count: was.action_count,
+      }
+      and state.desk.actions.row((number, now.action_count)) == action
+      and state.desk.incidents.differs_only_at((old state).desk.incidents, number)
+  } else {
+    identical(state, old state)
+  }
+
   incident = state.desk.incidents.get(number) else panic("an incident is never removed")
   device = state.devices.get(incident.device) else panic("a device is never removed")
   state.desk.act(number, action, is_revoked: device.key_id is none)
+}
+
+spec fn is_allowed(incident: Incident, device: Device, action: Action) -> Bool {
+  incident.status is not :closed
+    and incident.latest_alarm.position <= action.seen <= incident.report_count
+    and if action.verb is :close {
+      not action.note.is_blank() and (incident.is_recovered or device.key_id is none)
+    }
 }
 
 fn explain(refusal: Refusal) -> error.Error {

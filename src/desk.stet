@@ -4,6 +4,8 @@ import server/store
 import ./state { Report, ReportIndexes }
 import ./triage { Action, Incident, Refusal, Status }
 
+type Reports = store.Table<Text, Report, store.OnDisk, ReportIndexes>
+
 pub data IncidentIndexes {
   // By device and component.
   unclosed: store.Index<(Text, Text)>,
@@ -59,6 +61,42 @@ pub fn Desk.count_new(self) -> Int {
 
 // Has to be given every report, flagged or not, once and in the order of arrival.
 pub fn Desk.file(edit self, id: Str, report: Report) {
+  // It has a say in the unclosed incident of its device and component, and in no other.
+  claim every number: Int {
+    if (old self).incidents.row(number) is some(was) {
+      @incidents.row(number) is some(now)
+        and if not is_open_to(was, report) {
+          now == was
+        } else if report.is_rollback() {
+          @filings.row(id) == number and triage.has_joined(was, now, id, report)
+        } else {
+          now == Incident { ..was, is_recovered: true }
+        }
+    }
+  }
+
+  // A flagged report that joins none opens the next, and nothing else opens one.
+  claim every number: Int {
+    if (old self).incidents.row(number) is none and @incidents.row(number) is some(now) {
+      report.is_rollback()
+        and @filings.row(id) == number
+        and number == (old self).incidents.size() + 1
+        and triage.has_opened(now, id, report)
+    }
+  }
+
+  // A flagged report is filed once, and no other report is.
+  claim every other: Text {
+    if other == id and report.is_rollback() {
+      (old self).filings.row(id) is none
+        and @filings.row(id) is some(number)
+        and @incidents.row(number) is some(incident)
+        and is_open_to(incident, report)
+    } else {
+      @filings.row(other) == (old self).filings.row(other)
+    }
+  }
+
   unclosed = @incidents.find(it => it.unclosed, (report.device, report.component))
   if unclosed is some((number, was)) {
     var incident = was
@@ -79,15 +117,40 @@ pub fn Desk.file(edit self, id: Str, report: Report) {
   }
 }
 
+spec fn is_open_to(incident: Incident, report: Report) -> Bool {
+  incident.status is not :closed
+    and incident.device == report.device
+    and incident.component == report.component
+}
+
+// Whether all that's been filed since `before` is flagged reports, each in its own unclosed
+// incident.
+pub spec fn Desk.is_filed_rightly(self, before: Desk, reports: Reports) -> Bool {
+  (every number: Int {
+    if before.incidents.row(number)?.status == :closed { @incidents.row(number)?.status == :closed }
+  })
+    and every id: Text {
+      @filings.row(id) == before.filings.row(id)
+        or (before.filings.row(id) is none
+          and @filings.row(id) is some(number)
+          and reports.row(id) is some(report)
+          and report.is_rollback()
+          and @incidents.row(number) is some(incident)
+          and is_open_to(incident, report))
+    }
+}
+
 // Files the next reports of the backlog, up to `limit` of them.
-pub fn Desk.file_backlog(
-  edit self,
-  reports: store.Table<Text, Report, store.OnDisk, ReportIndexes>,
-  limit: Size,
-) {
+pub fn Desk.file_backlog(edit self, reports: Reports, limit: Size) {
   :after(last_id) = @backlog else return
   batch = reports.all().after(last_id).limit(limit).to_list()
-  for (id, report) in batch { @file(id, report) }
+  spec before = self
+  for (id, report) in batch {
+    invariant @is_filed_rightly(before, reports)
+
+    @file(id, report)
+  }
+
   @backlog = if batch.last() is some((id, _)) { :after(id) } else { :done }
 }
 

@@ -225,6 +225,8 @@ pub fn State.record_boot(
       }
     }
 
+    invariant @desk.is_filed_rightly(before.desk, @reports)
+
     saved.push(@record(edit tx, device, component, version, retry_key))
   }
 
@@ -243,6 +245,9 @@ fn State.record(
   // The file and the live stream need a new report to sort last. The store promises that of its own
   // ids, whatever the clock does.
   claim any saved_state.Tx.new_id(_) returned made { result.0 == made }
+
+  // The desk is given unflagged reports too, since those are how an incident recovers.
+  claim any Desk.file(_, filed_id, filed) returned _ { (filed_id, filed) == result }
 
   if not @components.has(component) { @components.insert(component, Component { baseline: none }) }
 

@@ -1,6 +1,6 @@
 // An incident, and what reports and staff do to it.
 import ./state { Report }
-import ./versions { Version }
+import ./versions { is_lower, Version }
 
 // The list of incidents has the most urgent first.
 pub table Status | urgency: Int {
@@ -34,6 +34,8 @@ pub data Incident {
 
 // The incident that a flagged report opens.
 pub fn Incident.new(report_id: Str, report: Report) -> Incident {
+  claim has_opened(result, report_id, report)
+
   Incident {
     device: report.device,
     component: report.component,
@@ -50,8 +52,20 @@ pub fn Incident.new(report_id: Str, report: Report) -> Incident {
   }
 }
 
+pub spec fn has_opened(incident: Incident, report_id: Text, report: Report) -> Bool {
+  (incident.device, incident.component) == (report.device, report.component)
+    and ends_with(incident, report)
+    and incident.report_count == 1
+    and incident.first_at == report.received_at
+    and incident.lowest == report.version
+    and is_alarmed_by_latest(incident, report_id)
+    and incident.handler is none
+}
+
 // Adds a flagged report.
 pub fn Incident.add(edit self, report_id: Str, report: Report) {
+  claim has_joined(old self, self, report_id, report)
+
   is_lowest = report.version.is_below(@lowest)
   @report_count += 1
   if is_lowest or @is_recovered {
@@ -63,6 +77,32 @@ pub fn Incident.add(edit self, report_id: Str, report: Report) {
   @floor = report.floor else panic("a rollback has a floor")
   @last_at = report.received_at
   @is_recovered = false
+}
+
+pub spec fn has_joined(was: Incident, now: Incident, report_id: Text, report: Report) -> Bool {
+  is_lowest = is_lower(report.version, was.lowest)
+  ends_with(now, report)
+    and now.report_count == was.report_count + 1
+    and now.first_at == was.first_at
+    and now.handler == was.handler
+    and now.lowest == (if is_lowest { report.version } else { was.lowest })
+    and if is_lowest or was.is_recovered {
+      is_alarmed_by_latest(now, report_id)
+    } else {
+      now.status == was.status and now.latest_alarm == was.latest_alarm
+    }
+}
+
+spec fn ends_with(incident: Incident, report: Report) -> Bool {
+  report.floor == incident.floor
+    and incident.last_at == report.received_at
+    and not incident.is_recovered
+}
+
+spec fn is_alarmed_by_latest(incident: Incident, report_id: Text) -> Bool {
+  incident.status is :new
+    and incident.latest_alarm.position == incident.report_count
+    and incident.latest_alarm.report_id == report_id
 }
 
 // ## Actions
@@ -89,4 +129,19 @@ pub fn Incident.refusal(self, action: Action, is_revoked: Bool) -> Refusal? {
   if action.seen < @latest_alarm.position { return :unseen_alarm }
   if action.verb is :close and not (@is_recovered or is_revoked) { return :not_over }
   none
+}
+
+// Nobody can dismiss a worse build or a relapse from a page that was shown before it came.
+pub proof fn no_alarm_is_dismissed_unseen(
+  was: Incident,
+  now: Incident,
+  report_id: Text,
+  report: Report,
+  action: Action,
+  is_revoked: Bool,
+) {
+  require has_joined(was, now, report_id, report), action.seen <= was.report_count
+  claim if is_lower(report.version, was.lowest) or was.is_recovered {
+    now.status is :new and now.refusal(action, is_revoked) is not none
+  }
 }
