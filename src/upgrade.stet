@@ -2,7 +2,8 @@
 import server/rules
 import ./state { database }
 
-const batch_size = 2000
+// Each report may edit six rows, counting the indexes, and a change should stay under 10,000.
+const batch_size = 1000
 
 // This has to finish before the server takes a request, since reports are filed in order. Each
 // batch is saved with how far it got, so a start that's cut short is taken up by the next.
