@@ -3,7 +3,8 @@
 Devices report the security version of each firmware component after every boot. This service
 remembers the highest that each device has reported for each component, its *floor*, and flags any
 lower report as a rollback, even when it meets the fleet baseline. Staff browse the fleet, see
-rollbacks arrive live, set baselines and download the flagged reports.
+rollbacks arrive live, set baselines, work through the incidents that rollbacks make, and download
+both.
 
 ## Running it
 
@@ -17,15 +18,22 @@ a proxy that does TLS, and set `STET_BEHIND_PROXY=https`.
 | Page | What's there |
 |-|-|
 | `/` | The rollbacks, newest first. New ones appear without a reload |
-| `/rollbacks.csv` | All of them, for the incident desk |
+| `/rollbacks.csv` | All of them, for the incident desk, each with its incident's number |
+| `/incidents` | The incidents, most urgent first. Its first page updates without a reload |
+| `/incidents/N` | One incident's facts, reports and actions. Acknowledge or close it |
+| `/incidents.csv` | The incidents, in order of number |
 | `/refusals` | Each device's latest boot with refused entries, newest first |
-| `/devices` | Each device's floors and reports. Enroll a device, and replace or revoke its key |
+| `/devices` | Each device's floors, reports and unclosed incidents. Enroll a device, and replace or revoke its key |
 | `/components` | Each component's devices and reports. Set its baseline |
 | `/reports` | Every report |
 | `/account`, `/staff` | Change your password. An admin adds and removes staff, and removes other admins |
 
 To replace an admin, restart with a new `ADMIN_NAME` and `ADMIN_PASSWORD`, log in as them, and remove
 the old one on the Staff page.
+
+Data from before there were incidents gets them at its first start, before any request is answered.
+That takes about 15 s for each million reports, and if it's cut short, the next start goes on from
+there. An earlier release can't open the data afterward, so back it up first.
 
 ## Reporting
 
@@ -90,6 +98,41 @@ Any other boot is judged and saved, even under a value that has been used. So a 
 back an old boot counter is still flagged. So is a retry that arrives after a later boot has raised
 the floor, since nothing tells the two apart.
 
+## Incidents
+
+An incident is one row for a rollback that the desk has to deal with, however often the device boots.
+A flagged report joins the unclosed incident of its device and component, or else opens one. They're
+numbered from 1, and a boot's entries count in the order that they were sent. Retries, refused
+entries and baselines have no say.
+
+- Its status is `new`, `acknowledged` or `closed`.
+- It's *recovered* while the device's latest report of that component isn't flagged. That never
+  changes its status.
+- A flagged report is an *alarm* if it opens the incident, is lower than every version in it, or
+  comes while it's recovered. An alarm makes it `new`, and any other report leaves its status alone.
+- Once it's closed it stays as it was, recovered or not, and the next rollback opens another.
+
+The list has the new ones first, then the acknowledged and then the closed, each by latest alarm,
+newest first. An incident's floor is the one at its latest flagged report, and its lowest version is
+the first among equals. The list and its file take two filters. `component` is an exact name, or blank
+for all. `status` is one of the three, `all`, or by default `open`, which means unclosed. Any other
+gets 400.
+
+An incident's page posts to `/incidents/N/acknowledge` or `/incidents/N/close`. `seen` is how many
+flagged reports it had when the page was shown:
+
+    curl -b cookies 127.0.0.1:8080/incidents/1/acknowledge -d 'seen=1&note=asked+the+depot'
+
+Success is a 303 back to that page, and makes the caller its *handler*. The action is kept with its
+time, note and author's name, even after that person is removed. Otherwise nothing changes, and the
+reply is the first of these that applies:
+
+| Status | When |
+|-|-|
+| 404 | There's no such incident |
+| 400 | `seen` isn't from 1 to its count of reports, the note is over 500 characters, or it's being closed with a blank note |
+| 409 | It's closed, a report after the first `seen` was an alarm, or it's being closed while it isn't recovered and the device's key isn't revoked |
+
 ## What's proved, and what's tested
 
 The proofs take Stet's storage and server libraries on trust. The numbers are the rules in NOTES.md.
@@ -106,16 +149,19 @@ The proofs take Stet's storage and server libraries on trust. The numbers are th
 | 8 | No route makes a key or an account, gives a role, or gets the permission that removing an admin takes, until the library has confirmed a password or a login in the last ten minutes | That it's the caller's own, and that the right password is accepted |
 | 9 | Whatever a boot's other entries are, a valid one that's below its floor is saved as a new report and flagged, unless it repeats the component's latest report under the same idempotency key | Reading the entries from the body, and which bodies are refused whole |
 | 10 | Each entry either ends up as its component's latest version, or has its name and value kept as refused. Each one that the reply calls refused is kept, and moves no floor. A boot with no refusals leaves the earlier ones, and no route can remove or empty them. They have the server's time, and are put in the index that `/refusals` reads | Which reason an entry gets, that a valid new component is accepted if there's room, and the reply's status. That refusals are saved along with a 400 or a 409, and survive a restart. All that the pages show |
+| 12 | A flagged report makes its incident new if it opens it, is below its lowest version or comes while it's recovered, and otherwise leaves its status alone. Any other report only marks it recovered. No route can take an incident out of `new` without saving an action whose `seen` covers its latest alarm. An action is taken exactly when the incident is unclosed, `seen` is from that alarm to its count of reports, and a close has a note and a recovery or a revoked key. Its author is then the handler, and a refused one changes nothing | That the page sends the count that it showed. Reading the form, the author's name, and which status a refusal gets. All that the lists, the pages and the file show, their order and filters, and the live stream |
+| 13 | No route can save a flagged report without putting it in an unclosed incident of its device and component, put any other report in one, or move or drop one afterward. None can remove an incident or change an action, or give a closed incident another report, another action or any other change | That every report from an earlier release gets its incident, in order, even if that start is cut short. That it all survives a restart |
+| 14 | No change that saves an action also changes a floor or a report | |
 
 **Checked on every write, and tested, but not proved:** only a device's own key reports for it, only
-staff change a baseline, a device has at most 64 components, and an admin is still one after their
-own change. That last check is how rule 11 holds, since only an admin can remove one. Tests cover who
-may remove whom, and two admins removing each other at once.
+staff change a baseline or act on an incident, a device has at most 64 components, and an admin is
+still one after their own change. That last check is how rule 11 holds, since only an admin can remove
+one. Tests cover who may remove whom, and two admins removing each other at once.
 
-**The dashboard's script is never run by a test.** src/live.tests checks that the addresses, the
-element ids and the event's name in it match the server's, and takes its steps for it. Its own logic,
-such as reconnecting, isn't checked.
+**The script that keeps the dashboard and the incidents live is never run by a test.** src/live.tests
+checks that the addresses, the element ids and the event's name that it uses match the server's, and
+takes its steps for it. Its own logic, such as reconnecting, isn't checked.
 
-src/model.tests compares the replies, the fleet's pages and the CSV with a plain list of what was
-reported or refused, through power losses and changes of the clock. src/staff_model.tests does the
-same for who can get in.
+src/model.tests compares the replies, the pages and both files with a plain list of what was reported,
+refused or done to an incident, through power losses and changes of the clock. src/staff_model.tests
+does the same for who can get in.
