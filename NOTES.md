@@ -47,8 +47,8 @@ None.
   and `meets_baseline` is null.
 - Lists of reports and the CSV show the floor and the baseline as they were when each report arrived.
   A device's or a component's page compares the latest report with today's baseline.
-- An open dashboard keeps its count of new incidents up to date. It updates its count of devices with
-  refused entries only along with that, or at the next rollback or reload.
+- An open dashboard updates its counts at each rollback, and whenever the number of new incidents
+  changes. A refused entry alone doesn't update it.
 - "Rolled back now" counts the components or devices whose latest report is a rollback.
 - An acknowledged incident may be acknowledged again, which makes the caller its handler. An alarm
   leaves the handler as it was.
