@@ -1,7 +1,10 @@
 # Notes
 
 ## Open questions about the spec
-None.
+- Should "Acknowledge all" take an incident whose latest alarm came after the button was shown? Its
+  ticket says that it takes the component's new incidents, but rule 12 forbids that one. So it stays
+  new, the others are acknowledged, and the press still gets 303. An alarm counts as seen once it has
+  been counted in the button's number, even if its row was on a later page.
 
 ## Rules that must always hold
 1. A device's floor for a component never goes down, and is never forgotten.
@@ -22,6 +25,10 @@ None.
 12. An incident stays new until someone who has seen its latest alarm acknowledges or closes it.
 13. Every flagged report is in exactly one incident, and a closed incident never changes.
 14. Nothing that staff do to an incident changes a floor or a report.
+15. "Acknowledge all" changes only new incidents, and only those of the component that it was shown
+    for.
+16. Each incident that it acknowledges shows who did that, when, and with what note, even after a
+    restart.
 
 ## Other rules
 - A version is 1 to 16 whole numbers with dots between them, each below 2^64. Leading zeros are
@@ -52,6 +59,8 @@ None.
 - "Rolled back now" counts the components or devices whose latest report is a rollback.
 - An acknowledged incident may be acknowledged again, which makes the caller its handler. An alarm
   leaves the handler as it was.
+- "Acknowledge all" saves 1,000 incidents at a time, oldest alarm first. If it's cut short, as by a
+  crash, the rest stay new, and pressing it again takes those.
 - A note's characters are Unicode code points. It's kept as it was sent, and is blank if it has only
   white space.
 - A key that was revoked and then replaced no longer counts as revoked, so closing needs a recovery.
