@@ -1,8 +1,9 @@
 // The incident desk's tables. Only this module edits them, and it's never given a floor or a report
 // to edit.
 import server/store
+import ./names { ComponentName }
 import ./state { Report, ReportIndexes }
-import ./triage { Action, Incident, Refusal, Status }
+import ./triage { Action, Incident, Note, Refusal, Status }
 
 type Reports = store.Table<Text, Report, store.OnDisk, ReportIndexes>
 
@@ -55,8 +56,9 @@ pub Desk is store.Tables
 
 pub fn Desk.new() -> Desk { Desk {} }
 
-pub fn Desk.count_new(self) -> Int {
-  @incidents.all_by(it => it.queue).under(("", Status.new.urgency)).count()
+// Without a component, it counts them all.
+pub fn Desk.count_new(self, component: Str = "") -> Int {
+  @incidents.all_by(it => it.queue).under((component, Status.new.urgency)).count()
 }
 
 // Has to be given every report, flagged or not, once and in the order of arrival.
@@ -165,6 +167,32 @@ pub fn Desk.act(edit self, number: Int, action: Action, is_revoked: Bool) -> Ref
   @actions.insert((number, incident.action_count), action)
   @save(number, incident)
   none
+}
+
+// One press of "Acknowledge all". `seen` is the report id of the latest alarm that its author had
+// been shown.
+pub data Press { component: ComponentName, seen: Text, note: Note, author: Text, at: Moment }
+
+// Acknowledges up to `limit` of the component's new incidents, and returns how many. One that has
+// had an alarm since `press.seen` stays new.
+pub fn Desk.acknowledge_all(edit self, press: Press, limit: Size) -> Size {
+  new = @incidents.all_by(it => it.queue).under((press.component, Status.new.urgency))
+  batch = new.through((press.component, Status.new.urgency, press.seen)).limit(limit).to_list()
+  for (number, incident) in batch {
+    action = Action {
+      verb: :acknowledge,
+      seen: incident.latest_alarm.position,
+      note: press.note,
+      author: press.author,
+      at: press.at,
+    }
+
+    if @act(number, action, is_revoked: false) is not none {
+      panic("a new incident can be acknowledged")
+    }
+  }
+
+  batch.size
 }
 
 fn Desk.save(edit self, number: Int, take incident: Incident) {

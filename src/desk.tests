@@ -7,9 +7,15 @@ import ./version_samples { version }
 import ./versions { Version }
 
 // Returns the report's id.
-fn report(edit state: State, edit tx: Tx, component: ComponentName, reported: Str) -> Text {
+fn report(
+  edit state: State,
+  edit tx: Tx,
+  component: ComponentName,
+  reported: Str,
+  device: Str = "d1",
+) -> Text {
   versions = Map.of_pairs<ComponentName, Version>([(component, version(reported))])
-  state.record_boot(edit tx, "d1", versions, none)[0].0
+  state.record_boot(edit tx, device, versions, none)[0].0
 }
 
 // ## The backlog
@@ -29,6 +35,45 @@ test "reports that are filed late, in batches of any size, make the same inciden
   while late.backlog is not :done { late.file_backlog(state.reports, limit) }
   expect late.incidents.all().to_list() == state.desk.incidents.all().to_list()
   expect late.filings.all().to_list() == state.desk.filings.all().to_list()
+}
+
+// ## Acknowledging all
+
+test "a press takes just the new incidents whose alarms it saw, in batches of any size" (
+  limit: Level,
+) {
+  var state = State(), tx = saved_state.fake_tx("key:k1", Moment.epoch())
+  for level in ["5", "4"] {
+    for n in 1..=7 {
+      _ = report(edit state, edit tx, if n == 3 { "radio2" } else { "radio" }, level, "d{n}")
+    }
+  }
+
+  // The button is shown. Then 1 has another alarm, 8 opens, and bob deals with 4 and 5.
+  seen = state.desk.incidents.get(7)?.latest_alarm.report_id else panic("7 is open")
+  for device in ["d1", "d3"] {
+    _ = report(edit state, edit tx, "radio", "5", device)
+    _ = report(edit state, edit tx, "radio", "3", device)
+  }
+
+  expect state.desk.act(4, Action { ..action(:acknowledge, 1), author: "bob" }, false) is none
+  expect state.desk.act(5, Action { ..action(:close, 1), author: "bob" }, true) is none
+
+  press = Press { component: "radio", seen, note: "bad build", author: "ann", at: tx.now + 1h }
+  var left = 3
+  while left > 0 {
+    expect state.desk.acknowledge_all(press, limit) == min(left, limit)
+    left -= limit
+  }
+
+  expect state.desk.acknowledge_all(press, limit) == 0
+  expect state.desk.incidents.all().values().map<Text>(it => it.handler else "")
+    == ["", "ann", "", "bob", "bob", "ann", "ann", ""]
+  expect state.desk.count_new() == 3 and state.desk.count_new("radio") == 2
+  taken = Action { verb: :acknowledge, seen: 1, note: "bad build", author: "ann", at: press.at }
+  for number in [2, 6, 7] {
+    expect state.desk.actions.all().under(number).values() == [taken]
+  }
 }
 
 // ## Rules
