@@ -1,15 +1,26 @@
 // The routes where staff acknowledge and close incidents.
 import error
 import server/http { Later, Request, Response }
+import server/saved_state { Tx }
 import server/verbs { Verbs }
 import ./access { Staff }
+import ./desk { Press }
+import ./filters { StatusWord }
+import ./names { ComponentName }
 import ./state { database, Device, State }
 import ./triage { Action, Incident, Note, Refusal, Verb }
 
 pub fn add_routes(edit router: http.Router<Text>) {
   router.write("POST /incidents/:number/acknowledge", acknowledge)
   router.write("POST /incidents/:number/close", close)
+  router.write("POST /incidents/acknowledge", acknowledge_all)
 }
+
+fn author_of(tx: Tx) -> Text {
+  tx.members.get(tx.user_id)?.name else panic("a change checks that its caller is a member")
+}
+
+// ## One incident
 
 data ActionForm is http.Form { seen: Int, note: Note = "" }
 
@@ -33,8 +44,7 @@ fn post(
 
   form = sent.read()
   database.write(request, staff, (state, tx) => {
-    author = tx.members.get(tx.user_id) else panic("a write checks that its caller is a member")
-    action = Action { verb, seen: form.seen, note: form.note, author: author.name, at: tx.now }
+    action = Action { verb, seen: form.seen, note: form.note, author: author_of(tx), at: tx.now }
     if take_action(edit state, number, action) is some(refusal) { fail explain(refusal) }
     http.redirect("/incidents/{number}")
   })
@@ -85,4 +95,43 @@ fn explain(refusal: Refusal) -> error.Error {
       error.conflict("There's been an alarm since that page was shown. Reload it, and look again.")
     :not_over => error.conflict("Closing needs the device to recover, or its key to be revoked.")
   }
+}
+
+// ## A component's new incidents
+
+// `status` is the list's filter, to go back to.
+data PressForm is http.Form {
+  component: ComponentName,
+  status: StatusWord,
+  seen: Text,
+  note: Note = "",
+}
+
+// Each incident edits six rows, counting the indexes, and a change should stay under 10,000.
+const batch_size = 1000
+
+// Later alarms are left out, so this ends however fast they come, and a repeat changes nothing.
+fn acknowledge_all(staff: Staff, request: Request, form: PressForm) -> Response {
+  // A made-up id could sort after alarms that nobody has seen.
+  if database.read(request, state => state.reports.get(form.seen)?.component) != form.component {
+    fail error.bad_request("That button wasn't shown for this component. Reload the list.")
+  }
+
+  loop {
+    count = database.change(staff, (state, tx) => {
+      press = Press {
+        component: form.component,
+        seen: form.seen,
+        note: form.note,
+        author: author_of(tx),
+        at: tx.now,
+      }
+
+      state.desk.acknowledge_all(press, batch_size)
+    })
+
+    if count < batch_size { break }
+  }
+
+  http.redirect("/incidents?component={form.component}&status={form.status}")
 }

@@ -1,8 +1,8 @@
 import tasks
-import server/scenarios { TestClient }
+import server/scenarios { TestClient, move_clock }
 import ./scenes {
-  act, as_script, listed_actions, listed_incidents, log_in, new_device, new_staff, report, with_key,
-  with_server,
+  act, as_script, Button, button_on, press, removal_address, listed_actions, listed_incidents,
+  log_in, new_device, new_staff, report, with_key, with_server,
 }
 
 with scenarios
@@ -116,6 +116,120 @@ test "an alarm that races with two people's actions is never left unseen" {
       (303, _) => ["2|new|d1|radio|4|5|1|no|", "1|closed|d1|radio|4|5|1|yes|admin"]
       (_, 303) => ["1|new|d1|radio|4|5|2|no|ann"]
       else => ["1|new|d1|radio|4|5|2|no|"]
+    }
+  })
+}
+
+// ## Acknowledge all
+
+// Returns devices d1, d2 and so on, each with a new incident of that number for its radio.
+fn bad_build(admin: TestClient, count: Size) -> List<TestClient> {
+  List.filled_by(count, i => {
+    device = new_device(admin, "d{i + 1}")
+    for version in ["5", "4"] { _ = report(device, "radio", version) }
+    device
+  })
+}
+
+test "a press leaves new whatever had an alarm after its button was shown, and takes the rest" {
+  with_server(() => {
+    admin = log_in("admin")
+    devices = bad_build(admin, 5)
+    expect act(admin, "acknowledge", 4, 1) == 303
+    button = button_on(admin, "?component=radio")
+
+    // A lower version, a relapse, more of the same, a lower version again and a new incident.
+    move_clock(-1h)
+    for (at, version) in [(0, "3"), (1, "5"), (1, "4"), (2, "4"), (3, "3")] {
+      _ = report(devices[at], "radio", version)
+    }
+
+    late = new_device(admin, "d6")
+    for version in ["5", "4"] { _ = report(late, "radio", version) }
+    expect press(admin, button).status() == 303
+    expect listed_incidents(admin).map<Text>(row => row.cut_text("|d").0)
+      == ["6|new", "4|new", "2|new", "1|new", "5|acknowledged", "3|acknowledged"]
+
+    again = button_on(admin, "?component=radio")
+    expect again.label == "Acknowledge all 4 new" and press(admin, again).status() == 303
+    expect listed_incidents(admin, "?status=new").is_empty()
+  })
+}
+
+test "a press leaves alone the components whose names begin with its own" {
+  with_server(() => {
+    admin = log_in("admin")
+    device = new_device(admin, "d1")
+    for component in ["a:b2", "a", "a:b"] {
+      for version in ["5", "4"] { _ = report(device, component, version) }
+    }
+
+    button = button_on(admin, "?component=a:b&status=new")
+    expect button.label == "Acknowledge all 1 new"
+    note = "\u{1f4e1}".repeat(500)
+    expect press(admin, button, note).header("location") == "/incidents?component=a%3Ab&status=new"
+    expect [1, 2, 3].map(number => listed_actions(admin, number))
+      == [[], [], ["acknowledged|admin|{note}"]]
+  })
+}
+
+test "a form that no button would send gets 400, and changes nothing" {
+  with_server(() => {
+    admin = log_in("admin")
+    device = bad_build(admin, 1)[0]
+    for version in ["5", "4"] { _ = report(device, "loader", version) }
+    button = button_on(admin, "?component=loader")
+    for (part, wrong) in [
+      ("component=loader", "component="),
+      ("component=loader", "component=+"),
+      ("component=loader", "component=radio"),
+      ("component=loader&", ""),
+      ("status=open", "status=x"),
+      ("seen=", "seen=f"),
+      ("seen=", "seen={"%00".repeat(9000)}"),
+      ("seen=", "seen=&other="),
+      ("seen=", "other="),
+    ] {
+      expect press(admin, Button { ..button, fields: button.fields.replace(part, wrong) }).status()
+        == 400
+    }
+
+    expect listed_incidents(admin, "?status=new").size == 2
+  })
+}
+
+test "two presses that race with an alarm take each incident once, and never that alarm" {
+  with_server(() => {
+    admin = log_in("admin")
+    ann = new_staff(admin, "ann")
+    devices = bad_build(admin, 2)
+    button = button_on(admin, "?component=radio")
+    statuses = simulate(only: [], () => tasks.map_index(3, i => match i {
+      0 => press(admin, button).status()
+      1 => press(ann, button).status()
+      else => report(devices[0], "radio", "3").status()
+    }))
+
+    expect statuses == [303, 303, 201]
+    expect listed_incidents(admin).map<Text>(row => row.cut_text("|d").0)
+      == ["1|new", "2|acknowledged"]
+    expect listed_actions(admin, 1).size <= 1 and listed_actions(admin, 2).size == 1
+  })
+}
+
+test "whatever fails, an incident that a press acknowledged has its action, and has it once" {
+  with_server(() => {
+    admin = log_in("admin")
+    _ = bad_build(admin, 2)
+    button = button_on(admin, "?component=radio")
+    reply = simulate(() => press(admin, button, "first"))
+
+    is_saved = listed_incidents(admin, "?status=new").is_empty()
+    if reply.end is :status(303) { expect is_saved }
+    expect press(admin, button, "second").status() == 303
+    for number in [1, 2] {
+      expect listed_actions(admin, number)
+        == ["acknowledged|admin|{if is_saved { "first" } else { "second" }}"]
     }
   })
 }

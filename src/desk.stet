@@ -169,6 +169,12 @@ pub fn Desk.act(edit self, number: Int, action: Action, is_revoked: Bool) -> Ref
   none
 }
 
+// The report id of the latest alarm among the component's new incidents, if it has any.
+pub fn Desk.latest_new_alarm(self, component: Str) -> Text? {
+  new = @incidents.all_by(it => it.queue).under((component, Status.new.urgency))
+  new.reversed().limit(1).values().first()?.latest_alarm.report_id
+}
+
 // One press of "Acknowledge all". `seen` is the report id of the latest alarm that its author had
 // been shown.
 pub data Press { component: ComponentName, seen: Text, note: Note, author: Text, at: Moment }

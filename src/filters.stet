@@ -30,6 +30,8 @@ pub fn Filter.urgencies(self) -> (Int, Int) {
   (choice.least.urgency, choice.most.urgency)
 }
 
+pub fn Filter.includes_new(self) -> Bool { @urgencies().1 == Status.new.urgency }
+
 pub fn Filter.matches(self, incident: Incident) -> Bool {
   (least, most) = @urgencies()
   least <= incident.status.urgency <= most

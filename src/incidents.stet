@@ -6,6 +6,7 @@ import server/updates
 import server/verbs { Verbs }
 import ./access { Staff }
 import ./cells
+import ./desk { Desk }
 import ./filters { Filter }
 import ./layout { Paging }
 import ./state { database }
@@ -62,6 +63,7 @@ fn list(_: Staff, request: Request, filter: Filter, paging: Paging) -> Response 
       {filter.form()}
       <p><a href="/incidents.csv?component={component}&amp;status={filter.status}">Download these as CSV</a></p>
       {layout.live_status(paging, "incidents", "/incidents/live")}
+      {acknowledge_all_form(state.desk, filter, paging)}
       <div id="incidents">
       {layout.listing(headings, rows.items, "No incidents.")}
       {next}
@@ -70,6 +72,22 @@ fn list(_: Staff, request: Request, filter: Filter, paging: Paging) -> Response 
 
     layout.staff_page("Incidents", content)
   })
+}
+
+fn acknowledge_all_form(desk: Desk, filter: Filter, paging: Paging) -> Html {
+  component = filter.exact_component() else return ""
+  if paging.from != "" or not filter.includes_new() { return "" }
+  seen = desk.latest_new_alarm(component) else return ""
+
+  """
+    <form id="acknowledge-all" method="post" action="/incidents/acknowledge">
+    <input type="hidden" name="component" value="{component}">
+    <input type="hidden" name="status" value="{filter.status}">
+    <input type="hidden" name="seen" value="{seen}">
+    <label>Note, if any <input name="note" size="60" maxlength="500"></label>
+    <button>Acknowledge all {desk.count_new(component)} new</button>
+    </form>
+    """
 }
 
 // Sends an event at once, and again whenever any incident opens or changes.

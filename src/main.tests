@@ -5,8 +5,8 @@ import server/request_search
 import server/scenarios { Reply, TestClient, anonymous }
 import server/two_worlds
 import ./scenes {
-  act, as_script, listed_incidents, boot, exported, is_flagged, listed_reports, log_in, new_device,
-  new_staff, removal_address, report, set_baseline, with_server,
+  act, as_script, button_on, press, listed_incidents, boot, exported, is_flagged, listed_reports,
+  log_in, new_device, new_staff, removal_address, report, set_baseline, with_server,
 }
 
 with scenarios
@@ -50,6 +50,7 @@ fn set_up_fleet(name: Str) -> Customer {
   device = new_device(member, "{name}-device")
   set_baseline(member, "radio", "2")
   for version in ["3", "2"] { _ = report(device, "radio", version) }
+  expect press(member, button_on(member, "?component=radio"), "{name}-note").status() == 303
   _ = boot(device, [("radio", "3"), ("main", "1.0-rc1")])
   spare = new_device(member, "{name}-spare")
   for version in ["3", "2"] { _ = report(spare, "radio", version) }

@@ -88,6 +88,35 @@ pub fn act(staff: TestClient, verb: Str, number: Int, seen: Int, note: Str = "")
   reply.status()
 }
 
+// The "Acknowledge all" button, and the hidden fields of its form as a browser would send them.
+pub data Button { label: Text, action: Text, fields: Text }
+
+pub fn find_button(page: Reply) -> Button? {
+  expect page.status() == 200
+  form =
+    (try page.body.cut_text(`<form id="acknowledge-all" method="post"`).1).cut_text("</form>").0
+  expect form.contains(`<input name="note"`)
+  fields = form.split_text(`<input type="hidden"`).list()[1..].map(input => {
+    "{attribute(input, "name")}={attribute(input, "value").percent_encode()}"
+  })
+
+  Button {
+    label: (form.cut_text("<button>").1 else "").cut('<').0,
+    action: attribute(form, "action"),
+    fields: fields.join("&"),
+  }
+}
+
+fn attribute(html: Str, name: Str) -> Text { (html.cut_text(" {name}=\"").1 else "").cut('"').0 }
+
+pub fn button_on(staff: TestClient, query: Str) -> Button {
+  find_button(staff.get("/incidents{query}")) else panic("that list has no button")
+}
+
+pub fn press(staff: TestClient, button: Button, note: Str = "") -> Reply {
+  staff.post(button.action, "{button.fields}&note={note.percent_encode()}", :form)
+}
+
 // The rows of a list of incidents, without their times.
 pub fn listed_incidents(staff: TestClient, query: Str = "") -> List<Text> {
   all_rows(staff, "/incidents{query}").map(row => {
