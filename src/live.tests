@@ -1,7 +1,10 @@
 // Nothing here can run live.js. So these tests take its steps for it, with the addresses, the ids
 // and the event's name that they find in the script, and fail if the server doesn't match those.
 import server/scenarios { OpenStream, Reply, TestClient }
-import ./scenes { act, log_in, new_device, report, rows_of, with_server }
+import ./scenes {
+  act, Button, find_button, listed_incidents, press, log_in, new_device, report, rows_of,
+  with_server,
+}
 
 with scenarios
 
@@ -94,6 +97,52 @@ test "the list of incidents follows each change to one, and keeps its filters" {
       expect act(admin, verb, 2, 2, "fine") == 303
       expect page.next_rows(admin, columns) == [row]
     }
+  })
+}
+
+// Waits for an event, and returns the button that the script would then show.
+fn LivePage.next_button(self, staff: TestClient) -> Button? {
+  expect @stream.next(2s).header("event") == @event
+  page = staff.get(@address)
+  script = script_of(staff, page)
+  for step in [
+    "fresh = page.getElementById(formId)",
+    "form.elements.seen.value = fresh.elements.seen.value",
+    `form.querySelector("button").textContent = fresh.querySelector("button").textContent`,
+  ] {
+    expect script.contains(step)
+  }
+
+  // The list is replaced whole, so a note inside it would be wiped.
+  (above, rest) = page.body.cut_text("<div id=\"{@list_id}\">")
+  expect not (rest else "").contains("<form")
+  button = find_button(page)
+  expect above.contains("<form id=\"{quoted_after(script, "const formId = ")}\"")
+    == (button is not none)
+  if button is some(shown) { expect shown.fields.contains("&seen=") }
+  button
+}
+
+test "the button comes, counts and goes with its component's new incidents" {
+  with_server(() => {
+    admin = log_in("admin")
+    devices = ["d1", "d2", "d3"].map(id => new_device(admin, id))
+    for device in devices { _ = report(device, "radio", "5") }
+    page = open_page(admin, "/incidents?component=radio")
+    expect page.next_button(admin) is none
+    for at, device in devices {
+      _ = report(device, "radio", "4")
+      expect page.next_button(admin)?.label == "Acknowledge all {at + 1} new"
+    }
+
+    expect act(admin, "acknowledge", 3, 1) == 303
+    expect page.next_button(admin)?.label == "Acknowledge all 2 new"
+
+    // This leaves the count as it is, but the button has to cover it from now on.
+    _ = report(devices[0], "radio", "3")
+    button = page.next_button(admin) else panic("two are new")
+    expect button.label == "Acknowledge all 2 new" and press(admin, button).status() == 303
+    expect page.next_button(admin) is none and listed_incidents(admin, "?status=new").is_empty()
   })
 }
 

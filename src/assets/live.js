@@ -9,16 +9,16 @@ function showStatus(text, className) {
   status.className = className;
 }
 
-async function readList() {
+async function readPage() {
   // The page's own address has its filters.
   const response = await fetch(location.href, { signal: AbortSignal.timeout(30000) });
   const page = new DOMParser().parseFromString(await response.text(), "text/html");
-  const list = page.getElementById(listed);
-  if (!list) throw new Error("The reply was an error or the login page.");
-  return list;
+  if (!page.getElementById(listed)) throw new Error("The reply was an error or the login page.");
+  return page;
 }
 
-function showList(list) {
+function showList(page) {
+  const list = page.getElementById(listed);
   const shown = document.getElementById(listed);
   const seen = new Set([...shown.querySelectorAll("tr")].map((row) => row.innerHTML));
   for (const row of list.querySelectorAll("tr")) {
@@ -26,6 +26,24 @@ function showList(list) {
   }
 
   shown.replaceWith(list);
+}
+
+// The "Acknowledge all" form is changed in place, so that its note keeps its text and the focus.
+// It's kept here while there's nothing to acknowledge, and comes back with that note.
+const formId = "acknowledge-all";
+let form = document.getElementById(formId);
+
+function showForm(page) {
+  const fresh = page.getElementById(formId);
+  if (!fresh) {
+    form?.remove();
+    return;
+  }
+
+  form ??= fresh;
+  form.elements.seen.value = fresh.elements.seen.value;
+  form.querySelector("button").textContent = fresh.querySelector("button").textContent;
+  if (!document.contains(form)) document.getElementById(listed).before(form);
 }
 
 function connect() {
@@ -50,11 +68,12 @@ function connect() {
     isReading = true;
     while (isOpen && isStale) {
       isStale = false;
-      const list = await readList();
+      const page = await readPage();
 
       // A later connection may have shown a newer list by now.
       if (!isOpen) return;
-      showList(list);
+      showList(page);
+      showForm(page);
       showStatus(`Live: new ${listed} appear as they arrive.`, "quiet");
     }
 
