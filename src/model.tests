@@ -4,8 +4,8 @@ import json
 import time
 import server/scenarios { Reply, TestClient, checkpoint, move_clock, power_loss, start }
 import ./scenes {
-  act, as_script, listed_actions, new_staff, with_key, exported, log_in, new_device,
-  refused_entries, set_baseline, with_server,
+  act, as_script, Button, find_button, press, listed_actions, new_staff, with_key, exported, log_in,
+  new_device, refused_entries, set_baseline, with_server,
 }
 
 with scenarios
@@ -82,7 +82,7 @@ type Tag = a | b
 data Boot { unit: Unit, entries: Map<Name, Value>, tag: Tag? = none, serial: Junk? = none }
 
 // `fills` reports 63 spares. `resends` repeats a request exactly: the latest, or one a few before
-// that.
+// that. `looks` opens a component's list, and `presses` sends the last button that was found there.
 type Step =
   | reports(Unit, Part, Build, Tag?)
   | boots(Boot)
@@ -90,6 +90,8 @@ type Step =
   | resends(Back)
   | baseline(Part, Build?)
   | acts(Attempt)
+  | looks(Part)
+  | presses(Person, Part, Remark)
   | outage
   | hour_on
   | hour_back
@@ -146,7 +148,10 @@ data Refused { name: Name, value: Value, reason: Text }
 data RefusedBoot { unit: Unit, entries: List<Refused>, at: Moment }
 
 // An action that succeeded. `after` is how long the history was by then.
-data Acted { attempt: Attempt, after: Int, at: Moment }
+data Acted { by: Person, closes: Bool, note: Remark, after: Int, at: Moment }
+
+// An "Acknowledge all" button, and how long the history was when it was shown.
+data Offer { button: Button, after: Int }
 
 // An incident is just its flagged reports and its actions, oldest first.
 data Case {
@@ -157,7 +162,7 @@ data Case {
   actions: List<Acted> = [],
 }
 
-fn Case.is_closed(self) -> Bool { @actions.any(acted => acted.attempt.closes) }
+fn Case.is_closed(self) -> Bool { @actions.any(acted => acted.closes) }
 
 data Model {
   boots: List<Boot> = [],
@@ -165,6 +170,7 @@ data Model {
   history: List<Sent> = [],
   baselines: Map<Text, Build?> = Map(),
   cases: List<Case> = [],
+  offers: Map<Part, Offer> = Map(),
 }
 
 fn Model.baseline(self, part: Str) -> Build? { @baselines.get(part) else none }
@@ -484,7 +490,54 @@ fn Model.attempt(edit self, staff: TestClient, edit devices: List<TestClient>, a
   }
 
   if status == 303 {
-    @cases[attempt.number - 1].actions.push(Acted { attempt, after: @history.size, at })
+    @cases[attempt.number - 1].actions.push(Acted {
+      by: attempt.by,
+      closes: attempt.closes,
+      note: attempt.note,
+      after: @history.size,
+      at,
+    })
+  }
+}
+
+fn Model.new_cases(self, part: Str) -> List<Case> {
+  @cases.filter(case => case.part == part and @status(case) == "new")
+}
+
+fn Model.find_button(self, staff: TestClient, part: Str, status: Str) -> Button? {
+  button = find_button(staff.get("/incidents?component={part}&status={status}"))
+  count = @new_cases(part).size
+  if count > 0 and status is "open" | "new" | "all" {
+    expect button?.label == "Acknowledge all {count} new"
+  } else {
+    expect button is none
+  }
+
+  button
+}
+
+fn Model.look(edit self, staff: TestClient, part: Part) {
+  button = @find_button(staff, part.name, "new") else return
+  @offers[part] = Offer { button, after: @history.size }
+}
+
+// Nobody has seen an alarm that came after the button was shown.
+fn Model.press(edit self, staff: TestClient, by: Person, part: Part, note: Remark) {
+  offer = @offers.get(part) else return
+  at = Moment.from_ms(checkpoint().at)
+  expect press(staff, offer.button, note.written()).status()
+    == if note.is_allowed { 303 } else { 400 }
+  if not note.is_allowed { return }
+
+  for case in @new_cases(part.name) {
+    if @latest_alarm(case) >= offer.after { continue }
+    @cases[case.number - 1].actions.push(Acted {
+      by,
+      closes: false,
+      note,
+      after: @history.size,
+      at,
+    })
   }
 }
 
@@ -500,9 +553,9 @@ fn Model.incident_row(self, case: Case, is_for_csv: Bool) -> Text {
     if is_for_csv and name.bytes.any(c => c.is_digit()) { "'{name}" } else { name }
   })
 
-  end = case.actions.first_where(acted => acted.attempt.closes)?.after else @history.size
+  end = case.actions.first_where(acted => acted.closes)?.after else @history.size
   recovered = if @is_recovered(case, end) { "yes" } else { "no" }
-  handler = if case.actions.last() is some(acted) { acted.attempt.by.name } else { "" }
+  handler = if case.actions.last() is some(acted) { acted.by.name } else { "" }
   "{case.number}|{@status(case)}|{(names + versions).join("|")}|{case.reports.size}|{first.hour()}|{latest.hour()}|{recovered}|{handler}"
 }
 
@@ -520,6 +573,7 @@ fn Model.check_list(self, staff: TestClient, component: Str, status: Str) {
     newest_first.filter(case => @status(case) == group).map(case => @incident_row(case, false))
   })
 
+  _ = @find_button(staff, component, status)
   file = exported(staff, "/incidents.csv{query}")
   expect file.map(row => row.map(cell => cell.cut(':').0).join("|"))
     == cases.map(case => @incident_row(case, true))
@@ -533,9 +587,9 @@ fn Model.check_incidents(self, staff: TestClient) {
   for status in ["open", "new", "acknowledged", "closed"] { @check_list(staff, "radio", status) }
   for case in @cases {
     actions = case.actions.map<Text>(acted => {
-      done = if acted.attempt.closes { "closed" } else { "acknowledged" }
-      note = acted.attempt.note.written().replace(" ", "T")
-      "{hour_of(acted.at)}|{done}|{acted.attempt.by.name}|{note}"
+      done = if acted.closes { "closed" } else { "acknowledged" }
+      note = acted.note.written().replace(" ", "T")
+      "{hour_of(acted.at)}|{done}|{acted.by.name}|{note}"
     })
 
     // Each page of its reports repeats the facts and the actions.
@@ -581,6 +635,9 @@ fn play(steps: [Step]) {
         }
         :acts(attempt) =>
           model.attempt(if attempt.by is :ann { ann } else { admin }, edit devices, attempt)
+        :looks(part) => model.look(ann, part)
+        :presses(by, part, note) =>
+          model.press(if by is :ann { ann } else { admin }, by, part, note)
         :outage => {
           power_loss()
           start([])
@@ -728,4 +785,26 @@ test "the server agrees with that list on what's an alarm, and on who has missed
     :outage,
     :reports(:d1, :radio, :two_0_0, none),
   ])
+}
+
+// Each run starts with four incidents, and shows a button before the report or action that each
+// press follows.
+test "the server agrees with that list whatever comes between a button and its press" (
+  turns: List<(Part, Unit, Build, Attempt?, Person, Remark)>,
+) {
+  set_time_limit(120s)
+  var steps = List<Step>()
+  for build in [Build.two_10, Build.two_9] {
+    for part in Part.all {
+      for unit in Unit.all { steps.push(:reports(unit, part, build, none)) }
+    }
+  }
+
+  for (part, unit, build, attempt, by, note) in turns {
+    steps.append([:looks(part), :reports(unit, part, build, none)])
+    if attempt is some(made) { steps.push(:acts(made)) }
+    steps.append([:hour_on, :presses(by, part, note)])
+  }
+
+  play(steps + [:outage])
 }
