@@ -97,5 +97,32 @@ done
 [ "$(count /devices/odd-1 '<li>')" -eq 63 ] || fail "a device's refusals are incomplete"
 [ "$(count / 'refused entries: 52<')" -eq 1 ] || fail "the dashboard miscounts the refusals"
 
+# A bad build on 2,500 devices takes three batches to acknowledge. `post_each` makes a request to $1
+# for each line that it reads, which is a header and a body.
+post_each() {
+  awk -F '|' -v url="$URL$1" -v more="$2" '
+    NR > 1 { print "next" }
+    { print "url " url "\nnoproxy *\nfail\nwrite-out \"\\n\"\n" more "\nheader " $1 "\ndata " $2 }
+  ' | curl -sS --fail-early -K -
+}
+
+seq 2500 | sed 's/^/Accept:application\/json|id=bad-/' | post_each /devices 'cookie cookies' | cut -d'"' -f8 > keys
+for version in 2.10 2.8; do
+  sed "s/.*/\"Authorization: Bearer &\"|{\"versions\":{\"modem\":\"$version\"}}/" keys |
+    post_each /api/reports 'header Content-Type:application/json' > receipt
+done
+
+call -b cookies "$URL/incidents?component=modem" > page
+grep -q '>Acknowledge all 2500 new<' page || fail "the button miscounts a bad build"
+seen=$(sed -n 's/.*name="seen" value="\([^"]*\)".*/\1/p' page)
+call -b cookies "$URL/incidents/acknowledge" -d "component=modem&status=open&seen=$seen&note=$note"
+kill -9 $server
+wait $server 2>/dev/null || true
+start
+[ "$(count '/incidents.csv?component=modem' 'acknowledged.*admin')" -eq 2500 ] || fail "a press missed some incidents"
+for number in 65 2564; do
+  [ "$(count /incidents/$number "class='note'>$(printf '\360\237\223\241')")" -eq 1 ] || fail "a press lost its note"
+done
+
 kill $server
 wait $server || fail "the server didn't stop cleanly"
