@@ -182,23 +182,80 @@ pub data Press { component: ComponentName, seen: Text, note: Note, author: Text,
 // Acknowledges up to `limit` of the component's new incidents, and returns how many. One that has
 // had an alarm since `press.seen` stays new.
 pub fn Desk.acknowledge_all(edit self, press: Press, limit: Size) -> Size {
-  new = @incidents.all_by(it => it.queue).under((press.component, Status.new.urgency))
-  batch = new.through((press.component, Status.new.urgency, press.seen)).limit(limit).to_list()
-  for (number, incident) in batch {
-    action = Action {
-      verb: :acknowledge,
-      seen: incident.latest_alarm.position,
-      note: press.note,
-      author: press.author,
-      at: press.at,
-    }
+  claim @follows_press(old self, press)
 
-    if @act(number, action, is_revoked: false) is not none {
-      panic("a new incident can be acknowledged")
-    }
+  new = @incidents.all_by(it => it.queue).under((press.component, Status.new.urgency))
+  batch = new.through((press.component, Status.new.urgency, press.seen)).limit(limit).keys()
+  spec before = self
+  for number in batch {
+    invariant @follows_press(before, press)
+    invariant @revision > before.revision or identical(@incidents, before.incidents)
+
+    @acknowledge(number, press)
   }
 
   batch.size
+}
+
+fn Desk.acknowledge(edit self, number: Int, press: Press) {
+  incident = @incidents.get(number) else panic("an incident is never removed")
+  is_due = incident.status is :new
+    and incident.component == press.component
+    and incident.latest_alarm.report_id <= press.seen
+
+  if not is_due {
+    panic("the queue has each incident under its component, status and alarm")
+  }
+
+  action = Action {
+    verb: :acknowledge,
+    seen: incident.latest_alarm.position,
+    note: press.note,
+    author: press.author,
+    at: press.at,
+  }
+
+  if @act(number, action, is_revoked: false) is not none {
+    panic("a new incident can be acknowledged")
+  }
+}
+
+// Whether each incident is as it was `before`, or else was this press's to acknowledge and has
+// gained just its action.
+spec fn Desk.follows_press(self, before: Desk, press: Press) -> Bool {
+  (every number: Int {
+    @incidents.row(number) == before.incidents.row(number)
+      or (before.incidents.row(number) is some(was)
+        and is_offered(was, press)
+        and before.actions.row((number, was.action_count + 1)) is none
+        and @has_acknowledged(number, was, press))
+  })
+    and every number: Int, position: Int {
+      @actions.row((number, position)) == before.actions.row((number, position))
+        or (before.actions.row((number, position)) is none
+          and before.incidents.row(number) is some(was)
+          and is_offered(was, press)
+          and position == was.action_count + 1)
+    }
+}
+
+spec fn is_offered(incident: Incident, press: Press) -> Bool {
+  incident.status is :new
+    and incident.component == press.component
+    and incident.latest_alarm.report_id <= press.seen
+}
+
+spec fn Desk.has_acknowledged(self, number: Int, was: Incident, press: Press) -> Bool {
+  @incidents.row(number) is some(now)
+    and now.status is :acknowledged
+    and now.handler == press.author
+    and now.action_count == was.action_count + 1
+    and was
+      == Incident { ..now, status: :new, handler: was.handler, action_count: was.action_count }
+    and @actions.row((number, now.action_count)) is some(action)
+    and action.verb is :acknowledge
+    and action.seen == was.latest_alarm.position
+    and (action.author, action.at, action.note) == (press.author, press.at, press.note)
 }
 
 fn Desk.save(edit self, number: Int, take incident: Incident) {
