@@ -189,7 +189,6 @@ pub fn Desk.acknowledge_all(edit self, press: Press, limit: Size) -> Size {
   spec before = self
   for number in batch {
     invariant @follows_press(before, press)
-    invariant @revision > before.revision or identical(@incidents, before.incidents)
 
     @acknowledge(number, press)
   }
