@@ -59,8 +59,9 @@
 - "Rolled back now" counts the components or devices whose latest report is a rollback.
 - An acknowledged incident may be acknowledged again, which makes the caller its handler. An alarm
   leaves the handler as it was.
-- "Acknowledge all" saves 1,000 incidents at a time, oldest alarm first. If it's cut short, as by a
-  crash, the rest stay new, and pressing it again takes those.
+- "Acknowledge all" saves 1,000 incidents at a time, oldest alarm first. If it's cut short, by a
+  crash or the server's time limit on a request, the rest stay new, and pressing it again takes those.
+  A form whose hidden fields don't name a component, a status and a report of that component gets 400.
 - A note's characters are Unicode code points. It's kept as it was sent, and is blank if it has only
   white space.
 - A key that was revoked and then replaced no longer counts as revoked, so closing needs a recovery.

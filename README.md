@@ -19,7 +19,7 @@ a proxy that does TLS, and set `STET_BEHIND_PROXY=https`.
 |-|-|
 | `/` | The rollbacks, newest first. New ones appear without a reload |
 | `/rollbacks.csv` | All of them, for the incident desk, each with its incident's number |
-| `/incidents` | The incidents, most urgent first. Its first page updates without a reload |
+| `/incidents` | The incidents, most urgent first. Its first page updates without a reload. Acknowledge all of one component's new ones |
 | `/incidents/N` | One incident's facts, reports and actions. Acknowledge or close it |
 | `/incidents.csv` | The incidents, in order of number |
 | `/refusals` | Each device's latest boot with refused entries, newest first |
@@ -133,6 +133,18 @@ reply is the first of these that applies:
 | 400 | `seen` isn't from 1 to its count of reports, the note is over 500 characters, or it's being closed with a blank note |
 | 409 | It's closed, a report after the first `seen` was an alarm, or it's being closed while it isn't recovered and the device's key isn't revoked |
 
+### Acknowledging a bad build
+
+Filter the list to one component, with the status `open`, `new` or `all`. If that component has new
+incidents, the first page has a button, "Acknowledge all N new", with a note that may be left empty.
+A live update keeps N right, and leaves the note alone.
+
+Pressing it acknowledges each of them, on every page, as if from its own. One that someone has
+acknowledged or closed meanwhile is left as it is. **One that opened or had an alarm after the button
+was last updated stays new,** since you haven't seen that, and the list then has a button for it.
+Either way you get a 303 back to the list, with the same filters. A note of over 500 characters gets
+400, and nothing changes. Closing is done one incident at a time.
+
 ## What's proved, and what's tested
 
 The proofs take Stet's storage and server libraries on trust. The numbers are the rules in NOTES.md.
@@ -152,6 +164,8 @@ The proofs take Stet's storage and server libraries on trust. The numbers are th
 | 12 | A flagged report makes its incident new if it opens it, is below its lowest version or comes while it's recovered, and otherwise leaves its status alone. Any other report only marks it recovered. No route can take an incident out of `new` without saving an action whose `seen` covers its latest alarm. An action is taken exactly when the incident is unclosed, `seen` is from that alarm to its count of reports, and a close has a note and a recovery or a revoked key. Its author is then the handler, and a refused one changes nothing | That the page sends the count that it showed. Reading the form, the author's name, and which status a refusal gets. All that the lists, the pages and the file show, their order and filters, and the live stream |
 | 13 | No route can save a flagged report without putting it in an unclosed incident of its device and component, put any other report in one, or move or drop one afterward. None can remove an incident or change an action, or give a closed incident another report, another action or any other change | That every report from an earlier release gets its incident, in order, even if that start is cut short. That it all survives a restart |
 | 14 | No change that saves an action also changes a floor or a report | |
+| 15 | Each batch of a press changes only new incidents of the component that it's given, whose latest alarm is no later than the one that it's given. That holds because each is checked on every call, before it's changed | Finding them, and that none is missed. When the button is shown, its number, and that its form sends the component and the latest alarm that it counted. That last is how rule 12 holds for a press |
+| 16 | Each incident that a batch changes becomes acknowledged, and gains just one action, with the author, time and note that the batch is given. That author is its handler, and nothing else about it changes | That those are the caller's name, the server's time and the note that was typed. What the pages show, and that it survives a restart |
 
 **Checked on every write, and tested, but not proved:** only a device's own key reports for it, only
 staff change a baseline or act on an incident, a device has at most 64 components, and an admin is
@@ -160,7 +174,8 @@ one. Tests cover who may remove whom, and two admins removing each other at once
 
 **The script that keeps the dashboard and the incidents live is never run by a test.** src/live.tests
 checks that the addresses, the element ids and the event's name that it uses match the server's, and
-takes its steps for it. Its own logic, such as reconnecting, isn't checked.
+takes its steps for it. Its own logic, such as reconnecting or keeping a note that's being typed, isn't
+checked.
 
 src/model.tests compares the replies, the pages and both files with a plain list of what was reported,
 refused or done to an incident, through power losses and changes of the clock. src/staff_model.tests
