@@ -147,30 +147,38 @@ Either way you get a 303 back to the list, with the same filters. A note of over
 
 ## What's proved, and what's tested
 
-The proofs take Stet's storage and server libraries on trust. The numbers are the rules in NOTES.md.
+The proofs are about how versions are judged and what's saved. They take Stet's storage and server
+libraries on trust. **For every rule, these parts are only tested:**
+- Reading a request or a form, and passing on the right device, person and values.
+- That a valid request is accepted, and which status an invalid one gets.
+- All that's sent back: the replies to devices, the pages, both CSV files and the live streams.
+- That what's saved survives a restart, a crash, a power loss or a full disk.
 
-| Rule | Proved | Where the proof stops, and tests take over |
+The numbers below are those of the rules in NOTES.md.
+
+| Rule | Proved | Only tested, besides the parts above |
 |-|-|-|
-| 1 | No route can lower a floor, forget one, or move one without a new report of that device's component. A version reads back the same from the text that it's stored as | That the files survive crashes, power losses and full disks |
-| 2 | Each saved report is flagged exactly when it's below its device's floor, and otherwise sets that floor. Over any series of reports, that flags just those that are below some earlier one. The reply that's made for a boot has each component's saved version, floor and verdicts. A boot is taken for a retry only if its versions are already the device's latest | Reading the request's JSON, passing on its device and versions, and writing the reply's JSON. That a valid request is accepted. The rest of what makes a retry |
-| 3 | A text is read as a version exactly when it's 1 to 16 whole numbers below 2^64 with dots between them, and its parts are those numbers. Versions compare part by part, with a missing part as zero | That requests and forms are read with that function |
-| 4 | Whether a report is flagged depends only on its version and the floor. Whether it meets the baseline depends only on its version and its component's baseline at the time | That the baseline which staff type is the one that's saved |
-| 5 | Saving a boot stores each version that it's given, with the server's time. No route can change a report, or remove a report, a device or a component. A report is put in the index that the dashboard and the CSV read exactly when it's flagged. Its id comes from the store, which promises that later ids sort last | That they really do sort last after the clock is set back. Reading the index, and all that the dashboard, its stream and the CSV show. That a busy server saves a report whose device has hung up |
-| 6 | Every route needs a member of staff, except logging in, the stylesheet, the script, the health check and `POST /api/reports`, which needs a credential | Who is signed in, and as what. That the credential has to be a device's key. That no reply tells a guest or another device that a device exists or has rolled back |
-| 7 | What's stored for a device's component has the version and the time of its latest report | What the pages show of that, and their counts |
-| 8 | No route makes a key or an account, gives a role, or gets the permission that removing an admin takes, until the library has confirmed a password or a login in the last ten minutes | That it's the caller's own, and that the right password is accepted |
-| 9 | Whatever a boot's other entries are, a valid one that's below its floor is saved as a new report and flagged, unless it repeats the component's latest report under the same idempotency key | Reading the entries from the body, and which bodies are refused whole |
-| 10 | Each entry either ends up as its component's latest version, or has its name and value kept as refused. Each one that the reply calls refused is kept, and moves no floor. A boot with no refusals leaves the earlier ones, and no route can remove or empty them. They have the server's time, and are put in the index that `/refusals` reads | Which reason an entry gets, that a valid new component is accepted if there's room, and the reply's status. That refusals are saved along with a 400 or a 409, and survive a restart. All that the pages show |
-| 12 | A flagged report makes its incident new if it opens it, is below its lowest version or comes while it's recovered, and otherwise leaves its status alone. Any other report only marks it recovered. No route can take an incident out of `new` without saving an action whose `seen` covers its latest alarm. An action is taken exactly when the incident is unclosed, `seen` is from that alarm to its count of reports, and a close has a note and a recovery or a revoked key. Its author is then the handler, and a refused one changes nothing | That the page sends the count that it showed. Reading the form, the author's name, and which status a refusal gets. All that the lists, the pages and the file show, their order and filters, and the live stream |
-| 13 | No route can save a flagged report without putting it in an unclosed incident of its device and component, put any other report in one, or move or drop one afterward. None can remove an incident or change an action, or give a closed incident another report, another action or any other change | That every report from an earlier release gets its incident, in order, even if that start is cut short. That it all survives a restart |
-| 14 | No change that saves an action also changes a floor or a report | |
-| 15 | Each batch of a press changes only new incidents of the component that it's given, whose latest alarm is no later than the one that it's given. That holds because each is checked on every call, before it's changed | Finding them, and that none is missed. When the button is shown, its number, and that its form sends the component and the latest alarm that it counted. That last is how rule 12 holds for a press |
-| 16 | Each incident that a batch changes becomes acknowledged, and gains just one action, with the author, time and note that the batch is given. That author is its handler, and nothing else about it changes | That those are the caller's name, the server's time and the note that was typed. What the pages show, and that it survives a restart |
+| 1. A floor never goes down | No request can lower a floor or forget one. Only a new report of that device and component moves it | |
+| 2. A report below the floor is a rollback | A report is flagged exactly when it's below its device's floor, and otherwise it sets the floor. So it's flagged exactly when the device once reported a higher version. A boot is taken for a retry only if its accepted versions are already the device's latest | The rest of what makes a retry, such as the limit of a day |
+| 3. Versions compare as numbers | A version is 1 to 16 whole numbers below 2^64, with dots between them. They compare part by part, with a missing part as zero. A version reads back the same from its text | |
+| 4. The floor and the baseline are separate | Only the floor decides whether a report is flagged. Only the baseline at the time decides whether it meets the baseline | |
+| 5. No report is lost or changed | A report is saved with the server's time. No request can change it, or remove it, its device or its component. Just the flagged ones go in the list that the dashboard and the CSV read | That reports stay in order if the clock is set back. That a busy server saves one whose device has hung up |
+| 6. Only staff see the fleet | Every route needs a member of staff, except logging in, the stylesheet, the script and the health check, which are public, and `POST /api/reports`, which needs a credential | Who counts as staff, and that the credential has to be a device's key. That no reply tells a guest or another device that a device exists or has rolled back |
+| 7. Pages show the latest report | What's stored for a device's component has the version and the time of its latest report | |
+| 8. Giving access needs a password | Issuing a key, making someone staff or removing an admin needs a password, or a login in the last ten minutes | That it's the caller's own |
+| 9. A bad entry can't hide a rollback | A valid entry below its floor is saved and flagged, whatever the other entries are, unless its boot is refused whole or it repeats the latest report under the same `Idempotency-Key` | Which entries count as valid, and which boots are refused whole |
+| 10. Refused entries reach staff | Unless its boot is refused whole, each entry becomes its component's latest version, or is kept as refused, with the server's time. A refused entry moves no floor. Only later refusals can replace a device's refusals | Which entries are refused, and why. That they're still saved when the reply is a 400 or a 409 |
+| 12. An incident is new until its alarm is seen | An alarm makes its incident new, and no other report changes its status. Only a saved action takes it out of `new`. An action from its own page is taken exactly when it's unclosed and `seen` is from its latest alarm to its count of reports. Closing also needs a note, and a recovery or a revoked key. A refused action changes nothing | **That the person was really shown that alarm.** That depends on what their page sends, both for one incident and for "Acknowledge all" |
+| 13. Each rollback is in one incident | Each flagged report goes in an unclosed incident of its device and component, and stays there. No other report goes in one. No incident is removed, and no action or closed incident changes | That each report from an earlier release gets its incident, in order, even if that start is cut short |
+| 14. Staff's actions leave the fleet alone | Saving an action changes no floor and no report | |
+| 15. "Acknowledge all" takes only its own | This is checked on every press. Before an incident is changed, it has to be new, of the button's component, and without an alarm since the latest that the button counted | That the press finds all of those |
+| 16. "Acknowledge all" leaves a record | Each incident that it changes is acknowledged, and gains just one action, with the press's author, time and note. That author becomes its handler, and nothing else about it changes | That those are the caller's name, the server's time and the note that was typed |
 
-**Checked on every write, and tested, but not proved:** only a device's own key reports for it, only
-staff change a baseline or act on an incident, a device has at most 64 components, and an admin is
-still one after their own change. That last check is how rule 11 holds, since only an admin can remove
-one. Tests cover who may remove whom, and two admins removing each other at once.
+**Checked on every write, and tested, but not proved:**
+- Only a device's own key reports for it, and only staff change a baseline or act on an incident.
+- A device has at most 64 components.
+- One admin always remains (rule 11). The check is that an admin is still one after their own change.
+  That only an admin can remove one is tested, as are two admins removing each other at once.
 
 **The script that keeps the dashboard and the incidents live is never run by a test.** src/live.tests
 checks that the addresses, the element ids and the event's name that it uses match the server's, and
