@@ -1,6 +1,9 @@
 import tasks
 import server/scenarios { anonymous, move_clock, power_loss, set_disk_fault, start, wait }
-import ./scenes { as_script, boot, is_flagged, log_in, new_device, report, with_key, with_server }
+import ./scenes {
+  as_script, boot, booted_device, is_flagged, listed_incidents, log_in, new_device, report,
+  post_under_keys, with_key, with_server,
+}
 
 with scenarios
 
@@ -193,6 +196,20 @@ test "a long or odd idempotency key works, and an empty one counts as none" {
     device = new_device(admin, "d1").with_header("idempotency-key", key)
     for _ in 0..2 { expect report(device, "radio", "3").status() == 201 }
     expect scenes.listed_reports(admin, "/reports").size == if key == "" { 2 } else { 1 }
+  })
+}
+
+test "a boot with two idempotency keys is judged as if it had none" {
+  with_server(() => {
+    admin = log_in("admin")
+    device = booted_device(admin, "SN-1")
+    for count in 1..=2 {
+      reply = post_under_keys(device, ["A", "A"], `{"versions":{"radio":"2.8"}}`)
+      expect reply.status() == 201 and is_flagged(reply)
+      expect listed_incidents(admin) == ["1|new|SN-1|radio|2.8|2.10|{count}|no|"]
+    }
+
+    expect scenes.all_rows(admin, "/refusals").is_empty()
   })
 }
 

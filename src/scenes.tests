@@ -22,6 +22,27 @@ pub fn new_device(staff: TestClient, id: Str) -> TestClient {
   with_key(id, as_script(staff).post("/devices", "id={id}", :form))
 }
 
+// The same, for a device whose floors are radio 2.10 and main-image 8.
+pub fn booted_device(staff: TestClient, id: Str) -> TestClient {
+  device = new_device(staff, id)
+  expect boot(device, [("radio", "2.10"), ("main-image", "8")]).status() == 201
+  device
+}
+
+// Sends a boot with an Idempotency-Key header for each of `keys`. It's written out by hand, since a
+// TestClient sends only one header of each name.
+pub fn post_under_keys(device: TestClient, keys: [Str], body: Str) -> Reply {
+  headers = device.headers.map<Text>(((name, value)) => "{name}: {value}\r\n")
+    + keys.map<Text>(key => "Idempotency-Key: {key}\r\n")
+
+  start = "POST /api/reports HTTP/1.1\r\nHost: 127.0.0.1\r\nContent-Length: {body.size}\r\n"
+  raw = scenarios.write_bytes("by hand", "{start}{headers.join("")}\r\n{body}", 5s)
+  scenarios.close("by hand")
+  (head, rest) = raw.body.cut_text("\r\n\r\n")
+  status = head.words().get(1)?.to_int() else panic("a reply begins with its status")
+  Reply { end: :status(status), header_text: head, body: rest else "" }
+}
+
 pub fn with_key(name: Str, issued: Reply) -> TestClient {
   as_user(name).with_header("authorization", "Bearer {issued.text_at("key")}")
 }
