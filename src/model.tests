@@ -78,8 +78,16 @@ table Value.written(self) -> Text {
 // There are few idempotency keys, so that they're often reused.
 type Tag = a | b
 
-// `serial` is a field beside the versions.
-data Boot { unit: Unit, entries: Map<Name, Value>, tag: Tag? = none, serial: Junk? = none }
+// Each tag is sent in a header of its own. `serial` is a field beside the versions.
+data Boot {
+  unit: Unit,
+  entries: Map<Name, Value>,
+  tag: Tag? = none,
+  second_tag: Tag? = none,
+  serial: Junk? = none,
+}
+
+fn Boot.tags(self) -> List<Tag> { [@tag, @second_tag].filter_map<Tag>(tag => tag) }
 
 // `fills` reports 63 spares. `resends` repeats a request exactly: the latest, or one a few before
 // that. `looks` opens a component's list, and `presses` sends the last button that was found there.
@@ -205,10 +213,10 @@ fn Model.add(edit self, sent: Sent) {
 // ## Replies
 
 fn Boot.post(self, device: TestClient) -> Reply {
-  sender = if @tag is some(key) { device.with_header("idempotency-key", key.name) } else { device }
   entries = @entries.map<Text>((name, value) => "{json.quote(name.written())}:{value.written()}")
   serial = if @serial is some(junk) { `"serial":` + junk.written() + "," } else { "" }
-  sender.post("/api/reports", "\{{serial}\"versions\":\{{entries.join(",")}}}")
+  body = "\{{serial}\"versions\":\{{entries.join(",")}}}"
+  scenes.post_under_keys(device, @tags().map<Str>(tag => tag.name), body)
 }
 
 // Returns a boot's accepted entries and its refused ones, each in the order that they were sent.
@@ -236,9 +244,10 @@ fn Model.sort(self, boot: Boot) -> (List<(Text, Build)>, List<Refused>) {
 
 // Whatever its key, and whatever else its boot holds, a report is judged by all that came before
 // it. A boot is left out of the history only if that already ends with each of its accepted
-// entries, under the same key, from the last day.
+// entries, under the same key, from the last day. Several keys count as none.
 fn Model.send(edit self, devices: [TestClient], boot: Boot) {
-  (unit, tag, at) = (boot.unit, boot.tag, Moment.from_ms(checkpoint().at))
+  (unit, at) = (boot.unit, Moment.from_ms(checkpoint().at))
+  tag: Tag? = if boot.tags() is [only] { only } else { none }
   reply = boot.post(devices[Int(unit)])
   @boots.push(boot)
   if not 1 <= boot.entries.size <= 64 {
@@ -695,10 +704,24 @@ test "the server agrees with that list however a device reuses its idempotency k
   ])
 }
 
+// Each run sends a rollback under any two keys, between two tries under just one.
+test "the server agrees with that list however many idempotency keys a boot has" {
+  set_time_limit(120s)
+  entries = Map.of_pairs<Name, Value>([(:part(:radio), :build(:two_9))])
+  play([
+    :reports(:d1, :radio, :two_10, none),
+    :reports(:d1, :radio, :two_9, :a),
+    :boots(Boot { unit: :d1, entries, tag: each(Tag.all), second_tag: each(Tag.all) }),
+    :resends(0),
+    :reports(:d1, :radio, :two_9, :a),
+  ])
+}
+
 // Each run has a floor to fall below, on a device that's nearly empty or nearly full.
 test "the server agrees with that list whatever else a boot with a rollback holds" (
   others: Map<Name, Value>,
   tag: Tag?,
+  second_tag: Tag?,
   serial: Junk?,
   is_filled: Bool,
 ) {
@@ -708,7 +731,7 @@ test "the server agrees with that list whatever else a boot with a rollback hold
   play([
     if is_filled { :fills(:d1) } else { :hour_on },
     :reports(:d1, :radio, :two_10, tag),
-    :boots(Boot { unit: :d1, entries, tag, serial }),
+    :boots(Boot { unit: :d1, entries, tag, second_tag, serial }),
     :resends(0),
   ])
 }
