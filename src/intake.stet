@@ -77,7 +77,9 @@ fn respond(receipt: Receipt) -> Response {
 }
 
 fn retry_key_of(request: Request) -> RetryKey? {
-  sent = try request.header_bytes("idempotency-key")
+  // The library refuses a header that's sent more than once, but that mustn't hide a rollback.
+  header = request.header_bytes("idempotency-key") catch error.Error { status: 400, .. } { none }
+  sent = try header
   if sent.is_empty() { none } else { sha256.sha256(sent) }
 }
 
