@@ -1,6 +1,9 @@
 import tasks
 import server/scenarios { TestClient, anonymous, power_loss, start }
-import ./scenes { boot, log_in, new_device, refused_entries, report, with_server }
+import ./scenes {
+  boot, booted_device, flood, log_in, new_device, refused_entries, report, whole_refusals,
+  with_server,
+}
 
 with scenarios
 
@@ -157,5 +160,44 @@ test "a long list of refusals is paged" {
     expect scenes.rows_of(admin.get("/refusals")).size == 50
     expect refused_devices(admin) == ids.reversed()
     expect admin.get("/").contains("refused entries: 51<")
+  })
+}
+
+// ## Boots that are refused whole
+
+test "staff see each device's latest boot that was refused whole, even after a restart" {
+  with_server(() => {
+    admin = log_in("admin")
+    (first, second) = (booted_device(admin, "SN-1"), booted_device(admin, "SN-2"))
+    flood(first.with_header("idempotency-key", "A"), "radio", "2.10")
+    expect report(first.with_header("idempotency-key", "B"), "radio", "2.8").status() == 429
+    not_utf8 = concat([`{"versions":{"radio":"2.8","main-image":"`, [0xff], `"}}`])
+    expect second.call_with_bytes("POST", "/api/reports", not_utf8).status() == 400
+
+    power_loss()
+    start([])
+    expect refused_devices(admin) == ["SN-2", "SN-1"]
+    expect whole_refusals(admin.get("/refusals")) == ["unreadable", "too_many_boots"]
+    expect whole_refusals(admin.get("/devices/SN-1")) == ["too_many_boots"]
+    expect whole_refusals(admin.get("/devices/SN-2")) == ["unreadable"]
+    expect admin.get("/").contains("refused entries: 2<")
+    expect scenes.exported(admin).is_empty() and scenes.listed_incidents(admin).is_empty()
+  })
+}
+
+test "a device has one row for both kinds of refusal, placed by the later" {
+  with_server(() => {
+    admin = log_in("admin")
+    devices = ["SN-1", "SN-2", "SN-3"].map(id => booted_device(admin, id))
+    for device in devices[..2] { expect report(device, "main-image", "8-rc1").status() == 400 }
+    expect devices[0].post("/api/reports", `{`).status() == 400
+    expect boot(devices[0], [("radio", "2.10"), ("main-image", "8")]).status() == 201
+    expect devices[2].post("/api/reports", " ".repeat(70_000)).status() == 413
+
+    expect refused_devices(admin) == ["SN-1", "SN-2"]
+    rows = scenes.all_rows(admin, "/refusals")
+    expect rows.map(row => (row.contains("8-rc1"), row.contains("unreadable")))
+      == [(true, true), (true, false)]
+    expect admin.get("/").contains("refused entries: 2<")
   })
 }

@@ -177,6 +177,21 @@ pub fn refused_entries(page: Reply) -> List<Text> {
   })
 }
 
+// The reason for each boot on a page that was refused whole.
+pub fn whole_refusals(page: Reply) -> List<Text> {
+  words = page.body.split_text("<span class='warning'>").map<Text>(piece => piece.cut('<').0)
+  words.filter(word => word is "unreadable" | "too_many_boots")
+}
+
+// Repeats a boot until the device is over its limit.
+pub fn flood(device: TestClient, component: Str, version: Str) {
+  for _ in 0..700 {
+    if report(device, component, version).status() == 429 { return }
+  }
+
+  panic("a device may send only 600 boots at once")
+}
+
 fn without_tags(html: Str) -> Text {
   ">{html}".split('<').map(piece => piece.cut('>').1 else "").join("")
 }
