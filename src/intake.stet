@@ -43,6 +43,9 @@ data Rejection is Json { error: Text, message: Text, refused: List<Refusal> }
 const boots = rate.Rate { name: "boots", n: 600, per: 1h, burst: 600 }
 
 fn receive(device: DeviceCaller, request: Request, body: http.Body) -> Response {
+  // However a boot is answered, the server has tried to save what staff should see of it.
+  claim saved_state.Database.change called
+
   sent = entries_in(body)
   rate.enforce(boots, device.id)
 

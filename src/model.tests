@@ -89,12 +89,27 @@ data Boot {
 
 fn Boot.tags(self) -> List<Tag> { [@tag, @second_tag].filter_map<Tag>(tag => tag) }
 
-// `fills` reports 63 spares. `resends` repeats a request exactly: the latest, or one a few before
-// that. `looks` opens a component's list, and `presses` sends the last button that was found there.
+// A body that can't be read as a boot. Most of these hold a version that may be a rollback.
+type Garble = empty | cut_short | not_utf8 | repeated_name | no_versions
+
+table Garble.written(self) -> List<u8> {
+  :empty         => []
+  :cut_short     => concat([`{"versions":{"radio":"2"`])
+  :not_utf8      => concat([`{"versions":{"radio":"2","loader":"`, [0xff], `"}}`])
+  :repeated_name => concat([`{"versions":{"radio":"2","radio":"2"}}`])
+  :no_versions   => concat([`{"radio":"2"}`])
+}
+
+// `fills` reports 63 spares. `floods` repeats a report until the device is over its limit, and
+// restarts the server to lift that. `resends` repeats a request exactly: the latest, or one a few
+// before that. `looks` opens a component's list, and `presses` sends the last button that was found
+// there.
 type Step =
   | reports(Unit, Part, Build, Tag?)
   | boots(Boot)
+  | garbles(Unit, Garble)
   | fills(Unit)
+  | floods(Unit, Build)
   | resends(Back)
   | baseline(Part, Build?)
   | acts(Attempt)
@@ -153,7 +168,15 @@ fn hour_of(moment: Moment) -> Text { time.format(moment).cut(':').0 }
 fn Sent.hour(self) -> Text { hour_of(@at) }
 
 data Refused { name: Name, value: Value, reason: Text }
-data RefusedBoot { unit: Unit, entries: List<Refused>, at: Moment }
+
+// `whole` is the reason if the boot was refused whole. `after` is how long the history was by then.
+data RefusedBoot {
+  unit: Unit,
+  entries: List<Refused> = [],
+  whole: Text? = none,
+  after: Int,
+  at: Moment,
+}
 
 // An action that succeeded. `after` is how long the history was by then.
 data Acted { by: Person, closes: Bool, note: Remark, after: Int, at: Moment }
@@ -252,7 +275,7 @@ fn Model.send(edit self, devices: [TestClient], boot: Boot) {
   @boots.push(boot)
   if not 1 <= boot.entries.size <= 64 {
     expect reply.status() == 400
-    return
+    return @refuse_whole(unit, "unreadable", at)
   }
 
   (accepted, refused) = @sort(boot)
@@ -266,7 +289,7 @@ fn Model.send(edit self, devices: [TestClient], boot: Boot) {
 
   check_refused(reply, refused)
   if not refused.is_empty() {
-    @refused_boots.push(RefusedBoot { unit, entries: refused, at })
+    @refused_boots.push(RefusedBoot { unit, entries: refused, after: @history.size, at })
   }
 
   is_retry = tag is not none and accepted.all(((part, build)) => {
@@ -297,6 +320,33 @@ fn Model.send(edit self, devices: [TestClient], boot: Boot) {
       if meets(build, sent.baseline) is some(answer) { "{answer}" } else { "null" },
     ]
   }
+}
+
+// The same reason again within a minute is skipped, unless the device has had a report saved since.
+fn Model.refuse_whole(edit self, unit: Unit, reason: Str, at: Moment) {
+  is_repeat = @kept(unit).last_where(boot => boot.whole is not none) is some(earlier)
+    and earlier.whole == reason
+    and earlier.at <= at < earlier.at + 1m
+    and @history[earlier.after..].all(sent => sent.unit != unit)
+
+  if not is_repeat {
+    @refused_boots.push(RefusedBoot { unit, whole: reason, after: @history.size, at })
+  }
+}
+
+fn Model.garble(edit self, devices: [TestClient], unit: Unit, garble: Garble) {
+  at = Moment.from_ms(checkpoint().at)
+  expect devices[Int(unit)].call_with_bytes("POST", "/api/reports", garble.written()).status()
+    == 400
+  @refuse_whole(unit, "unreadable", at)
+}
+
+fn Model.flood(edit self, devices: [TestClient], unit: Unit, build: Build) {
+  entries = Map.of_pairs([(Name.part(:radio), Value.build(build))])
+  @send(devices, Boot { unit, entries, tag: :a })
+  scenes.flood(devices[Int(unit)].with_header("idempotency-key", "a"), "radio", build.written)
+  @refuse_whole(unit, "too_many_boots", Moment.from_ms(checkpoint().at))
+  start([])
 }
 
 fn check_refused(reply: Reply, refused: [Refused]) {
@@ -367,26 +417,41 @@ fn Refused.shown(self) -> Text {
   "{name} = {value} {@reason}"
 }
 
-// Staff see each device's latest boot with a refused entry, whatever it has sent since.
-fn Model.check_refusals(self, staff: TestClient) {
+// A device's latest refusal of each kind, whatever it has sent since, in the order that they came.
+fn Model.kept(self, unit: Unit) -> List<RefusedBoot> {
   var kept = List<RefusedBoot>()
-  for boot in reverse @refused_boots {
-    if not kept.any(later => later.unit == boot.unit) { kept.push(boot) }
+  for boot in @refused_boots.filter(boot => boot.unit == unit) {
+    kept.retain(earlier => (earlier.whole is none) != (boot.whole is none))
+    kept.push(boot)
   }
 
-  expect staff.get("/").contains("<a href=\"/refusals\">Devices with refused entries: {kept.size}<")
-  expect listed(staff, "/refusals").map<Text>(row => row.split('|').list()[..2].join("|"))
-    == kept.map<Text>(boot => "{hour_of(boot.at)}|{boot.unit.name}")
-  expect refused_entries(staff.get("/refusals"))
-    == kept.flat_map(boot => boot.entries.map(entry => entry.shown()))
+  kept
+}
 
+fn check_shown(page: Reply, kept: [RefusedBoot]) {
+  expect refused_entries(page) == kept.flat_map(boot => boot.entries.map(entry => entry.shown()))
+  expect scenes.whole_refusals(page) == kept.filter_map<Text>(boot => boot.whole)
+}
+
+fn Model.check_refusals(self, staff: TestClient) {
+  var latest = List<RefusedBoot>()
+  for boot in reverse @refused_boots {
+    if not latest.any(later => later.unit == boot.unit) { latest.push(boot) }
+  }
+
+  expect staff.get("/")
+    .contains("<a href=\"/refusals\">Devices with refused entries: {latest.size}<")
+  expect listed(staff, "/refusals").map<Text>(row => row.split('|').list()[..2].join("|"))
+    == latest.map<Text>(boot => "{hour_of(boot.at)}|{boot.unit.name}")
+
+  list = staff.get("/refusals")
+  check_shown(list, latest.flat_map(boot => @kept(boot.unit)))
   for unit in Unit.all {
     page = staff.get("/devices/{unit.name}")
-    latest = kept.first_where(boot => boot.unit == unit)
-    expect refused_entries(page)
-      == (latest.map(boot => boot.entries.map(entry => entry.shown())) else [])
-    if latest is some(boot) {
-      expect page.contains("Received {hour_of(boot.at).replace("T", " ")}:")
+    check_shown(page, @kept(unit))
+    for boot in @kept(unit) {
+      hour = hour_of(boot.at).replace("T", " ")
+      expect page.contains("Received {hour}:") and list.contains("{hour}:")
     }
   }
 }
@@ -631,6 +696,8 @@ fn play(steps: [Step]) {
           tag,
         })
         :boots(boot) => model.send(devices, boot)
+        :garbles(unit, garble) => model.garble(devices, unit, garble)
+        :floods(unit, build) => model.flood(devices, unit, build)
         :fills(unit) => {
           spares = List.filled_by(63, i => (Name.spare(i + 1), Value.build(:two_9)))
           model.send(devices, Boot { unit, entries: Map.of_pairs(spares) })
@@ -773,6 +840,36 @@ test "the server agrees with that list through refusals, retries, an outage and 
 
   // The pages show only the latest refusals, so they're compared at several points.
   play(steps[..each(3, 6, steps.size)])
+}
+
+test "the server agrees with that list for each kind of body that can't be read" {
+  play([:reports(:d1, :radio, :ten, none), :garbles(:d1, each(Garble.all)), :outage])
+}
+
+// Each run has something come between two of a device's unreadable boots. The second is kept if
+// that device ends up above the other.
+test "the server agrees with that list on which boots that are refused whole are kept" {
+  set_time_limit(120s)
+  bad_entry = Map.of_pairs<Name, Value>([(:part(:radio), :junk(:suffix))])
+  between: List<Step> = [
+    :resends(0),
+    :reports(:d1, :loader, :two, none),
+    :reports(:d2, :radio, :two, none),
+    :boots(Boot { unit: :d1, entries: bad_entry }),
+    :floods(:d1, :two_9),
+    :outage,
+    :hour_on,
+    :hour_back,
+  ]
+
+  play([
+    :reports(:d1, :radio, :two_10, none),
+    :reports(:d1, :radio, :two_9, :a),
+    :garbles(:d1, :cut_short),
+    each(between),
+    :floods(:d2, :two),
+    :garbles(:d1, :not_utf8),
+  ])
 }
 
 // Each run starts with two incidents, and has a report between any two actions.
