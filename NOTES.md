@@ -29,6 +29,7 @@
     for.
 16. Each incident that it acknowledges shows who did that, when, and with what note, even after a
     restart.
+17. Keeping a boot that's refused whole changes no floor, report or incident, and it survives a restart.
 
 ## Other rules
 - A version is 1 to 16 whole numbers with dots between them, each below 2^64. Leading zeros are
@@ -44,6 +45,8 @@
 - A boot's accepted entries and its refusals are saved together or not at all.
 - The reply has a refused name in full. Staff see a refused string without its quotes, and any other
   value as JSON. Control characters and direction marks are shown as escapes, such as `\u0000`.
+- A boot that's both unreadable and over the limit gets 400. Unreadable boots don't count toward the
+  limit. The minute for skipping a repeat runs from the refusal that was kept.
 - Half of a surrogate pair in a boot is read as U+FFFD, so two names that differ only there repeat.
 - A device's id is 1 to 64 letters, digits or any of `-_.:`, and starts with a letter or a digit.
   Case matters. A component's name is the same, but can't have capitals.
@@ -55,7 +58,7 @@
 - Lists of reports and the CSV show the floor and the baseline as they were when each report arrived.
   A device's or a component's page compares the latest report with today's baseline.
 - An open dashboard updates its counts at each rollback, and whenever the number of new incidents
-  changes. A refused entry alone doesn't update it.
+  changes. A refusal of either kind alone doesn't update it.
 - "Rolled back now" counts the components or devices whose latest report is a rollback.
 - An acknowledged incident may be acknowledged again, which makes the caller its handler. An alarm
   leaves the handler as it was.

@@ -22,7 +22,7 @@ a proxy that does TLS, and set `STET_BEHIND_PROXY=https`.
 | `/incidents` | The incidents, most urgent first. Its first page updates without a reload. Acknowledge all of one component's new ones |
 | `/incidents/N` | One incident's facts, reports and actions. Acknowledge or close it |
 | `/incidents.csv` | The incidents, in order of number |
-| `/refusals` | Each device's latest boot with refused entries, newest first |
+| `/refusals` | Each device's latest boot with refused entries, and its latest that was refused whole, newest first |
 | `/devices` | Each device's floors, reports and unclosed incidents. Enroll a device, and replace or revoke its key |
 | `/components` | Each component's devices and reports. Set its baseline |
 | `/reports` | Every report |
@@ -33,7 +33,9 @@ the old one on the Staff page.
 
 Data from before there were incidents gets them at its first start, before any request is answered.
 That takes about 15 s for each million reports, and if it's cut short, the next start goes on from
-there. An earlier release can't open the data afterward, so back it up first.
+there.
+
+An earlier release can't open any data once this one has started on it, so back it up first.
 
 ## Reporting
 
@@ -80,12 +82,26 @@ was accepted. The device's page and `/refusals` show its time and those entries,
 values cut to 64 characters. A later clean boot doesn't clear it. Refusals aren't rollbacks, and stay
 out of the CSV.
 
-**A boot is refused whole,** so that none of it is judged and staff see nothing, if:
-- its key is wrong (401).
-- the device is over its limit of boots (429). It may send 600 at once and 600 more each hour.
-  Retries count, and so do boots with refused entries.
-- its body is over 64 KiB (413).
-- its body isn't JSON, repeats a name, or has no `versions` object of 1 to 64 entries (400).
+### Boots that are refused whole
+
+None of a boot is judged if one of these applies:
+
+| Status | When | Staff see |
+|-|-|-|
+| 401 | Its key is wrong | **Nothing** |
+| 413 | Its body is over 64 KiB | **Nothing** |
+| 400 | Its body isn't JSON in UTF-8, repeats a name, or has no `versions` object of 1 to 64 entries | `unreadable` |
+| 429 | The device is over its limit of boots. It may send 600 at once and 600 more each hour. Retries count, and so do boots with refused entries | `too_many_boots` |
+
+Nor do they see a request that isn't valid HTTP, or that never finishes arriving.
+
+Each device's latest boot that got that 400 or 429 is kept, with its time and reason, and the device
+gets the same reply even if it can't be saved. The same reason again within a minute is skipped,
+unless a report of that device was saved in between.
+
+The device's page and `/refusals` show it beside any refused entries. Neither kind replaces the other,
+and a clean boot clears neither. A device has one row on `/refusals`, placed by its later refusal, and
+counts once in the dashboard's "Devices with refused entries".
 
 ### Retries
 

@@ -1,7 +1,7 @@
 // The table cells that several pages show.
 import markup
 import ./judging
-import ./state { RefusedBoot, Report, Standing }
+import ./state { RefusedBoot, Report, Standing, WholeRefusal }
 import ./versions { Version }
 
 pub fn device(id: Str) -> Html { "<td><a href='/devices/{id}'>{id}</a></td>" }
@@ -78,6 +78,10 @@ pub fn refused_entries(boot: RefusedBoot) -> Html {
   })
 
   "<ul class='refused'>{items}</ul>"
+}
+
+pub fn whole_refusal(boot: WholeRefusal) -> Html {
+  "<span class='warning'>{boot.reason.name}</span>"
 }
 
 // A browser would drop a NUL, so that "2.9" seemed to be refused, and would obey a direction mark.

@@ -11,7 +11,7 @@ import ./access { password_grace, Staff }
 import ./cells
 import ./layout
 import ./names { DeviceId }
-import ./state { database, Device, RefusedBoot, State }
+import ./state { database, Device, RefusedBoot, State, WholeRefusal }
 
 pub fn add_routes(edit router: http.Router<Text>) {
   router.read("GET /devices", list)
@@ -70,11 +70,13 @@ fn show(_: Staff, request: Request, id: DeviceId) -> Response {
       "<tr>{cells.component(component)}{cells.standing(standing, state.baseline(component))}</tr>"
     })
 
+    refusals = state.refusals.get(id)
     content: Html = """
       {layout.listing(["Component"] + cells.standing_headings, rows, "It hasn't reported yet.")}
       <p><a href="/devices/{id}/reports">All of its reports</a></p>
       {incidents_section(state, id)}
-      {refusals_section(state.refusals.get(id))}
+      {refused_entries_section(refusals?.of_entries)}
+      {whole_refusal_section(refusals?.whole)}
       {key_section(id, device)}
       """
 
@@ -93,12 +95,21 @@ fn incidents_section(state: State, id: Str) -> Html {
   "<h2>Unclosed incidents</h2>{links}"
 }
 
-fn refusals_section(latest: RefusedBoot?) -> Html {
+fn refused_entries_section(latest: RefusedBoot?) -> Html {
   boot = latest else return ""
   """
     <h2>Latest boot with refused entries</h2>
     <p class="quiet">Received {cells.time_text(boot.received_at)}. These weren't judged, and moved no floor.</p>
     {cells.refused_entries(boot)}
+    """
+}
+
+fn whole_refusal_section(latest: WholeRefusal?) -> Html {
+  boot = latest else return ""
+  """
+    <h2>Latest boot that was refused whole</h2>
+    <p class="quiet">Received {cells.time_text(boot.received_at)}. None of it was judged, and it moved no floor.</p>
+    <p>{cells.whole_refusal(boot)}</p>
     """
 }
 

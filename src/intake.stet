@@ -9,7 +9,7 @@ import server/verbs { Verbs }
 import ./access { DeviceCaller }
 import ./entries { Entries, Refusal, Value }
 import ./names { ComponentName }
-import ./state { database, RefusedBoot, RefusedEntry, Report, RetryKey, Standing, State }
+import ./state { database, Refusals, RefusedEntry, Report, RetryKey, Standing, State, WholeReason }
 import ./versions { is_lower, Version }
 import ./judging
 
@@ -43,11 +43,18 @@ data Rejection is Json { error: Text, message: Text, refused: List<Refusal> }
 const boots = rate.Rate { name: "boots", n: 600, per: 1h, burst: 600 }
 
 fn receive(device: DeviceCaller, request: Request, body: http.Body) -> Response {
-  // However a boot is answered, the server has tried to save what staff should see of it.
-  claim saved_state.Database.change called
+  // However a boot is answered, the server has tried to save it, or staff already see its like.
+  claim saved_state.Database.change called or State.shows_refusal returned true
 
-  sent = entries_in(body)
-  rate.enforce(boots, device.id)
+  sent = entries_in(body) catch unread {
+    keep_whole_refusal(device, :unreadable)
+    fail unread
+  }
+
+  rate.enforce(boots, device.id) catch over_limit {
+    keep_whole_refusal(device, :too_many_boots)
+    fail over_limit
+  }
 
   // `database.write` would discard the refusals along with a 4xx. It would also answer any used key
   // by itself, but an old image can bring back old keys, so its report has to be judged all the
@@ -56,6 +63,16 @@ fn receive(device: DeviceCaller, request: Request, body: http.Body) -> Response 
   respond(database.change(device.caller, (state, tx) => {
     answer_entries(edit state, edit tx, device.id, sent, retry_key)
   }))
+}
+
+fn keep_whole_refusal(device: DeviceCaller, reason: WholeReason) {
+  // This is outside the change, so that a flood doesn't hold up other devices' reports.
+  if database.state().shows_refusal(device.id, reason, Clock.now()) { return }
+
+  // The device is told why its boot was refused, even if this can't be saved.
+  database.change(device.caller, (state, tx) => {
+    state.record_whole_refusal(edit tx, device.id, reason)
+  }) catch _ {}
 }
 
 // A handler's JSON input would be refused whole for one odd value, such as half a surrogate pair.
@@ -81,8 +98,7 @@ fn respond(receipt: Receipt) -> Response {
 
 fn retry_key_of(request: Request) -> RetryKey? {
   // The library refuses a header that's sent more than once, but that mustn't hide a rollback.
-  header = request.header_bytes("idempotency-key") catch error.Error { status: 400, .. } { none }
-  sent = try header
+  sent = try (request.header_bytes("idempotency-key") catch _ { none })
   if sent.is_empty() { none } else { sha256.sha256(sent) }
 }
 
@@ -157,8 +173,8 @@ spec fn is_newly_flagged(
   }
 }
 
-spec fn is_kept(latest: RefusedBoot?, name: Text, value: Value) -> Bool {
-  latest is some(boot) and any entry in boot.entries {
+spec fn is_kept(kept: Refusals?, name: Text, value: Value) -> Bool {
+  kept?.of_entries is some(boot) and any entry in boot.entries {
     entry.name == name.first_chars(64) and entry.value == value.written().first_chars(64)
   }
 }

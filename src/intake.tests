@@ -281,26 +281,31 @@ test "a busy server saves the report of a device that hangs up while it waits" {
   set_time_limit(120s)
   with_server(() => {
     admin = log_in("admin")
-    device = new_device(admin, "d1")
     crowd = List.filled_by(10, i => new_device(admin, "crowd-{i}"))
-    _ = report(device, "radio", "5")
 
-    // The crowd has to fill every slot, so that d1's report queues. With 700, it doesn't.
+    // Each core has its own queue, and one may have room, so several devices try.
+    devices = List.filled_by(8, i => new_device(admin, "d{i}"))
+    for device in devices { _ = report(device, "radio", "5") }
+
+    // The crowd has to fill the slots, so that their reports queue. With 400, it doesn't.
+    began = Moment.from_ms(scenarios.checkpoint().at)
     set_disk_fault(:slow(5s))
     (_, replies) = tasks.all(
       () => tasks.map_index(1_100, i => report(crowd[i % 10], "radio", "1")),
-      () => {
+      () => tasks.map_index(devices.size, i => {
         wait(1s)
-        impatient = device.with_timeout(1s)
-        [report(impatient, "radio", "4"), boot(impatient, [])]
-      },
+        report(devices[i].with_timeout(1s), "radio", "4")
+      }),
     )
 
-    // The second would get its 400 at once, if it didn't have to queue.
     expect replies.all(reply => reply.end is :gave_up)
     set_disk_fault(:ok)
     wait(30s)
-    expect scenes.listed_reports(admin, "/") == ["d1|radio|4|5|Rollback|none|n/a"]
+    expect scenes.listed_reports(admin, "/").sorted()
+      == List.filled_by(8, i => "d{i}|radio|4|5|Rollback|none|n/a")
+
+    // One that didn't queue would be dated before its device hung up.
+    expect scenes.exported(admin).any(row => row[1] > "{began + 3s}")
   })
 }
 

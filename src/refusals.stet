@@ -1,28 +1,49 @@
-// The page that lists each device's latest boot with refused entries, newest first.
+// The page that lists each device's latest refusals, newest first.
 import markup
 import server/http { Request, Response }
 import server/verbs { Verbs }
 import ./access { Staff }
 import ./cells
 import ./layout { Paging }
-import ./state { database }
+import ./state { database, Refusals }
 
 pub fn add_routes(edit router: http.Router<Text>) { router.read("GET /refusals", list) }
 
 fn list(_: Staff, request: Request, paging: Paging) -> Response {
   database.read(request, state => {
     newest_first = state.refusals.all_by(it => it.arrival).reversed()
-    rows = newest_first.page<Html>(paging.from, layout.page_size, (device, boot) => {
-      "<tr>{cells.time(boot.received_at)}{cells.device(device)}<td>{cells.refused_entries(boot)}</td></tr>"
-    })
-
+    rows = newest_first.page<Html>(paging.from, layout.page_size, row)
+    headings: List<Text> = ["Received", "Device", "Refused entries", "Refused whole"]
     content: Html = """
-      <p class="quiet">Each device's latest boot that had a refused entry. Those entries weren't judged, so the
-      device may be running an older build than its page shows. A version has to be a string, such as "2.10".</p>
-      {layout.listing(["Received", "Device", "Refused entries"], rows.items, "No entries have been refused.")}
+      <p class="quiet">Each device's latest boot that had a refused entry, and its latest that was refused whole. What
+      was refused wasn't judged, so the device may be running an older build than its page shows. A version has to be a
+      string, such as "2.10".</p>
+      {layout.listing(headings, rows.items, "No entries have been refused.")}
       {layout.next_link(rows.next)}
       """
 
     layout.staff_page("Refusals", content)
   })
+}
+
+fn row(device: Text, kept: Refusals) -> Html {
+  (latest_id, latest_at) = kept.latest()
+  entries = kept.of_entries.map<Html>(boot => {
+    "{cells.refused_entries(boot)}{own_time(boot.id, boot.received_at, latest_id)}"
+  })
+
+  whole = kept.whole.map<Html>(boot => {
+    "{cells.whole_refusal(boot)}{own_time(boot.id, boot.received_at, latest_id)}"
+  })
+
+  "<tr>{cells.time(latest_at)}{cells.device(device)}<td>{entries else ""}</td><td>{whole else ""}</td></tr>"
+}
+
+// A row begins with the time of its later refusal, so only the earlier needs its own.
+fn own_time(id: Str, received_at: Moment, latest_id: Str) -> Html {
+  if id == latest_id {
+    ""
+  } else {
+    "<div class='quiet'>Received {cells.time_text(received_at)}</div>"
+  }
 }

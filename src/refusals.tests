@@ -82,7 +82,7 @@ test "when two boots race for a device's last component, the loser's rollback is
   })
 }
 
-test "boots with refused entries count toward the limit, and one that's refused whole isn't shown" {
+test "boots with refused entries count toward the limit, and one that's refused whole leaves them" {
   with_server(() => {
     admin = log_in("admin")
     device = new_device(admin, "d1")
@@ -145,10 +145,14 @@ test "the list has each device's latest refusals, newest first, and is for staff
     expect refused_entries(admin.get("/refusals"))[0] == "main-image = {"a".repeat(64)} bad_version"
     expect scenes.exported(admin).size == 2
 
-    paths = ["/", "/refusals", "/reports", "/devices/SN-1"]
+    paths = ["/", "/reports", "/incidents", "/components/radio"]
     pages = paths.map<Text>(path => admin.get(path).body)
+    (rows, entries) =
+      (scenes.rows_of(admin.get("/devices/SN-1")), refused_entries(admin.get("/refusals")))
     expect first.post("/api/reports", "not JSON").status() == 400
     expect paths.map<Text>(path => admin.get(path).body) == pages
+    expect scenes.rows_of(admin.get("/devices/SN-1")) == rows
+    expect refused_entries(admin.get("/refusals")) == entries
   })
 }
 
@@ -199,5 +203,62 @@ test "a device has one row for both kinds of refusal, placed by the later" {
     expect rows.map(row => (row.contains("8-rc1"), row.contains("unreadable")))
       == [(true, true), (true, false)]
     expect admin.get("/").contains("refused entries: 2<")
+  })
+}
+
+test "a boot with a wrong key or too large a body leaves no trace" {
+  with_server(() => {
+    admin = log_in("admin")
+    device = booted_device(admin, "d1")
+    expect device.post("/api/reports", `{`.repeat(70_000)).status() == 413
+    expect admin.post("/devices/d1/revoke", "", :form).status() == 303
+    expect device.post("/api/reports", `{`).status() == 401
+    expect refused_devices(admin).is_empty()
+  })
+}
+
+test "a flood of one reason is written down once a minute" {
+  with_server(() => {
+    admin = log_in("admin")
+    device = booted_device(admin, "d1")
+    var rows = List<Text>()
+    for _ in 0..4 {
+      expect device.post("/api/reports", `{`).status() == 400
+      rows.append(scenes.all_rows(admin, "/refusals"))
+      scenarios.wait(25s)
+    }
+
+    expect rows.map(row => row == rows[0]) == [true, true, true, false]
+  })
+}
+
+test "a boot that's refused whole gets the same reply when that can't be saved" {
+  with_server(() => {
+    admin = log_in("admin")
+    (noisy, broken) = (booted_device(admin, "d1"), booted_device(admin, "d2"))
+    flood(noisy.with_header("idempotency-key", "A"), "radio", "2.10")
+    usual = noisy.post("/api/reports", `{`)
+
+    scenarios.set_disk_fault(each(:full, :error))
+    over_limit = report(noisy, "radio", "2.8")
+    expect over_limit.status() == 429 and over_limit.header("retry-after").to_int() is not none
+    unread = broken.post("/api/reports", `{`)
+    expect unread.status() == 400 and unread.body == usual.body
+    scenarios.set_disk_fault(:ok)
+  })
+}
+
+test "when both kinds of refusal come at once, neither replaces the other" {
+  with_server(() => {
+    admin = log_in("admin")
+    device = booted_device(admin, "d1")
+    bodies = [`{`, `{"versions":{"radio":"x"}}`, "[]"]
+    replies =
+      simulate(only: [], () => tasks.map_index(3, i => device.post("/api/reports", bodies[i])))
+
+    expect replies.all(reply => reply.status() == 400)
+    page = admin.get("/refusals")
+    expect refused_entries(page) == ["radio = x bad_version"]
+    expect whole_refusals(page) == ["unreadable"] and refused_devices(admin) == ["d1"]
   })
 }

@@ -118,13 +118,42 @@ pub fn RefusedEntry.new(name: Str, value: Str, reason: Reason) -> RefusedEntry {
 // `id` gives the order of arrival, whatever the clock does.
 pub data RefusedBoot { id: Text, received_at: Moment, entries: List<RefusedEntry> }
 
+pub type WholeReason = too_many_boots | unreadable
+
+// A boot that was refused whole, so that none of it was judged.
+pub data WholeRefusal { id: Text, received_at: Moment, reason: WholeReason }
+
+// A device's latest boot that had a refused entry, and its latest that was refused whole.
+pub data Refusals { of_entries: RefusedBoot?, whole: WholeRefusal? }
+  where of_entries is not none or whole is not none
+
+pub Refusals is store.Row {
+  version = 2
+  fn upgrade(take old: RefusedBoot) -> Refusals { Refusals { of_entries: old, whole: none } }
+}
+
+// The id and the time of whichever arrived later.
+pub fn Refusals.latest(self) -> (Text, Moment) {
+  match (@of_entries, @whole) {
+    (some(boot), some(whole)) if whole.id < boot.id => (boot.id, boot.received_at)
+    (_, some(whole)) => (whole.id, whole.received_at)
+    (some(boot), none) => (boot.id, boot.received_at)
+    (none, none) => panic("there's one kind or the other")
+  }
+}
+
 pub data RefusalIndexes { arrival: store.Index<Text> }
 
-pub RefusalIndexes is store.Indexes<Text, RefusedBoot> {
-  fn add_keys(edit self, _device: Text, boot: RefusedBoot) {
-    claim gains(old @arrival, @arrival, boot.id, true)
+pub RefusalIndexes is store.Indexes<Text, Refusals> {
+  fn add_keys(edit self, _device: Text, kept: Refusals) {
+    claim gains(
+      old @arrival,
+      @arrival,
+      max(kept.of_entries?.id else "", kept.whole?.id else ""),
+      true,
+    )
 
-    @arrival.add(boot.id)
+    @arrival.add(kept.latest().0)
   }
 }
 
@@ -139,8 +168,8 @@ pub type State {
   // By id, which is the order of arrival. These pile up for good, so they're kept on disk.
   pub readonly reports: store.Table<Text, Report, store.OnDisk, ReportIndexes> = store.Table(),
 
-  // Each device's latest boot that had a refused entry.
-  pub readonly refusals: store.Table<Text, RefusedBoot, store.InMemory, RefusalIndexes> =
+  // By device.
+  pub readonly refusals: store.Table<Text, Refusals, store.InMemory, RefusalIndexes> =
     store.Table(),
 
   pub desk: Desk = Desk(),
@@ -275,14 +304,30 @@ fn State.record(
   (id, report)
 }
 
-// Keeps these in place of the device's earlier refusals.
+// Keeps these in place of the device's earlier refused entries.
 pub fn State.record_refusals(
   edit self,
   edit tx: Tx,
   device: Str,
   take refused: List<RefusedEntry>,
 ) {
-  @refusals.put(device, RefusedBoot { id: tx.new_id(), received_at: tx.now, entries: refused })
+  boot = RefusedBoot { id: tx.new_id(), received_at: tx.now, entries: refused }
+  @refusals.put(device, Refusals { of_entries: boot, whole: @refusals.get(device)?.whole })
+}
+
+// Keeps this in place of the device's earlier boot that was refused whole.
+pub fn State.record_whole_refusal(edit self, edit tx: Tx, device: Str, reason: WholeReason) {
+  whole = WholeRefusal { id: tx.new_id(), received_at: tx.now, reason }
+  @refusals.put(device, Refusals { of_entries: @refusals.get(device)?.of_entries, whole })
+}
+
+// Whether what's kept already tells staff of a boot that's now refused whole. After a report it
+// doesn't, since the refusal would seem to be over.
+pub fn State.shows_refusal(self, device: Str, reason: WholeReason, now: Moment) -> Bool {
+  kept = @refusals.get(device)?.whole else return false
+  kept.reason == reason
+    and 0s <= now - kept.received_at < 1m
+    and @standings.all().under(device).values().all(latest => latest.report_id < kept.id)
 }
 
 // server/api_keys gives a device's key this id as a caller.
@@ -371,13 +416,32 @@ pub State is saved_state.Stored {
       tx.keeps_rule("a report is judged by its component's baseline", judged_by_baseline)
     proved require kept_judged_by_baseline
 
-    refusals_stay = refusals.all_changes(before.refusals, (_, _, row) => {
-      row is some(boot) and boot.received_at == tx.now and not boot.entries.is_empty()
+    refusals_stay = refusals.all_changes(before.refusals, (_, was, row) => {
+      now = row else return false
+      if now.whole == was?.whole {
+        now.of_entries is some(boot) and boot.received_at == tx.now and not boot.entries.is_empty()
+      } else {
+        now.whole?.received_at == tx.now and now.of_entries == was?.of_entries
+      }
     })
 
     kept_refusals_stay =
-      tx.keeps_rule("only new refusals replace a device's refusals", refusals_stay)
+      tx.keeps_rule("only new refusals of the same kind replace a device's refusals", refusals_stay)
     proved require kept_refusals_stay
+
+    nothing_is_judged = refusals.all_changes(
+      before.refusals,
+      (_, was, now) => was?.whole == now?.whole,
+    )
+      or (standings.all_changes(before.standings, (_, _, _) => false)
+        and reports.all_changes(before.reports, (_, _, _) => false)
+        and desk.incidents.all_changes(before.desk.incidents, (_, _, _) => false))
+
+    kept_nothing_is_judged = tx.keeps_rule(
+      "a boot that's refused whole changes no floor, report or incident",
+      nothing_is_judged,
+    )
+    proved require kept_nothing_is_judged
 
     filed_on_arrival = reports.all_changes(before.reports, (id, _, row) => {
       report = row else return true

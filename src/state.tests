@@ -3,12 +3,13 @@
 import ./version_samples { version }
 
 // Returns the rule that refuses this edit by `user_id`, or "" if none does. It starts from one
-// device, d1, whose key is k1, whose radio is at 2.10 and which has had an entry refused.
+// device, d1, whose key is k1, whose radio is at 2.10 and which has had each kind of refusal.
 fn broken_rule(user_id: Str, make_edit: fn(edit State, edit Tx)) -> Text {
   var before = State {}, tx = saved_state.fake_tx(user_id, Moment.epoch())
   before.devices.insert("d1", Device { enrolled_at: tx.now, key_id: "k1" })
   _ = before.record(edit tx, "d1", "radio", version("2.10"))
   before.refuse_radio(edit tx)
+  before.record_whole_refusal(edit tx, "d1", :too_many_boots)
   var after = copy before
   make_edit(edit after, edit tx)
   saved_state.run_rules(before, after, edit tx)
@@ -126,17 +127,45 @@ test "only a device's own key has an entry refused for it" {
   expect if user_id == "key:k1" { rule == "" } else { rule.contains("own key") }
 }
 
-type Loss = removed | emptied | backdated
+test "only a device's own key has a boot refused whole for it" {
+  user_id = each("key:k1", "key:k2", "ann", "")
+  rule = broken_rule(user_id, (state, tx) => state.record_whole_refusal(edit tx, "d1", :unreadable))
+  expect if user_id == "key:k1" { rule == "" } else { rule.contains("own key") }
+}
 
-test "only new refusals replace a device's refusals" {
+type Loss = removed | emptied | backdated | whole_backdated | entries_dropped | whole_dropped
+
+test "only new refusals of the same kind replace a device's refusals" {
   loss = each(Loss.all)
   rule = broken_rule("key:k1", (state, tx) => match loss {
     :removed => state.refusals.remove("d1")
     :emptied => state.record_refusals(edit tx, "d1", [])
-    :backdated => expect state.refusals.update("d1", boot => { boot.received_at -= 1s })
+    :backdated => expect state.refusals.update("d1", kept => {
+      if edit kept.of_entries is some(boot) { boot.received_at -= 1s }
+    })
+    :whole_backdated => expect state.refusals.update("d1", kept => {
+      if edit kept.whole is some(boot) { boot.received_at -= 1s }
+    })
+    :entries_dropped => {
+      state.record_whole_refusal(edit tx, "d1", :unreadable)
+      expect state.refusals.update("d1", kept => { kept.of_entries = none })
+    }
+    :whole_dropped => {
+      state.refuse_radio(edit tx)
+      expect state.refusals.update("d1", kept => { kept.whole = none })
+    }
   })
 
   expect rule.contains("only new refusals")
+}
+
+test "a boot that's refused whole changes no floor, report or incident" {
+  rule = broken_rule("key:k1", (state, tx) => {
+    state.record_whole_refusal(edit tx, "d1", :unreadable)
+    _ = state.record(edit tx, "d1", "radio", version("2.9"))
+  })
+
+  expect rule.contains("refused whole")
 }
 
 test "a report is judged by its component's baseline" {

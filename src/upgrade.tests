@@ -7,7 +7,7 @@ import ./judging
 import ./main
 import ./scenes { act, as_script, exported, listed_incidents, log_in, report, with_key }
 import ./state {
-  Component, Device, RefusalIndexes, RefusedBoot, Report, ReportIndexes, Standing, StandingIndexes,
+  Component, Device, RefusedBoot, RefusedEntry, Report, ReportIndexes, Standing, StandingIndexes,
 }
 import ./version_samples { version }
 
@@ -19,10 +19,16 @@ type OldState {
   components: store.Table<Text, Component> = store.Table(),
   standings: store.Table<(Text, Text), Standing, store.InMemory, StandingIndexes> = store.Table(),
   reports: store.Table<Text, Report, store.OnDisk, ReportIndexes> = store.Table(),
-  refusals: store.Table<Text, RefusedBoot, store.InMemory, RefusalIndexes> = store.Table(),
+  refusals: store.Table<Text, RefusedBoot, store.InMemory, OldRefusalIndexes> = store.Table(),
 }
 
 OldState is store.Tables
+
+data OldRefusalIndexes { arrival: store.Index<Text> }
+
+OldRefusalIndexes is store.Indexes<Text, RefusedBoot> {
+  fn add_keys(edit self, _device: Text, boot: RefusedBoot) { @arrival.add(boot.id) }
+}
 
 OldState is saved_state.Stored {
   keeps_members = true
@@ -31,9 +37,14 @@ OldState is saved_state.Stored {
 
 const old_database = saved_state.Database<OldState>.new()
 
-// `sent` is as in "SN-8@5", and is a report of the radio.
+// `sent` is as in "SN-8@5", and is a report of the radio. With x for its version, it's refused.
 fn OldState.record(edit self, edit tx: Tx, sent: Str) {
   (device, written) = sent.cut('@')
+  if written == "x" {
+    entries = [RefusedEntry("radio", "x", :bad_version)]
+    return @refusals.put(device, RefusedBoot { id: tx.new_id(), received_at: tx.now, entries })
+  }
+
   (id, reported) = (tx.new_id(), version(written else ""))
   floor = @standings.get((device, "radio"))?.floor
   @devices.put(device, Device { enrolled_at: tx.now, key_id: none })
@@ -112,5 +123,20 @@ test "whatever fails during the upgrade, each old report is filed once" {
     // With its tasks in another order, `start` may return before the server has begun to run.
     expect becomes_true(2s, () => anonymous().get("/healthz").end is :status(200))
     check_case_7(log_in("admin"))
+  })
+}
+
+test "old refused entries keep their order, and a boot that's refused whole joins them" {
+  with_old_data("SN-8@5 SN-9@5 SN-9@x SN-8@x", () => {
+    start([])
+    admin = log_in("admin")
+    device = with_key("SN-9", as_script(admin).post("/devices/SN-9/key", "", :form))
+    expect scenes.listed_reports(admin, "/refusals")
+      == ["SN-8|radio = x bad_version|", "SN-9|radio = x bad_version|"]
+
+    expect device.post("/api/reports", "").status() == 400
+    start([])
+    first = scenes.listed_reports(admin, "/refusals")[0]
+    expect first.starts_with("SN-9|radio = x bad_version") and first.ends_with("|unreadable")
   })
 }
