@@ -231,7 +231,7 @@ test "a retry that overlaps its first try is saved once, and is kept if either i
 
 type Since = restart | next_day | new_device_key
 
-test "a retry is known after a restart or a new device key, but not after a day" {
+test "a retry is known after a restart, but not after a day or under a new device key" {
   with_server(() => {
     admin = log_in("admin")
     var device = new_device(admin, "d1")
@@ -249,7 +249,27 @@ test "a retry is known after a restart or a new device key, but not after a day"
     }
 
     again = report(device.with_header("idempotency-key", "boot-1"), "radio", "3")
-    expect again.status() == 201 and (again.body == first.body) == (since is not :next_day)
+    expect again.status() == 201 and (again.body == first.body) == (since is :restart)
+  })
+}
+
+test "a device that's still rolled back under a new key gets a new incident" {
+  with_server(() => {
+    admin = log_in("admin")
+    first_key = booted_device(admin, "SN-1").with_header("idempotency-key", "B")
+    old_id = report(first_key, "radio", "2.8").text_at("reports.0.id")
+    expect admin.post("/devices/SN-1/revoke", "", :form).status() == 303
+    expect scenes.act(admin, "close", 1, 1, "revoked") == 303
+    issued = as_script(admin).post("/devices/SN-1/key", "", :form)
+    start([])
+
+    second_key = with_key("SN-1", issued).with_header("idempotency-key", "B")
+    reply = report(second_key, "radio", "2.8")
+    new_id = reply.text_at("reports.0.id")
+    expect is_flagged(reply) and new_id != old_id
+    expect report(second_key, "radio", "2.8").text_at("reports.0.id") == new_id
+    expect listed_incidents(admin) == ["2|new|SN-1|radio|2.8|2.10|1|no|"]
+    expect scenes.exported(admin).map<Text>(row => row[8]) == ["1", "2"]
   })
 }
 
