@@ -9,7 +9,7 @@ import server/verbs { Verbs }
 import ./access { DeviceCaller }
 import ./entries { Entries, Refusal, Value }
 import ./names { ComponentName }
-import ./state { database, Refusals, RefusedEntry, Report, RetryKey, Standing, State, WholeReason }
+import ./state { database, Device, Refusals, RefusedEntry, Report, RetryKey, Standing, State, WholeReason }
 import ./versions { is_lower, Version }
 import ./judging
 
@@ -121,6 +121,18 @@ fn answer_entries(
     }
   }
 
+  // Staff may have closed its incident when they revoked the old key, so under a new one, a
+  // component's first version below its floor is always flagged afresh.
+  claim every name, value in sent {
+    if ComponentName.of(name) is not none
+        and value.version() is some(version)
+        and (old state).standings.row((device, name)) is some(was)
+        and is_lower(version, was.floor)
+        and predates_key(was, (old state).devices.row(device)) {
+      is_newly_flagged(old state, state, result.reports, name, version)
+    }
+  }
+
   // No entry goes unseen: it becomes the component's latest report, or it's kept as refused.
   claim every name, value in sent {
     (value.version() is some(version) and state.standings.row((device, name))?.version == version)
@@ -153,6 +165,10 @@ fn answer_entries(
 
 spec fn repeats(latest: Standing, version: Version, retry_key: RetryKey?) -> Bool {
   retry_key is not none and latest.retry_key == retry_key and latest.version == version
+}
+
+spec fn predates_key(latest: Standing, device: Device?) -> Bool {
+  device?.key_id is some(key_id) and latest.report_id < key_id
 }
 
 // Whether a new report of this version was saved as a rollback, and the device is told so.

@@ -111,6 +111,7 @@ type Step =
   | fills(Unit)
   | floods(Unit, Build)
   | resends(Back)
+  | rekeys(Unit)
   | baseline(Part, Build?)
   | acts(Attempt)
   | looks(Part)
@@ -195,6 +196,7 @@ data Case {
 
 fn Case.is_closed(self) -> Bool { @actions.any(acted => acted.closes) }
 
+// `keyed_after` is how long the history was when a device's key was last replaced.
 data Model {
   boots: List<Boot> = [],
   refused_boots: List<RefusedBoot> = [],
@@ -202,6 +204,7 @@ data Model {
   baselines: Map<Text, Build?> = Map(),
   cases: List<Case> = [],
   offers: Map<Part, Offer> = Map(),
+  keyed_after: Map<Unit, Int> = Map(),
 }
 
 fn Model.baseline(self, part: Str) -> Build? { @baselines.get(part) else none }
@@ -267,7 +270,8 @@ fn Model.sort(self, boot: Boot) -> (List<(Text, Build)>, List<Refused>) {
 
 // Whatever its key, and whatever else its boot holds, a report is judged by all that came before
 // it. A boot is left out of the history only if that already ends with each of its accepted
-// entries, under the same key, from the last day. Several keys count as none.
+// entries, under the same key, from the last day and since the device's own key was issued. Several
+// keys count as none.
 fn Model.send(edit self, devices: [TestClient], boot: Boot) {
   (unit, at) = (boot.unit, Moment.from_ms(checkpoint().at))
   tag: Tag? = if boot.tags() is [only] { only } else { none }
@@ -297,6 +301,7 @@ fn Model.send(edit self, devices: [TestClient], boot: Boot) {
       and latest.tag == tag
       and latest.build == build
       and at - latest.at < 24h
+      and @place(latest) >= (@keyed_after.get(unit) else 0)
   })
 
   for index, (part, build) in accepted {
@@ -347,6 +352,18 @@ fn Model.flood(edit self, devices: [TestClient], unit: Unit, build: Build) {
   scenes.flood(devices[Int(unit)].with_header("idempotency-key", "a"), "radio", build.written)
   @refuse_whole(unit, "too_many_boots", Moment.from_ms(checkpoint().at))
   start([])
+}
+
+fn Model.rekey(
+  edit self,
+  staff: TestClient,
+  by: Person,
+  edit devices: List<TestClient>,
+  unit: Unit,
+) {
+  issued = as_script(staff).post("/devices/{unit.name}/key", "password={by.name}-password", :form)
+  devices[Int(unit)] = with_key(unit.name, issued)
+  @keyed_after[unit] = @history.size
 }
 
 fn check_refused(reply: Reply, refused: [Refused]) {
@@ -550,18 +567,14 @@ fn Model.attempt(edit self, staff: TestClient, edit devices: List<TestClient>, a
     return
   }
 
-  device = "/devices/{case.unit.name}"
   if attempt.is_revoked {
-    expect staff.post("{device}/revoke", "", :form).status() == 303
+    expect staff.post("/devices/{case.unit.name}/revoke", "", :form).status() == 303
   }
 
   (seen, at) = (case.reports.size - attempt.missed, Moment.from_ms(checkpoint().at))
   status = act(staff, verb, case.number, seen, attempt.note.written())
   expect status == @answer(case, attempt, seen)
-  if attempt.is_revoked {
-    issued = as_script(staff).post("{device}/key", "password={attempt.by.name}-password", :form)
-    devices[Int(case.unit)] = with_key(case.unit.name, issued)
-  }
+  if attempt.is_revoked { @rekey(staff, attempt.by, edit devices, case.unit) }
 
   if status == 303 {
     @cases[attempt.number - 1].actions.push(Acted {
@@ -705,6 +718,7 @@ fn play(steps: [Step]) {
         :resends(back) => if model.boots.reversed().get(back) is some(boot) {
           model.send(devices, boot)
         }
+        :rekeys(unit) => model.rekey(ann, :ann, edit devices, unit)
         :baseline(part, build) => {
           set_baseline(admin, part.name, build?.written else "")
           model.baselines[part.name] = build
@@ -781,6 +795,30 @@ test "the server agrees with that list however many idempotency keys a boot has"
     :boots(Boot { unit: :d1, entries, tag: each(Tag.all), second_tag: each(Tag.all) }),
     :resends(0),
     :reports(:d1, :radio, :two_9, :a),
+  ])
+}
+
+// Each run repeats a rollback of two components after a new key, one component at a time.
+test "the server agrees with that list when a key is replaced, whatever the clock does" {
+  set_time_limit(120s)
+  clock: List<Step> = [:hour_on, :hour_back, :outage]
+  new_key: List<Step> = [
+    :rekeys(:d1),
+    :rekeys(:d2),
+    :acts(Attempt { number: 1, closes: true, is_revoked: true }),
+  ]
+
+  play([
+    :reports(:d1, :radio, :ten, none),
+    :reports(:d1, :loader, :ten, none),
+    :reports(:d1, :radio, :two, :a),
+    :reports(:d1, :loader, :two, :a),
+    each(clock),
+    each(new_key),
+    each(clock),
+    :resends(0),
+    :resends(2),
+    :resends(0),
   ])
 }
 

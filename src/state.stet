@@ -8,7 +8,8 @@ import ./judging
 import ./names { ComponentName }
 import ./versions { is_lower, Version }
 
-// `key_id` names the device's one key, and is none once that's revoked.
+// `key_id` names the device's one key, and is none once that's revoked. It sorts after the ids of
+// the reports from before that key, whatever the clock does.
 pub data Device { enrolled_at: Moment, key_id: Text? }
 
 pub data Component { baseline: Version? }
@@ -542,6 +543,15 @@ pub State is saved_state.Stored {
       )
 
     tx.guard_rule("only a device's own key reports for it", sent_by_own_key)
+
+    // server/api_keys takes its ids from `tx.new_id`, but doesn't promise to.
+    keys_sort_last = devices.all_changes(before.devices, (device, was, now) => {
+      key_id = now?.key_id else return true
+      was?.key_id == key_id
+        or standings.all().under(device).values().all(latest => latest.report_id < key_id)
+    })
+
+    tx.guard_rule("a new key's id sorts after its device's reports", keys_sort_last)
 
     // Only an admin removes one, so this leaves at least one, however their requests overlap.
     admin_stays = tx.role < access.admin_role

@@ -117,6 +117,16 @@ test "only a device's own key reports for it" {
   expect rule.contains("own key")
 }
 
+test "a new key's id sorts after its device's reports" {
+  is_made_later = each(true, false)
+  rule = broken_rule("ann", (state, tx) => {
+    key_id = if is_made_later { tx.new_id() } else { "" }
+    expect state.devices.update("d1", device => { device.key_id = key_id })
+  })
+
+  expect if is_made_later { rule == "" } else { rule.contains("sorts after") }
+}
+
 fn State.refuse_radio(edit self, edit tx: Tx) {
   @record_refusals(edit tx, "d1", [RefusedEntry("radio", "x", :bad_version)])
 }
