@@ -107,9 +107,9 @@ counts once in the dashboard's "Devices with refused entries".
 
 A device that retries should send an `Idempotency-Key` header, with a new value for each boot, such
 as 16 random bytes in hex. A boot is a retry if, for each of its accepted entries, the component's
-latest report has the same version, came under the same value and is less than a day old. It then
-gets the same reports again, and they aren't saved twice. A boot with several such headers is judged
-as if it had none.
+latest report has the same version, came under the same value, is less than a day old, and came after
+the device was issued its present key. It then gets the same reports again, and they aren't saved
+twice. A boot with several such headers is judged as if it had none.
 
 Any other boot is judged and saved, even under a value that has been used. So a rollback that brings
 back an old boot counter is still flagged. So is a retry that arrives after a later boot has raised

@@ -9,7 +9,9 @@ import server/verbs { Verbs }
 import ./access { DeviceCaller }
 import ./entries { Entries, Refusal, Value }
 import ./names { ComponentName }
-import ./state { database, Device, Refusals, RefusedEntry, Report, RetryKey, Standing, State, WholeReason }
+import ./state {
+  database, Device, Refusals, RefusedEntry, Report, RetryKey, Standing, State, WholeReason,
+}
 import ./versions { is_lower, Version }
 import ./judging
 
@@ -210,7 +212,7 @@ fn answer_boot(
 
   claim every name, version in versions {
     if (old state).standings.row((device, name)) is some(was) and is_lower(version, was.floor) {
-      repeats(was, version, retry_key)
+      (repeats(was, version, retry_key) and not predates_key(was, (old state).devices.row(device)))
         or is_newly_flagged(old state, state, result.reports, name, version)
     }
   }
@@ -246,7 +248,8 @@ spec fn tells_latest(
 const retry_window = 24h
 
 // Returns what the device was told before, if this boot is a retry. It's one only if each of its
-// components' latest reports has this version and came under this key.
+// components' latest reports has this version, came under this key, and came after the device was
+// issued its own.
 fn first_receipt(
   state: State,
   now: Moment,
@@ -256,15 +259,19 @@ fn first_receipt(
 ) -> Receipt? {
   claim if result is not none {
     every name, version in versions {
-      state.standings.row((device, name)) is some(latest) and repeats(latest, version, key)
+      state.standings.row((device, name)) is some(latest)
+        and repeats(latest, version, key)
+        and not predates_key(latest, state.devices.row(device))
     }
   }
 
+  key_id = try state.devices.get(device)?.key_id
   var reports = List<Verdict>()
   for component, version in versions {
     latest = try state.standings.get((device, component))
     is_same = latest.retry_key == key and latest.version == version
-    if not is_same or now - latest.reported_at >= retry_window { return none }
+    is_recent = latest.report_id > key_id and now - latest.reported_at < retry_window
+    if not (is_same and is_recent) { return none }
 
     report = state.reports.get(latest.report_id) else panic("a standing's report is never removed")
     reports.push(verdict(latest.report_id, report))
