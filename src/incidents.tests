@@ -1,5 +1,8 @@
 import server/scenarios { Reply, TestClient, move_clock, wait }
-import ./scenes { all_rows, boot, log_in, new_device, next_page, report, rows_of, with_server }
+import ./scenes {
+  all_rows, boot, listed_incidents, log_in, new_device, next_page, refusal_warning, report, rows_of,
+  with_server,
+}
 
 with scenarios
 
@@ -112,5 +115,34 @@ test "the dashboard counts the new incidents, and a device's page links to its o
     expect admin.get("/").body.contains(`<a href="/incidents">New incidents: 3<`)
     expect links(admin.get("/devices/d1")) == ["1", "2"]
     expect links(admin.get("/devices/d10")) == ["3"]
+  })
+}
+
+// ## Later boots that were refused
+
+test "an unclosed incident's page warns of a boot that was refused after the latest report" {
+  with_server(() => {
+    admin = log_in("admin")
+    device = scenes.booted_device(admin, "SN-1")
+    for version in ["2.8", "2.10"] { _ = report(device, "radio", version) }
+    _ = report(device, "main-image", "8-rc1")
+    expect listed_incidents(admin) == ["1|new|SN-1|radio|2.8|2.10|1|yes|"]
+    expect refusal_warning(admin, 1) is none
+
+    _ = report(device, "radio", "2.8-rc1")
+    expect refusal_warning(admin, 1) == "2027-03-01 09:00:00"
+    expect admin.get("/incidents/1").body.contains("UTC. <a href='/devices/SN-1'>")
+
+    // The second is within a minute of the first.
+    for _ in 0..2 {
+      _ = report(device, "radio", "2.10")
+      expect refusal_warning(admin, 1) is none
+      expect device.post("/api/reports", `{`).status() == 400
+      expect refusal_warning(admin, 1) is not none
+    }
+
+    expect listed_incidents(admin) == ["1|new|SN-1|radio|2.8|2.10|1|yes|"]
+    expect scenes.act(admin, "close", 1, 1, "reflashed") == 303
+    expect refusal_warning(admin, 1) is none
   })
 }

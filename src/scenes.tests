@@ -177,6 +177,16 @@ pub fn refused_entries(page: Reply) -> List<Text> {
   })
 }
 
+// The time that an incident's page gives for a later boot that was refused, if it warns of one.
+pub fn refusal_warning(staff: TestClient, number: Int) -> Text? {
+  page = staff.get("/incidents/{number}")
+  expect page.status() == 200
+  (above, rest) = page.body.cut_text("A later boot was refused")
+  warning = (try rest).cut_text("</p>").0
+  expect not above.contains("action=\"/incidents/") and warning.contains("href='/devices/")
+  (warning.cut_text(" at ").1 else "").cut_text(" UTC").0
+}
+
 // The reason for each boot on a page that was refused whole.
 pub fn whole_refusals(page: Reply) -> List<Text> {
   words = page.body.split_text("<span class='warning'>").map<Text>(piece => piece.cut('<').0)
