@@ -666,6 +666,16 @@ fn Model.check_list(self, staff: TestClient, component: Str, status: Str) {
     == cases.map(case => @incident_row(case, true))
 }
 
+// The last kept refusal that may have hidden a report of this incident's component, if none has
+// been saved since.
+fn Model.warning(self, case: Case) -> RefusedBoot? {
+  if case.is_closed() { return none }
+  @kept(case.unit).last_where(boot => {
+    (boot.whole is not none or boot.entries.any(entry => entry.name.written() == case.part))
+      and not @history[boot.after..].any(sent => sent.unit == case.unit and sent.part == case.part)
+  })
+}
+
 fn Model.check_incidents(self, staff: TestClient) {
   @check_list(staff, "", "all")
   expect staff.get("/").contains(">New incidents: {@cases.count(case => @status(case) == "new")}<")
@@ -688,6 +698,8 @@ fn Model.check_incidents(self, staff: TestClient) {
     }
 
     expect listed(staff, "/incidents/{case.number}") == expected
+    expect scenes.refusal_warning(staff, case.number).map(at => at.cut(':').0.replace(" ", "T"))
+      == @warning(case).map(boot => hour_of(boot.at))
     expect staff.get("/devices/{case.unit.name}").contains("'/incidents/{case.number}'")
       == not case.is_closed()
   }
@@ -907,6 +919,32 @@ test "the server agrees with that list on which boots that are refused whole are
     each(between),
     :floods(:d2, :two),
     :garbles(:d1, :not_utf8),
+  ])
+}
+
+// Each run has any two of these follow a recovery, while the clock goes backward.
+test "the server agrees with that list on which refusals an incident's page warns of" {
+  set_time_limit(240s)
+  refusals = Part.all.map<Step>(part => {
+    :boots(Boot { unit: :d1, entries: Map.of_pairs<Name, Value>([(:part(part), :junk(:suffix))]) })
+  })
+
+  others: List<Step> = [
+    :garbles(:d1, :cut_short),
+    :garbles(:d2, :cut_short),
+    :reports(:d1, :radio, :ten, :a),
+    :reports(:d1, :radio, :two, none),
+    :reports(:d1, :loader, :ten, none),
+  ]
+
+  play([
+    :reports(:d1, :radio, :ten, none),
+    :reports(:d1, :radio, :two, none),
+    :reports(:d1, :radio, :ten, :a),
+    :hour_back,
+    each(refusals + others),
+    :hour_back,
+    each(refusals + others),
   ])
 }
 
