@@ -70,6 +70,8 @@
 - A note's characters are Unicode code points. It's kept as it was sent, and is blank if it has only
   white space.
 - A key that was revoked and then replaced no longer counts as revoked, so closing needs a recovery.
+- A retry saves no report, so it doesn't clear "A later boot was refused". A name such as `Radio` isn't
+  an entry of `radio`, so it doesn't bring that warning.
 - An incident's page lists its flagged reports newest first, a page at a time, and all of its actions
   oldest first.
 - A `component` filter that names no component matches nothing. An empty `status` gets 400.
@@ -78,8 +80,8 @@
 - Both CSV files are oldest first, and are made for spreadsheets. Each starts with a byte-order mark,
   and has a `'` before a cell that one might change. That's any name or version with a digit, except
   a plain whole number, so 2.10 is written `'2.10` and SN-1 is written `'SN-1`.
-- Times are the server's, in UTC. "Newest" and "oldest" go by the order of arrival, even if its clock
-  is set back.
+- Times are the server's, in UTC. "Newest", "oldest" and "later" go by the order of arrival, even if
+  its clock is set back.
 - A busy server still saves a report whose device hangs up while it waits.
 - Nobody can sign themselves up. An admin comes from `ADMIN_NAME` and `ADMIN_PASSWORD`, once for each
   name, so a restart doesn't bring back one who was removed.

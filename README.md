@@ -150,6 +150,11 @@ reply is the first of these that applies:
 | 400 | `seen` isn't from 1 to its count of reports, the note is over 500 characters, or it's being closed with a blank note |
 | 409 | It's closed, a report after the first `seen` was an alarm, or it's being closed while it isn't recovered and the device's key isn't revoked |
 
+An unclosed incident's page says "A later boot was refused" if the device's kept whole refusal, or a
+kept refused entry of that component, arrived after the component's latest report. It gives the later
+one's time, and has no say in recovery or closing. **Only the kept refusals count,** so the warning
+goes if a later boot's refused entries replace that entry, and a 401 or a 413 never brings it.
+
 ### Acknowledging a bad build
 
 Filter the list to one component, with the status `open`, `new` or `all`. If that component has new

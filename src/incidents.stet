@@ -9,7 +9,7 @@ import ./cells
 import ./desk { Desk }
 import ./filters { Filter }
 import ./layout { Paging }
-import ./state { database }
+import ./state { database, State }
 import ./triage { Action, Incident }
 
 pub fn add_routes(edit router: http.Router<Text>) {
@@ -106,6 +106,7 @@ fn show(_: Staff, request: Request, number: Int, paging: Paging) -> Response {
     actions = state.desk.actions.all().under(number).values().map(action_row)
     content: Html = """
       {layout.listing(headings, [row(number, incident)], "")}
+      {later_refusal(state, incident)}
       {forms(number, incident)}
       <h2>Actions</h2>
       {layout.listing(["Time", "Action", "By", "Note"], actions, "Nobody has acted on it yet.")}
@@ -120,6 +121,18 @@ fn show(_: Staff, request: Request, number: Int, paging: Paging) -> Response {
 
 fn action_row(action: Action) -> Html {
   "<tr>{cells.time(action.at)}<td>{action.verb.outcome.name}</td><td>{action.author}</td><td class='note'>{action.note}</td></tr>"
+}
+
+// A refused boot wasn't judged, so the incident may seem recovered when it isn't.
+fn later_refusal(state: State, incident: Incident) -> Html {
+  if incident.status is :closed { return "" }
+
+  (device, component) = (incident.device, incident.component)
+  (id, received_at) = state.refusals.get(device)?.latest_for(component) else return ""
+  latest = state.standings.get((device, component)) else panic("a floor is never forgotten")
+  if id < latest.report_id { return "" }
+
+  "<p class='bad'>A later boot was refused at {cells.time_text(received_at)}. <a href='/devices/{device}'>See {device}</a></p>"
 }
 
 fn forms(number: Int, incident: Incident) -> Html {

@@ -146,3 +146,16 @@ test "an unclosed incident's page warns of a boot that was refused after the lat
     expect refusal_warning(admin, 1) is none
   })
 }
+
+test "a refused name that only starts with the component's is no reason to warn" {
+  with_server(() => {
+    admin = log_in("admin")
+    device = new_device(admin, "d1")
+    longest = "c".repeat(64)
+    for version in ["2", "1"] { _ = report(device, longest, version) }
+    expect report(device, "{longest}c", "1").status() == 400
+    expect refusal_warning(admin, 1) is none
+    expect report(device, longest, "x").status() == 400
+    expect refusal_warning(admin, 1) is not none
+  })
+}

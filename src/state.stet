@@ -119,6 +119,11 @@ pub fn RefusedEntry.new(name: Str, value: Str, reason: Reason) -> RefusedEntry {
 // `id` gives the order of arrival, whatever the clock does.
 pub data RefusedBoot { id: Text, received_at: Moment, entries: List<RefusedEntry> }
 
+// A bad name is no component's, though its start may be.
+fn RefusedBoot.has(self, component: Str) -> Bool {
+  @entries.any(entry => entry.name == component and entry.reason is not :bad_name)
+}
+
 pub type WholeReason = too_many_boots | unreadable
 
 // A boot that was refused whole, so that none of it was judged.
@@ -141,6 +146,13 @@ pub fn Refusals.latest(self) -> (Text, Moment) {
     (some(boot), none) => (boot.id, boot.received_at)
     (none, none) => panic("there's one kind or the other")
   }
+}
+
+// The same, of those that may have held a version of this component.
+pub fn Refusals.latest_for(self, component: Str) -> (Text, Moment)? {
+  if @of_entries is some(boot) and boot.has(component) { return @latest() }
+  whole = try @whole
+  (whole.id, whole.received_at)
 }
 
 pub data RefusalIndexes { arrival: store.Index<Text> }
