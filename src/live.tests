@@ -1,9 +1,9 @@
 // Nothing here can run live.js. So these tests take its steps for it, with the addresses, the ids
 // and the event's name that they find in the script, and fail if the server doesn't match those.
-import server/scenarios { OpenStream, Reply, TestClient }
+import server/scenarios { OpenStream, Reply, TestClient, set_disk_fault }
 import ./scenes {
   act, Button, find_button, listed_incidents, press, log_in, new_device, report, rows_of,
-  with_server,
+  warns_of_saving, with_server,
 }
 
 with scenarios
@@ -45,14 +45,19 @@ fn open_page(staff: TestClient, address: Str) -> LivePage {
   LivePage { address, list_id: quoted_after(status, "data-list="), event, stream }
 }
 
-// Waits for an event, and returns these columns of each row that the script would then show.
-fn LivePage.next_rows(self, staff: TestClient, columns: [Int]) -> List<Text> {
+// Waits for an event, and returns the part of the page that the script would then replace.
+fn LivePage.next_list(self, staff: TestClient) -> Reply {
   expect @stream.next(2s).header("event") == @event
   page = staff.get(@address)
   pieces = page.body.split_text("<div id=\"{@list_id}\">").list()
   expect pieces.size == 2
-  inside = Reply { ..page, body: pieces[1].cut_text("</div>").0 }
-  rows_of(inside).map(row => columns.map<Text>(at => row.split('|').list()[at]).join("|"))
+  Reply { ..page, body: pieces[1].cut_text("</div>").0 }
+}
+
+// The same, as these columns of each row.
+fn LivePage.next_rows(self, staff: TestClient, columns: [Int]) -> List<Text> {
+  rows_of(@next_list(staff))
+    .map(row => columns.map<Text>(at => row.split('|').list()[at]).join("|"))
 }
 
 test "the dashboard's script listens to the server's event, and finds each new rollback" {
@@ -143,6 +148,38 @@ test "the button comes, counts and goes with its component's new incidents" {
     button = page.next_button(admin) else panic("two are new")
     expect button.label == "Acknowledge all 2 new" and press(admin, button).status() == 303
     expect page.next_button(admin) is none and listed_incidents(admin, "?status=new").is_empty()
+  })
+}
+
+test "live pages say that reports aren't being saved, from a full disk until the next report" {
+  with_server(() => {
+    admin = log_in("admin")
+    device = scenes.booted_device(admin, "SN-1")
+    (boot_a, boot_b) =
+      (device.with_header("idempotency-key", "A"), device.with_header("idempotency-key", "B"))
+    expect report(boot_a, "radio", "2.10").status() == 201
+    pages = ["/", "/incidents"].map(address => open_page(admin, address))
+    for page in pages { expect not warns_of_saving(page.next_list(admin)) }
+
+    set_disk_fault(:full)
+    expect report(boot_b, "radio", "2.8").status() == 507
+    for page in pages { expect warns_of_saving(page.next_list(admin)) }
+    expect scenarios.anonymous().get("/healthz").status() == 200
+
+    // More of the same is no news.
+    expect report(boot_b, "radio", "2.8").status() == 507
+    for page in pages { expect page.stream.read_for(2s).is_empty() }
+
+    set_disk_fault(:ok)
+    expect report(boot_a, "radio", "2.10").status() == 201
+    for page in pages { expect warns_of_saving(admin.get(page.address)) }
+
+    // A report that isn't flagged changes nothing else on these pages.
+    is_rollback = each(true, false)
+    expect report(boot_b, "radio", if is_rollback { "2.8" } else { "2.10" }).status() == 201
+    for page in pages { expect not warns_of_saving(page.next_list(admin)) }
+    expect listed_incidents(admin)
+      == if is_rollback { ["1|new|SN-1|radio|2.8|2.10|1|no|"] } else { [] }
   })
 }
 

@@ -187,6 +187,11 @@ pub fn refusal_warning(staff: TestClient, number: Int) -> Text? {
   (warning.cut_text(" at ").1 else "").cut_text(" UTC").0
 }
 
+pub fn warns_of_saving(page: Reply) -> Bool {
+  expect page.status() == 200
+  page.body.contains("Reports aren't being saved")
+}
+
 // The reason for each boot on a page that was refused whole.
 pub fn whole_refusals(page: Reply) -> List<Text> {
   words = page.body.split_text("<span class='warning'>").map<Text>(piece => piece.cut('<').0)
