@@ -60,7 +60,7 @@
 - Lists of reports and the CSV show the floor and the baseline as they were when each report arrived.
   A device's or a component's page compares the latest report with today's baseline.
 - An open dashboard updates its counts at each rollback, and whenever the number of new incidents
-  changes. A refusal of either kind alone doesn't update it.
+  or the warning about saving changes. A refusal of either kind alone doesn't update it.
 - "Rolled back now" counts the components or devices whose latest report is a rollback.
 - An acknowledged incident may be acknowledged again, which makes the caller its handler. An alarm
   leaves the handler as it was.
@@ -82,6 +82,8 @@
   a plain whole number, so 2.10 is written `'2.10` and SN-1 is written `'SN-1`.
 - Times are the server's, in UTC. "Newest", "oldest" and "later" go by the order of arrival, even if
   its clock is set back.
+- "Reports aren't being saved" comes whenever the server fails to save a boot, whatever the cause,
+  even if the boot had only refusals to keep. A write by staff neither brings it nor ends it.
 - A busy server still saves a report whose device hangs up while it waits.
 - Nobody can sign themselves up. An admin comes from `ADMIN_NAME` and `ADMIN_PASSWORD`, once for each
   name, so a restart doesn't bring back one who was removed.

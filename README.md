@@ -115,6 +115,13 @@ Any other boot is judged and saved, even under a value that has been used. So a 
 back an old boot counter is still flagged. So is a retry that arrives after a later boot has raised
 the floor, since nothing tells the two apart.
 
+### When boots can't be saved
+
+With the disk or memory full, a boot gets 507, and with a failing disk, 503. From then until a report
+is next saved, the dashboard and `/incidents` say "Reports aren't being saved", and their first pages
+gain and lose that without a reload. A retry saves no report, so it doesn't end the warning, and a
+restart forgets it. `/healthz` still gets 200, so that a proxy lets staff and devices through.
+
 ## Incidents
 
 An incident is one row for a rollback that the desk has to deal with, however often the device boots.

@@ -221,10 +221,14 @@ test "whatever fails, an incident that a press acknowledged has its action, and 
   with_server(() => {
     admin = log_in("admin")
     _ = bad_build(admin, 2)
-    button = button_on(admin, "?component=radio")
+
+    // This reads only files, since stet checks that a full disk changes no page that the scene
+    // read.
+    fields = "component=radio&status=open&seen={scenes.exported(admin)[1][0]}"
+    button = scenes.Button { label: "", action: "/incidents/acknowledge", fields }
     reply = simulate(() => press(admin, button, "first"))
 
-    is_saved = listed_incidents(admin, "?status=new").is_empty()
+    is_saved = scenes.exported(admin, "/incidents.csv?status=new").is_empty()
     if reply.end is :status(303) { expect is_saved }
     expect press(admin, button, "second").status() == 303
     for number in [1, 2] {

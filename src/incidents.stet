@@ -9,6 +9,7 @@ import ./cells
 import ./desk { Desk }
 import ./filters { Filter }
 import ./layout { Paging }
+import ./saving
 import ./state { database, State }
 import ./triage { Action, Incident }
 
@@ -48,6 +49,7 @@ fn row(number: Int, incident: Incident) -> Html {
 }
 
 fn list(_: Staff, request: Request, filter: Filter, paging: Paging) -> Response {
+  saves = saving.status()
   database.read(request, state => {
     (least, most) = filter.urgencies()
     component = filter.exact_component() else ""
@@ -65,6 +67,7 @@ fn list(_: Staff, request: Request, filter: Filter, paging: Paging) -> Response 
       {layout.live_status(paging, "incidents", "/incidents/live")}
       {acknowledge_all_form(state.desk, filter, paging)}
       <div id="incidents">
+      {saves.warning()}
       {layout.listing(headings, rows.items, "No incidents.")}
       {next}
       </div>
@@ -90,9 +93,12 @@ fn acknowledge_all_form(desk: Desk, filter: Filter, paging: Paging) -> Html {
     """
 }
 
-// Sends an event at once, and again whenever any incident opens or changes.
+// Sends an event at once, and again whenever any incident opens or changes, or saving stops or
+// starts.
 fn watch(staff: Staff, edit out: http.Stream, request: Request) {
-  updates.notify_on_change(request, staff.id, edit out, () => some(database.state().desk.revision))
+  updates.notify_on_change(request, staff.id, edit out, () => {
+    some((database.state().desk.revision, saving.status()))
+  })
 }
 
 fn show(_: Staff, request: Request, number: Int, paging: Paging) -> Response {

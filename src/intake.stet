@@ -14,6 +14,7 @@ import ./state {
 }
 import ./versions { is_lower, Version }
 import ./judging
+import ./saving
 
 pub fn add_routes(edit router: http.Router<Text>) {
   // A device may hang up and never try again, so its report is saved even then.
@@ -62,9 +63,17 @@ fn receive(device: DeviceCaller, request: Request, body: http.Body) -> Response 
   // by itself, but an old image can bring back old keys, so its report has to be judged all the
   // same.
   retry_key = retry_key_of(request)
-  respond(database.change(device.caller, (state, tx) => {
+  respond(save(device, (state, tx) => {
     answer_entries(edit state, edit tx, device.id, sent, retry_key)
   }))
+}
+
+// Makes a boot's change. If the server fails to, staff are warned.
+fn save<T: Copy + Owned>(device: DeviceCaller, change: saved_state.Edit<State, T>) -> T {
+  database.change(device.caller, change) catch failure {
+    if failure.status >= 500 { saving.note_lost_boot() }
+    fail failure
+  }
 }
 
 fn keep_whole_refusal(device: DeviceCaller, reason: WholeReason) {
@@ -72,9 +81,7 @@ fn keep_whole_refusal(device: DeviceCaller, reason: WholeReason) {
   if database.state().shows_refusal(device.id, reason, Clock.now()) { return }
 
   // The device is told why its boot was refused, even if this can't be saved.
-  database.change(device.caller, (state, tx) => {
-    state.record_whole_refusal(edit tx, device.id, reason)
-  }) catch _ {}
+  save(device, (state, tx) => state.record_whole_refusal(edit tx, device.id, reason)) catch _ {}
 }
 
 // A handler's JSON input would be refused whole for one odd value, such as half a surrogate pair.

@@ -1,6 +1,6 @@
 // Nothing here can run live.js. So these tests take its steps for it, with the addresses, the ids
 // and the event's name that they find in the script, and fail if the server doesn't match those.
-import server/scenarios { OpenStream, Reply, TestClient, set_disk_fault }
+import server/scenarios { OpenStream, Reply, TestClient, set_disk_fault, wait }
 import ./scenes {
   act, Button, find_button, listed_incidents, press, log_in, new_device, report, rows_of,
   warns_of_saving, with_server,
@@ -171,6 +171,7 @@ test "live pages say that reports aren't being saved, from a full disk until the
     for page in pages { expect page.stream.read_for(2s).is_empty() }
 
     set_disk_fault(:ok)
+    wait(5s)  // The store takes writes again once it has set its reserve aside.
     expect report(boot_a, "radio", "2.10").status() == 201
     for page in pages { expect warns_of_saving(admin.get(page.address)) }
 

@@ -23,6 +23,7 @@ import ./layout
 import ./refusals
 import ./reports
 import ./rollbacks
+import ./saving
 import ./staff
 import ./state { database }
 import ./upgrade
@@ -85,7 +86,8 @@ fn main() {
 
   // Check the settings first, since opening the data may upgrade it, and that can't be undone.
   http_config.validate(host)
-  with saved_state.Store = saved_state_disk.open(database, store_options) {
+  with saved_state.Store = saved_state_disk.open(database, store_options),
+      saving.Lost = saving.Losses() {
     members.add_admin_from_env("ADMIN_NAME", "ADMIN_PASSWORD", database, access.admin_role)
     database.upkeep().run(() => upgrade.file_old_reports())
     cores.each(config.core_count(port), _ => {

@@ -35,8 +35,11 @@ test "whatever fails, an acknowledged report is kept, and a retry doesn't save i
 
     for device in devices { expect is_flagged(send_boot(device)) }
     expect exported(admin).size == 2 and listed_reports(admin, "/reports").size == 8
-    expect listed_incidents(admin).map<Text>(row => row.cut('|').1 else "").sorted()
-      == ["new|d1|radio|4|5|1|no|", "new|d2|radio|4|5|1|no|"]
+
+    // The scene's pages mustn't change if the disk fills, and the list of incidents gains a
+    // warning.
+    expect exported(admin, "/incidents.csv").map(row => (row[1..7] + row[9..]).join("|")).sorted()
+      == ["new|'d1|radio|4|5|1|no|", "new|'d2|radio|4|5|1|no|"]
     for device in devices { expect is_flagged(report(device, "main", "5")) }
   })
 }

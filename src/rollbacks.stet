@@ -7,6 +7,7 @@ import server/verbs { Verbs }
 import ./access { Staff }
 import ./cells
 import ./layout { Paging }
+import ./saving
 import ./state { database }
 
 pub fn add_routes(edit router: http.Router<Text>) {
@@ -15,6 +16,7 @@ pub fn add_routes(edit router: http.Router<Text>) {
 }
 
 fn dashboard(_: Staff, request: Request, paging: Paging) -> Response {
+  saves = saving.status()
   database.read(request, state => {
     flagged = state.reports.all_by(it => it.rollback).reversed()
     rows =
@@ -25,6 +27,7 @@ fn dashboard(_: Staff, request: Request, paging: Paging) -> Response {
       <p><a href="/rollbacks.csv">Download them all as CSV</a></p>
       {layout.live_status(paging, "rollbacks", "/rollbacks/live")}
       <div id="rollbacks">
+      {saves.warning()}
       <p><a href="/incidents">New incidents: {state.desk.count_new()}</a></p>
       <p><a href="/refusals">Devices with refused entries: {state.refusals.size()}</a></p>
       {layout.listing(cells.report_headings, rows.items, "No rollbacks have been reported.")}
@@ -36,14 +39,15 @@ fn dashboard(_: Staff, request: Request, paging: Paging) -> Response {
   })
 }
 
-// Sends an event at once, and again whenever there's a newer rollback or fewer new incidents. The
-// page reads its list again at each, so it catches up on whatever came while it was loading or
-// disconnected.
+// Sends an event at once, and again whenever there's a newer rollback, there are fewer new
+// incidents, or saving stops or starts. The page reads its list again at each, so it catches up on
+// whatever came while it was loading or disconnected.
 fn watch(staff: Staff, edit out: http.Stream, request: Request) {
   updates.notify_on_change(request, staff.id, edit out, () => {
+    saves = saving.status()
     some(store.read_state(database.state(), state => {
       latest = state.reports.all_by(it => it.rollback).reversed().limit(1).keys()
-      (latest, state.desk.count_new())
+      (latest, state.desk.count_new(), saves)
     }))
   })
 }

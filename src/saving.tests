@@ -73,3 +73,31 @@ test "staff are warned of each kind of boot that each fault stops" {
     (:full, :reports),
   ])
 }
+
+test "when boots overlap as the disk fails, the warning outlasts those that were saved" {
+  with_server(() => {
+    admin = log_in("admin")
+    devices = List.filled_by(3, i => booted_device(admin, "d{i}"))
+    set_disk_fault(:error_after(each(0..3)))
+    statuses = tasks.map_index(3, i => {
+      List.filled_by(2, _ => report(devices[i], "radio", "2.8").status())
+    })
+
+    expect statuses.any(sent => sent.has(503)) and is_warned(admin)
+    set_disk_fault(:ok)
+  })
+}
+
+test "a boot that's refused whole brings the warning if it can't be kept, and never ends it" {
+  with_server(() => {
+    admin = log_in("admin")
+    device = booted_device(admin, "d1")
+    for fault in [scenarios.DiskFault.full, scenarios.DiskFault.ok] {
+      set_disk_fault(fault)
+      wait(5s)
+      expect device.post("/api/reports", "").status() == 400 and is_warned(admin)
+    }
+
+    expect scenes.whole_refusals(admin.get("/refusals")) == ["unreadable"]
+  })
+}
