@@ -113,13 +113,13 @@ fn download_incidents(_: Staff, edit out: http.Stream, request: Request, filter:
     IncidentColumn.all.map<Text>(column => column.name),
     0,
     last => {
-      database.read(request, state => incidents_after(state, last, filter))
+      database.read(request, state => incidents_after(state, last, filter, batch_size))
     },
   )
 }
 
-fn incidents_after(state: State, last_number: Int, filter: Filter) -> Batch<Int>? {
-  incidents = state.desk.incidents.all().after(last_number).limit(batch_size).to_list()
+fn incidents_after(state: State, last_number: Int, filter: Filter, limit: Size) -> Batch<Int>? {
+  incidents = state.desk.incidents.all().after(last_number).limit(limit).to_list()
   var sheet = csv.Writer.for_people(',', IncidentColumn.all.map(column => column.format))
   for (number, incident) in incidents {
     if not filter.matches(incident) { continue }
@@ -134,8 +134,9 @@ fn incidents_after(state: State, last_number: Int, filter: Filter) -> Batch<Int>
 
 const batch_size = 500
 
-// `last` is the key that the next batch comes after.
-data Batch<K> { lines: Text, last: K }
+// `last` is the key that the next batch comes after. A stream's CPU limit starts over only when it
+// sends something, so a batch has to be found without reading rows that the file leaves out.
+data Batch<K> { lines: Text, last: K } where not lines.is_empty()
 
 // The file is sent a batch at a time, so it may be any size.
 fn send_file<K: Copy + Owned>(

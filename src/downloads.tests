@@ -1,6 +1,10 @@
 import tasks
+import server/saved_state
 import server/scenarios { move_clock }
+import ./names { ComponentName }
 import ./scenes { exported, log_in, new_device, report, set_baseline, with_server }
+import ./version_samples { version }
+import ./versions { Version }
 
 with scenarios
 
@@ -111,7 +115,7 @@ test "the file of incidents has their facts, in cells that a spreadsheet keeps" 
   })
 }
 
-test "the file of incidents takes the list's filters, even where a whole batch has no match" {
+test "the file of incidents takes the list's filters, even where 500 in a row don't match" {
   with_server(() => {
     admin = log_in("admin")
     components = List.filled_by(64, i => "c{i}")
@@ -136,4 +140,64 @@ test "the file of incidents takes the list's filters, even where a whole batch h
     expect admin.get("/incidents?component=c1&status=new")
       .contains("/incidents.csv?component=c1&status=new")
   })
+}
+
+type Part = loader | radio
+type Limit = Int where 1 <= it <= 3
+
+// Each incident has a device of its own. `verb` is what staff have done to it.
+fn state_with(incidents: [(Part, triage.Verb?)]) -> State {
+  var state = State(), tx = saved_state.fake_tx("key:k1", Moment.epoch())
+  for index, (part, verb) in incidents {
+    for reported in ["2", "1"] {
+      entries = Map.of_pairs<ComponentName, Version>([(part.name, version(reported))])
+      _ = state.record_boot(edit tx, "d{index}", entries, none)
+    }
+
+    action = triage.Action {
+      verb: verb else continue,
+      seen: 1,
+      note: "x",
+      author: "ann",
+      at: tx.now,
+    }
+
+    expect state.desk.act(index + 1, action, is_revoked: true) is none
+  }
+
+  state
+}
+
+test "each batch of a file is the next incidents that match, however many lie between them" (
+  incidents: List<(Part, triage.Verb?)>,
+  limit: Limit,
+) {
+  state = state_with(incidents)
+  for component in ["", " ", "radio", "rad", "modem"] {
+    for status in ["open", "new", "acknowledged", "closed", "all"] {
+      var matching = List<Text>()
+      for index, (part, verb) in incidents {
+        word = match verb {
+          none => "new"
+          some(:acknowledge) => "acknowledged"
+          some(:close) => "closed"
+        }
+
+        if (component.is_blank() or component == part.name)
+            and (status == word or status == "all" or (status == "open" and word != "closed")) {
+          matching.push("{index + 1}")
+        }
+      }
+
+      var last = 0
+      for expected in matching.chunks(limit) {
+        batch = incidents_after(state, last, Filter { component, status }, limit)
+          else panic("there's more to send")
+        expect csv.rows(batch.lines, ',').map<Text>(row => row[0]) == expected
+        last = batch.last
+      }
+
+      expect incidents_after(state, last, Filter { component, status }, limit) is none
+    }
+  }
 }
