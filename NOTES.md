@@ -32,6 +32,7 @@
 17. Keeping a boot that's refused whole changes no floor, report or incident, and it survives a restart.
 18. Under a new key, a device's first accepted version below its floor is always newly flagged. That
     goes for each of its components.
+19. A file of incidents has just the rows that its filters match, however many incidents there are.
 
 ## Other rules
 - A version is 1 to 16 whole numbers with dots between them, each below 2^64. Leading zeros are

@@ -107,7 +107,7 @@ data PressForm is http.Form {
   note: Note = "",
 }
 
-// Each incident edits six rows, counting the indexes, and a change should stay under 10,000.
+// Each incident edits ten rows, counting the indexes, and a change should keep to about 10,000.
 const batch_size = 1000
 
 // Later alarms are left out, so this ends however fast they come, and a repeat changes nothing.

@@ -13,6 +13,9 @@ pub data IncidentIndexes {
 
   // By component, urgency and latest alarm. Each is also here under "", for a list of them all.
   queue: store.Index<(Text, Int, Text)>,
+
+  // The same without the alarm, so that those with one key are in order of number.
+  group: store.Index<(Text, Int)>,
 }
 
 pub IncidentIndexes is store.Indexes<Int, Incident> {
@@ -23,6 +26,8 @@ pub IncidentIndexes is store.Indexes<Int, Incident> {
 
     @queue.add(("", incident.status.urgency, incident.latest_alarm.report_id))
     @queue.add((incident.component, incident.status.urgency, incident.latest_alarm.report_id))
+    @group.add(("", incident.status.urgency))
+    @group.add((incident.component, incident.status.urgency))
   }
 }
 

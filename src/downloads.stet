@@ -119,15 +119,24 @@ fn download_incidents(_: Staff, edit out: http.Stream, request: Request, filter:
 }
 
 fn incidents_after(state: State, last_number: Int, filter: Filter, limit: Size) -> Batch<Int>? {
-  incidents = state.desk.incidents.all().after(last_number).limit(limit).to_list()
+  (least, most) = filter.urgencies()
+  component = filter.exact_component() else ""
+  var next = List<Int>()
+  for urgency in least..=most {
+    group = state.desk.incidents.all_with_key(it => it.group, (component, urgency))
+    next.append(group.after(last_number).limit(limit).keys())
+  }
+
+  next.sort()
+  next.truncate(limit)
   var sheet = csv.Writer.for_people(',', IncidentColumn.all.map(column => column.format))
-  for (number, incident) in incidents {
-    if not filter.matches(incident) { continue }
+  for number in next {
+    incident = state.desk.incidents.get(number) else panic("an incident is never removed")
     for column in IncidentColumn.all { sheet.write_cell(column.cell(number, incident)) }
     sheet.end_row()
   }
 
-  Batch { lines: sheet.take_text(), last: (try incidents.last()).0 }
+  Batch { lines: sheet.take_text(), last: try next.last() }
 }
 
 // ## Sending

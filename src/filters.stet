@@ -1,7 +1,7 @@
 // Which incidents staff have asked for.
 import markup
 import server/http
-import ./triage { Incident, Status }
+import ./triage { Status }
 
 // Each choice is a range of the statuses, in order of urgency.
 table Choice   | word: Str      | least: Status | most: Status {
@@ -31,12 +31,6 @@ pub fn Filter.urgencies(self) -> (Int, Int) {
 }
 
 pub fn Filter.includes_new(self) -> Bool { @urgencies().1 == Status.new.urgency }
-
-pub fn Filter.matches(self, incident: Incident) -> Bool {
-  (least, most) = @urgencies()
-  least <= incident.status.urgency <= most
-    and (@exact_component() is none or incident.component == @component)
-}
 
 pub fn Filter.form(self) -> Html {
   options = Choice.all.map<Html>(choice => {

@@ -2,7 +2,7 @@
 import server/rules
 import ./state { database }
 
-// Each report may edit six rows, counting the indexes, and a change should stay under 10,000.
+// Each report may edit eight rows, counting the indexes, and a change should stay under 10,000.
 const batch_size = 1000
 
 // This has to finish before the server takes a request, since reports are filed in order. Each
