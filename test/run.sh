@@ -41,6 +41,7 @@ start
 call -c cookies "$URL/login" -d "name=$ADMIN_NAME&password=$ADMIN_PASSWORD"
 device=$(printf '%064d' 1)
 enroll "$device"
+first_key=$key
 boot newer > receipt
 ! grep -q '"rollback":true' receipt || fail "a first report was flagged"
 
@@ -96,6 +97,16 @@ done
 [ "$(count /refusals '<li>')" -eq 3150 ] || fail "the first page of refusals is incomplete"
 [ "$(count /devices/odd-1 '<li>')" -eq 63 ] || fail "a device's refusals are incomplete"
 [ "$(count / 'refused entries: 52<')" -eq 1 ] || fail "the dashboard miscounts the refusals"
+
+# A body of the largest size is cut short. It's from the device with the most components, and from
+# one whose row is already full.
+head -c 65536 /dev/zero | tr '\0' '[' > cut_short
+refuse() { [ "$(curl -s --noproxy '*' -o receipt -w '%{http_code}' "$URL/api/reports" -H "Authorization: Bearer $1" -d @cut_short)" = 400 ]; }
+for sender in "$first_key" "$first_key" "$key"; do refuse "$sender" || fail "an unreadable boot didn't get 400"; done
+[ "$(count /refusals '>unreadable<')" -eq 2 ] || fail "the first page lacks a boot that was refused whole"
+[ "$(count /devices/odd-51 '<li>\|>unreadable<')" -eq 64 ] || fail "one kind of refusal replaced the other"
+[ "$(count / 'refused entries: 52<')" -eq 1 ] || fail "the dashboard counts a device twice"
+[ "$(count /incidents/2 'A later boot was refused')" -eq 1 ] || fail "an incident's page gives no warning"
 
 # A bad build on 2,500 devices takes three batches to acknowledge. `post_each` makes a request to $1
 # for each line that it reads, which is a header and a body.
