@@ -1,10 +1,9 @@
 # Notes
 
 ## Open questions about the spec
-- Should "Acknowledge all" take an incident whose latest alarm came after the button was shown? Its
-  ticket says that it takes the component's new incidents, but rule 12 forbids that one. So it stays
-  new, the others are acknowledged, and the press still gets 303. An alarm counts as seen once it has
-  been counted in the button's number, even if its row was on a later page.
+- Should staff see a request that gets 400 because it isn't valid HTTP, such as one with a broken
+  chunk? The server refuses it before the route is told which device sent it, so it stays unseen, as
+  a 401 and a 413 do.
 
 ## Rules that must always hold
 1. A device's floor for a component never goes down, and is never forgotten.
@@ -65,6 +64,8 @@
 - "Rolled back now" counts the components or devices whose latest report is a rollback.
 - An acknowledged incident may be acknowledged again, which makes the caller its handler. An alarm
   leaves the handler as it was.
+- An alarm counts as seen once it has been counted in the number on "Acknowledge all", even if its row
+  was on a later page.
 - "Acknowledge all" saves 1,000 incidents at a time, oldest alarm first. If it's cut short, by a
   crash or the server's time limit on a request, the rest stay new, and pressing it again takes those.
   A form whose hidden fields don't name a component, a status and a report of that component gets 400.
