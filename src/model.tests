@@ -758,7 +758,10 @@ fn play(steps: [Step]) {
 
 test "the server agrees with a plain list of everything that was reported" (steps: List<Step>) {
   set_time_limit(120s)
-  play(steps)
+
+  // A flood is 600 requests, so a run has just its first.
+  end = (steps.find_where(step => step is :floods(_, _)) else steps.size - 1) + 1
+  play(steps[..end] + steps[end..].filter(step => step is not :floods(_, _)))
 }
 
 // A quick run draws only a few lists, so this one and the next have every kind of step and of

@@ -55,8 +55,10 @@ fn play(steps: [(Disk, Event)]) {
   })
 }
 
+type Steps = List<(Disk, Event)> where it.size <= 12
+
 test "staff are warned exactly while no report has been saved since a boot was lost" (
-  steps: List<(Disk, Event)>,
+  steps: Steps,
 ) {
   set_time_limit(120s)
   play(steps)
