@@ -35,7 +35,7 @@ Data from before there were incidents gets them at its first start, before any r
 That takes about 15 s for each million reports, and if it's cut short, the next start goes on from
 there.
 
-An earlier release can't open any data once this one has started on it, so back it up first.
+An earlier release may not open the data once this one has used it, so back it up first.
 
 ## Reporting
 
