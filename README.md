@@ -195,16 +195,13 @@ The numbers below are those of the rules in NOTES.md.
 | 6. Only staff see the fleet | Every route needs a member of staff, except logging in, the stylesheet, the script and the health check, which are public, and `POST /api/reports`, which needs a credential | Who counts as staff, and that the credential has to be a device's key. That no reply tells a guest or another device that a device exists or has rolled back |
 | 7. Pages show the latest report | What's stored for a device's component has the version and the time of its latest report | |
 | 8. Giving access needs a password | Issuing a key, making someone staff or removing an admin needs a password, or a login in the last ten minutes | That it's the caller's own |
-| 9. A bad entry can't hide a rollback | A valid entry below its floor is saved and flagged, whatever the other entries are, unless its boot is refused whole or it repeats the latest report under the same `Idempotency-Key` | Which entries count as valid, and which boots are refused whole |
-| 10. Refused entries reach staff | Unless its boot is refused whole, each entry becomes its component's latest version, or is kept as refused, with the server's time. A refused entry moves no floor. Only later refused entries can replace a device's refused entries | Which entries are refused, and why. That they're still saved when the reply is a 400 or a 409 |
+| 9. No bad entry or new key hides a rollback | A valid entry below its floor is saved and flagged, whatever the other entries are, unless its boot is refused whole or it repeats the latest report under the same `Idempotency-Key`. If a component's latest report has an id from before the device's key, a valid version below its floor is saved as a new, flagged report, unless its boot is refused whole | Which entries count as valid, and which boots are refused whole. That the ids show which came first. This is also checked whenever a key is issued |
+| 10. Refusals reach staff, and move nothing | Unless its boot is refused whole, each entry becomes its component's latest version, or is kept as refused, with the server's time. A refused entry moves no floor. Only later refused entries can replace a device's refused entries. Keeping a boot that's refused whole changes no floor, report or incident, and leaves the device's refused entries alone. It has the server's time, and only a later one replaces it. A boot that reaches the route's handler is never answered without a try at saving something, unless it's skipped as a repeat | Which entries are refused, and why. That they're still saved when the reply is a 400 or a 409. Which boots are refused whole, and with what reason. Which count as repeats. When an incident's page warns of a refusal |
 | 12. An incident is new until its alarm is seen | An alarm makes its incident new, and no other report changes its status. Only a saved action takes it out of `new`. An action from its own page is taken exactly when it's unclosed and `seen` is from its latest alarm to its count of reports. Closing also needs a note, and a recovery or a revoked key. A refused action changes nothing | **That the person was really shown that alarm.** That depends on what their page sends, both for one incident and for "Acknowledge all" |
 | 13. Each rollback is in one incident | Each flagged report goes in an unclosed incident of its device and component, and stays there. No other report goes in one. No incident is removed, and no action or closed incident changes | That each report from an earlier release gets its incident, in order, even if that start is cut short |
 | 14. Staff's actions leave the fleet alone | Saving an action changes no floor and no report | |
-| 15. "Acknowledge all" takes only its own | This is checked on every press. Before an incident is changed, it has to be new, of the button's component, and without an alarm since the latest that the button counted | That the press finds all of those |
-| 16. "Acknowledge all" leaves a record | Each incident that it changes is acknowledged, and gains just one action, with the press's author, time and note. That author becomes its handler, and nothing else about it changes | That those are the caller's name, the server's time and the note that was typed |
-| 17. A boot that's refused whole moves nothing | Keeping one changes no floor, report or incident, and leaves the device's refused entries alone. It has the server's time, and only a later one replaces it. A boot that reaches the route's handler is never answered without a try at saving something, unless it's skipped as a repeat | Which boots are refused whole, and with what reason. Which count as repeats. When an incident's page warns of a refusal |
-| 18. A new key starts afresh | If a component's latest report has an id from before the device's key, a valid version below its floor is saved as a new, flagged report, unless its boot is refused whole | That the ids show which came first. This is also checked whenever a key is issued |
-| 19. A file has just its filter's incidents | Nothing | All of it. slow/many_incidents.sh tries it with 1,600,001 incidents, and is run by hand |
+| 15. "Acknowledge all" takes only its own, and leaves a record | This is checked on every press. Before an incident is changed, it has to be new, of the button's component, and without an alarm since the latest that the button counted. Each incident that it changes is acknowledged, and gains just one action, with the press's author, time and note. That author becomes its handler, and nothing else about it changes | That the press finds all of those. That those are the caller's name, the server's time and the note that was typed |
+| 16. A file has just its filter's incidents | Nothing | All of it. slow/many_incidents.sh tries it with 1,600,001 incidents, and is run by hand |
 
 **Checked on every write, and tested, but not proved:**
 - Only a device's own key reports for it, and only staff change a baseline or act on an incident.
