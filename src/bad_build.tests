@@ -143,3 +143,18 @@ test "the first page's button takes three pages of incidents, and that outlasts 
     }
   })
 }
+
+test "a press also takes a lower version that's on a later page" {
+  with_server(() => {
+    admin = log_in("admin")
+    for n in 1..=51 {
+      _ = report(scenes.booted_device(admin, "SN-{n}"), "radio", if n == 1 { "1.0" } else { "2.8" })
+    }
+
+    rows = scenes.rows_of(admin.get("/incidents?component=radio"))
+    expect rows.map<Text>(row => row.split('|').list()[4]) == List.filled<Text>(50, "2.8")
+    button = button_on(admin, "?component=radio")
+    expect button.label == "Acknowledge all 51 new" and press(admin, button).status() == 303
+    expect listed_incidents(admin, "?status=acknowledged").size == 51
+  })
+}

@@ -68,3 +68,17 @@ test "the pages show each device's latest report against today's baseline" {
     expect has_row(admin.get("/components"), "radio|2|2|0")
   })
 }
+
+test "a component's devices come a page at a time, with their ids in order as text" {
+  with_server(() => {
+    admin = log_in("admin")
+    for n in 1..=51 { _ = scenes.booted_device(admin, "SN-{n}") }
+    first = admin.get("/components/radio")
+    ids = scenes.rows_of(first).map<Text>(row => row.cut('|').0)
+    expect ids.size == 50 and ids[..3] == ["SN-1", "SN-10", "SN-11"] and ids[49] == "SN-8"
+
+    second = admin.get("/components/radio{scenes.next_page(first) else panic("there are 51")}")
+    expect scenes.rows_of(second).size == 1 and has_row(second, "SN-9|")
+    expect scenes.next_page(second) is none
+  })
+}

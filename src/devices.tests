@@ -52,6 +52,20 @@ test "an old session needs the password to get a key" {
   })
 }
 
+test "an old session needs no password to revoke a key, and can then close the device's incident" {
+  with_server(() => {
+    ann = scenes.new_staff(log_in("admin"), "ann")
+    device = scenes.booted_device(ann, "SN-1")
+    _ = scenes.report(device, "radio", "2.8")
+    wait(11m, jumps: 2)
+    expect ann.post("/devices/SN-1/key", "", :form).status() == 403
+    expect ann.post("/devices/SN-1/revoke", "", :form).status() == 303
+    expect scenes.report(device, "radio", "2.10").status() == 401
+    expect scenes.act(ann, "close", 1, 1, "revoked") == 303
+    expect scenes.listed_incidents(ann, "?status=all") == ["1|closed|SN-1|radio|2.8|2.10|1|no|ann"]
+  })
+}
+
 test "only an enrolled device's key can be replaced or revoked" {
   with_server(() => {
     admin = log_in("admin")

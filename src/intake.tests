@@ -177,6 +177,21 @@ test "a rollback is flagged even under an idempotency key that the device has us
   })
 }
 
+test "a late retry of a healthy boot is judged afresh, and counts as a recovery" {
+  with_server(() => {
+    admin = log_in("admin")
+    device = new_device(admin, "SN-1")
+    replies = [("A", "2.10"), ("B", "2.8"), ("A", "2.10")].map(((key, version)) => {
+      report(device.with_header("idempotency-key", key), "radio", version)
+    })
+
+    expect Set.of(replies.map<Text>(reply => reply.text_at("reports.0.id"))).size == 3
+    expect replies.map(is_flagged) == [false, true, false]
+    expect listed_incidents(admin) == ["1|new|SN-1|radio|2.8|2.10|1|yes|"]
+    expect scenes.act(admin, "close", 1, 1, "recovered") == 303
+  })
+}
+
 test "a boot under a used idempotency key is saved whole if any of it is new" {
   with_server(() => {
     admin = log_in("admin")

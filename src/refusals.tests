@@ -217,6 +217,29 @@ test "a boot with a wrong key or too large a body leaves no trace" {
   })
 }
 
+test "a request that isn't valid HTTP leaves no trace" {
+  with_server(() => {
+    admin = log_in("admin")
+    device = booted_device(admin, "SN-1")
+    _ = report(device, "radio", "2.8")
+    chunks = "zz\r\n" + `{"versions":{"radio":"2.8"}}` + "\r\n0\r\n\r\n"
+    expect scenes.post_by_hand(device, ["Transfer-Encoding: chunked"], chunks).status() == 400
+    expect refused_devices(admin).is_empty() and scenes.refusal_warning(admin, 1) is none
+  })
+}
+
+test "unreadable boots don't count toward the limit, so a rollback after them is flagged" {
+  with_server(() => {
+    admin = log_in("admin")
+    device = booted_device(admin, "SN-1")
+    for _ in 0..700 { expect device.post("/api/reports", `{`).status() == 400 }
+    reply = report(device, "radio", "2.8")
+    expect reply.status() == 201 and scenes.is_flagged(reply)
+    expect whole_refusals(admin.get("/devices/SN-1")) == ["unreadable"]
+    expect scenes.refusal_warning(admin, 1) is none
+  })
+}
+
 test "a flood of one reason is written down once a minute" {
   with_server(() => {
     admin = log_in("admin")

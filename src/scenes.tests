@@ -29,14 +29,17 @@ pub fn booted_device(staff: TestClient, id: Str) -> TestClient {
   device
 }
 
-// Sends a boot with an Idempotency-Key header for each of `keys`. It's written out by hand, since a
-// TestClient sends only one header of each name.
+// Sends a boot with an Idempotency-Key header for each of `keys`.
 pub fn post_under_keys(device: TestClient, keys: [Str], body: Str) -> Reply {
-  headers = device.headers.map<Text>(((name, value)) => "{name}: {value}\r\n")
-    + keys.map<Text>(key => "Idempotency-Key: {key}\r\n")
+  length: List<Text> = ["Content-Length: {body.size}"]
+  post_by_hand(device, length + keys.map<Text>(key => "Idempotency-Key: {key}"), body)
+}
 
-  start = "POST /api/reports HTTP/1.1\r\nHost: 127.0.0.1\r\nContent-Length: {body.size}\r\n"
-  raw = scenarios.write_bytes("by hand", "{start}{headers.join("")}\r\n{body}", 5s)
+// Writes a boot out by hand, since a TestClient sends only valid HTTP, and one header of each name.
+pub fn post_by_hand(device: TestClient, more_headers: [Text], body: Str) -> Reply {
+  headers = device.headers.map<Text>(((name, value)) => "{name}: {value}") + more_headers
+  start = "POST /api/reports HTTP/1.1\r\nHost: 127.0.0.1\r\n"
+  raw = scenarios.write_bytes("by hand", "{start}{headers.join("\r\n")}\r\n\r\n{body}", 5s)
   scenarios.close("by hand")
   (head, rest) = raw.body.cut_text("\r\n\r\n")
   status = head.words().get(1)?.to_int() else panic("a reply begins with its status")
