@@ -6,8 +6,9 @@ import server/verbs { Verbs }
 import ./access { Staff }
 import ./desk { Press }
 import ./filters { StatusWord }
+import ./fleet { Device }
 import ./names { ComponentName }
-import ./state { database, Device, State }
+import ./state { database, State }
 import ./triage { Action, Incident, Note, Refusal, Verb }
 
 pub fn add_routes(edit router: http.Router<Text>) {

@@ -1,7 +1,8 @@
 // The table cells that several pages show.
 import markup
+import ./fleet { Report, Standing }
 import ./judging
-import ./state { RefusedBoot, Report, Standing, WholeRefusal }
+import ./kept_refusals { RefusedBoot, WholeRefusal }
 import ./versions { Version }
 
 pub fn device(id: Str) -> Html { "<td><a href='/devices/{id}'>{id}</a></td>" }

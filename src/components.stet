@@ -5,9 +5,10 @@ import server/http { Request, Response }
 import server/verbs { Verbs }
 import ./access { Staff }
 import ./cells
+import ./fleet { Component }
 import ./layout { Paging }
 import ./names { ComponentName }
-import ./state { Component, database }
+import ./state { database }
 import ./versions { Version }
 
 pub fn add_routes(edit router: http.Router<Text>) {

@@ -1,8 +1,8 @@
 // The incident desk's tables. Only this module edits them, and it's never given a floor or a report
 // to edit.
 import server/store
+import ./fleet { Report, ReportIndexes }
 import ./names { ComponentName }
-import ./state { Report, ReportIndexes }
 import ./triage { Action, Incident, Note, Refusal, Status }
 
 type Reports = store.Table<Text, Report, store.OnDisk, ReportIndexes>

@@ -1,7 +1,8 @@
 import server/saved_state { Tx }
 import ./access
+import ./fleet { Device }
 import ./names { ComponentName }
-import ./state { Device, State }
+import ./state { State }
 import ./triage { Verb }
 import ./version_samples { version }
 import ./versions { Version }

@@ -9,9 +9,11 @@ import server/members
 import server/verbs { Verbs }
 import ./access { password_grace, Staff }
 import ./cells
+import ./fleet { Device }
+import ./kept_refusals { RefusedBoot, WholeRefusal }
 import ./layout
 import ./names { DeviceId }
-import ./state { database, Device, RefusedBoot, State, WholeRefusal }
+import ./state { database, State }
 
 pub fn add_routes(edit router: http.Router<Text>) {
   router.read("GET /devices", list)

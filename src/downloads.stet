@@ -6,7 +6,8 @@ import server/sheets
 import server/verbs { Verbs }
 import ./access { Staff }
 import ./filters { Filter }
-import ./state { database, Report, State }
+import ./fleet { Report }
+import ./state { database, State }
 import ./triage { Incident }
 
 pub fn add_routes(edit router: http.Router<Text>) {

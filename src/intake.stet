@@ -8,13 +8,13 @@ import server/saved_state { Tx }
 import server/verbs { Verbs }
 import ./access { DeviceCaller }
 import ./entries { Entries, Refusal, Value }
-import ./names { ComponentName }
-import ./state {
-  database, Device, Refusals, RefusedEntry, Report, RetryKey, Standing, State, WholeReason,
-}
-import ./versions { is_lower, Version }
+import ./fleet { Device, Report, RetryKey, Standing }
 import ./judging
+import ./kept_refusals { Refusals, RefusedEntry, WholeReason }
+import ./names { ComponentName }
 import ./saving
+import ./state { database, State }
+import ./versions { is_lower, Version }
 
 pub fn add_routes(edit router: http.Router<Text>) {
   // A device may hang up and never try again, so its report is saved even then.

@@ -4,8 +4,9 @@ import server/http { Request, Response }
 import server/verbs { Verbs }
 import ./access { Staff }
 import ./cells
+import ./kept_refusals { Refusals }
 import ./layout { Paging }
-import ./state { database, Refusals }
+import ./state { database }
 
 pub fn add_routes(edit router: http.Router<Text>) { router.read("GET /refusals", list) }
 

@@ -6,9 +6,10 @@ import server/store
 import server/verbs { Verbs }
 import ./access { Staff }
 import ./cells
+import ./fleet { Report }
 import ./layout { Paging }
 import ./names { ComponentName, DeviceId }
-import ./state { database, Report }
+import ./state { database }
 
 pub fn add_routes(edit router: http.Router<Text>) {
   router.read("GET /reports", list_all)

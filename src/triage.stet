@@ -1,5 +1,5 @@
 // An incident, and what reports and staff do to it.
-import ./state { Report }
+import ./fleet { Report }
 import ./versions { is_lower, Version }
 
 // The list of incidents has the most urgent first.

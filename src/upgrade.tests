@@ -3,12 +3,11 @@ import server/saved_state { Tx }
 import server/saved_state_disk
 import server/scenarios { TestClient, anonymous, becomes_true, kill, start, start_command }
 import server/store
+import ./fleet { Component, Device, Report, ReportIndexes, Standing, StandingIndexes }
 import ./judging
+import ./kept_refusals { RefusedBoot, RefusedEntry }
 import ./main
 import ./scenes { act, as_script, exported, listed_incidents, log_in, report, with_key }
-import ./state {
-  Component, Device, RefusedBoot, RefusedEntry, Report, ReportIndexes, Standing, StandingIndexes,
-}
 import ./version_samples { version }
 
 with scenarios
