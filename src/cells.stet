@@ -2,7 +2,7 @@
 import markup
 import ./fleet { Report, Standing }
 import ./judging
-import ./kept_refusals { RefusedBoot, WholeRefusal }
+import ./kept_refusals { EntriesRefusal, WholeRefusal }
 import ./versions { Version }
 
 pub fn device(id: Str) -> Html { "<td><a href='/devices/{id}'>{id}</a></td>" }
@@ -73,7 +73,7 @@ pub fn report_row(report: Report) -> Html {
   "<tr>{row}</tr>"
 }
 
-pub fn refused_entries(boot: RefusedBoot) -> Html {
+pub fn refused_entries(boot: EntriesRefusal) -> Html {
   items = boot.entries.map<Html>(entry => {
     "<li><code>{visible(entry.name)}</code> = <code>{visible(entry.value)}</code> <span class='warning'>{entry.reason.name}</span></li>"
   })

@@ -10,7 +10,7 @@ import server/verbs { Verbs }
 import ./access { password_grace, Staff }
 import ./cells
 import ./fleet { Device }
-import ./kept_refusals { RefusedBoot, WholeRefusal }
+import ./kept_refusals { EntriesRefusal, WholeRefusal }
 import ./layout
 import ./names { DeviceId }
 import ./state { database, State }
@@ -97,7 +97,7 @@ fn incidents_section(state: State, id: Str) -> Html {
   "<h2>Unclosed incidents</h2>{links}"
 }
 
-fn refused_entries_section(latest: RefusedBoot?) -> Html {
+fn refused_entries_section(latest: EntriesRefusal?) -> Html {
   boot = latest else return ""
   """
     <h2>Latest boot with refused entries</h2>

@@ -30,9 +30,10 @@ pub type Entries = Map<Text, Value>
 pub type Reason = bad_name | bad_version | too_many_components
 pub Reason is Json
 
-pub data Refusal is Json { component: Text, reason: Reason }
+// What a device is told of an entry that wasn't accepted. `component` is the name that it sent.
+pub data RefusedEntry is Json { component: Text, reason: Reason }
 
-pub data Screened { accepted: Map<ComponentName, Version>, refused: List<Refusal> }
+pub data Screened { accepted: Map<ComponentName, Version>, refused: List<RefusedEntry> }
 
 pub fn screen(state: State, device: Str, entries: Entries) -> Screened {
   // Only valid entries are accepted, and one for a component that the device has always is.
@@ -50,11 +51,11 @@ pub fn screen(state: State, device: Str, entries: Entries) -> Screened {
 
   // Each entry is accepted or refused, and never both.
   claim every name, _ in entries {
-    result.accepted.has(name) or any refusal in result.refused { refusal.component == name }
+    result.accepted.has(name) or any entry in result.refused { entry.component == name }
   }
 
-  claim every refusal in result.refused {
-    entries.has(refusal.component) and not result.accepted.has(refusal.component)
+  claim every entry in result.refused {
+    entries.has(entry.component) and not result.accepted.has(entry.component)
   }
 
   added = entries.count((name, value) => {
@@ -64,13 +65,13 @@ pub fn screen(state: State, device: Str, entries: Entries) -> Screened {
   })
 
   has_room = state.standings.count_under(device) + added <= max_components_per_device
-  var accepted = Map<ComponentName, Version>(), refused = List<Refusal>()
+  var accepted = Map<ComponentName, Version>(), refused = List<RefusedEntry>()
   for name, value in entries {
     invariant every done, _ in accepted { not _rest.has(done) }
-    invariant every refusal in refused {
-      entries.has(refusal.component)
-        and not _rest.has(refusal.component)
-        and not accepted.has(refusal.component)
+    invariant every entry in refused {
+      entries.has(entry.component)
+        and not _rest.has(entry.component)
+        and not accepted.has(entry.component)
     }
 
     reason: Reason = match (ComponentName.of(name), value.version()) {
@@ -83,7 +84,7 @@ pub fn screen(state: State, device: Str, entries: Entries) -> Screened {
       else => :too_many_components
     }
 
-    refused.push(Refusal { component: name, reason })
+    refused.push(RefusedEntry { component: name, reason })
   }
 
   Screened { accepted, refused }

@@ -134,11 +134,11 @@ fn later_refusal(state: State, incident: Incident) -> Html {
   if incident.status is :closed { return "" }
 
   (device, component) = (incident.device, incident.component)
-  (id, received_at) = state.refusals.get(device)?.latest_for(component) else return ""
+  refused = state.refusals.get(device)?.last_arrival_for(component) else return ""
   latest = state.standings.get((device, component)) else panic("a floor is never forgotten")
-  if id < latest.report_id { return "" }
+  if refused.id < latest.report_id { return "" }
 
-  "<p class='bad'>A later boot was refused at {cells.time_text(received_at)}. <a href='/devices/{device}'>See {device}</a></p>"
+  "<p class='bad'>A later boot was refused at {cells.time_text(refused.received_at)}. <a href='/devices/{device}'>See {device}</a></p>"
 }
 
 fn forms(number: Int, incident: Incident) -> Html {

@@ -7,10 +7,10 @@ import server/rate
 import server/saved_state { Tx }
 import server/verbs { Verbs }
 import ./access { DeviceCaller }
-import ./entries { Entries, Refusal, Value }
+import ./entries { Entries, RefusedEntry, Value }
 import ./fleet { Device, Report, RetryKey, Standing }
 import ./judging
-import ./kept_refusals { Refusals, RefusedEntry, WholeReason }
+import ./kept_refusals { KeptEntry, LatestRefusals, WholeReason }
 import ./names { ComponentName }
 import ./saving
 import ./state { database, State }
@@ -37,10 +37,10 @@ data Verdict {
 Verdict is Json { writes_null = true }
 
 // `refused` is left out if there are none.
-data Receipt is Json { device: Text, reports: List<Verdict>, refused: List<Refusal>? = none }
+data Receipt is Json { device: Text, reports: List<Verdict>, refused: List<RefusedEntry>? = none }
 
 // The reply if no entry was accepted. It begins as the server's other errors do.
-data Rejection is Json { error: Text, message: Text, refused: List<Refusal> }
+data Rejection is Json { error: Text, message: Text, refused: List<RefusedEntry> }
 
 // Reports are kept for good, so one device mustn't be able to fill the disk quickly.
 const boots = rate.Rate { name: "boots", n: 600, per: 1h, burst: 600 }
@@ -96,7 +96,7 @@ fn respond(receipt: Receipt) -> Response {
   if not receipt.reports.is_empty() { return http.json_of(201, receipt) }
 
   refused = receipt.refused else panic("a boot has an entry, and each is accepted or refused")
-  if refused.all(refusal => refusal.reason is :too_many_components) {
+  if refused.all(entry => entry.reason is :too_many_components) {
     message = "A device may have at most 64 components."
     http.json(409, json.encode(Rejection { error: "conflict", message, refused }))
   } else {
@@ -150,11 +150,11 @@ fn answer_entries(
 
   // A refused entry is kept and moves no floor, and a boot with none clears nothing.
   claim if result.refused is some(refused) {
-    every refusal in refused {
-      sent.get(refusal.component) is some(value)
-        and is_kept(state.refusals.row(device), refusal.component, value)
-        and state.standings.row((device, refusal.component))
-          == (old state).standings.row((device, refusal.component))
+    every entry in refused {
+      sent.get(entry.component) is some(value)
+        and is_kept(state.refusals.row(device), entry.component, value)
+        and state.standings.row((device, entry.component))
+          == (old state).standings.row((device, entry.component))
     }
   } else {
     state.refusals.row(device) == (old state).refusals.row(device)
@@ -164,8 +164,8 @@ fn answer_entries(
   var receipt = answer_boot(edit state, edit tx, device, accepted, retry_key)
   if refused.is_empty() { return receipt }
 
-  state.record_refusals(edit tx, device, refused.map(refusal => {
-    RefusedEntry(refusal.component, sent[refusal.component].written(), refusal.reason)
+  state.record_entries_refusal(edit tx, device, refused.map(entry => {
+    KeptEntry(entry.component, sent[entry.component].written(), entry.reason)
   }))
 
   receipt.refused = refused
@@ -198,7 +198,7 @@ spec fn is_newly_flagged(
   }
 }
 
-spec fn is_kept(kept: Refusals?, name: Text, value: Value) -> Bool {
+spec fn is_kept(kept: LatestRefusals?, name: Text, value: Value) -> Bool {
   kept?.of_entries is some(boot) and any entry in boot.entries {
     entry.name == name.first_chars(64) and entry.value == value.written().first_chars(64)
   }

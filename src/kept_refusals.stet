@@ -1,4 +1,5 @@
-// The stored rows for boots that were refused, in part or whole, and their index.
+// What's kept for staff of boots that were refused. A refusal is always of one boot: either of some
+// of its entries, or of the whole.
 import server/store
 import ./entries { Reason }
 import ./fleet { gains }
@@ -6,17 +7,18 @@ import ./fleet { gains }
 // A refused name or value may be any text, so only its start is kept.
 pub type Excerpt = Text where it.char_count() <= 64
 
-pub data RefusedEntry { name: Excerpt, value: Excerpt, reason: Reason }
+// What staff are shown of a refused entry.
+pub data KeptEntry { name: Excerpt, value: Excerpt, reason: Reason }
 
-pub fn RefusedEntry.new(name: Str, value: Str, reason: Reason) -> RefusedEntry {
-  RefusedEntry { name: name.first_chars(64), value: value.first_chars(64), reason }
+pub fn KeptEntry.new(name: Str, value: Str, reason: Reason) -> KeptEntry {
+  KeptEntry { name: name.first_chars(64), value: value.first_chars(64), reason }
 }
 
-// `id` gives the order of arrival, whatever the clock does.
-pub data RefusedBoot { id: Text, received_at: Moment, entries: List<RefusedEntry> }
+// A boot's refused entries. Any others that it had were judged.
+pub data EntriesRefusal { id: Text, received_at: Moment, entries: List<KeptEntry> }
 
 // A bad name is no component's, though its start may be.
-fn RefusedBoot.has(self, component: Str) -> Bool {
+fn EntriesRefusal.has(self, component: Str) -> Bool {
   @entries.any(entry => entry.name == component and entry.reason is not :bad_name)
 }
 
@@ -26,35 +28,43 @@ pub type WholeReason = too_many_boots | unreadable
 pub data WholeRefusal { id: Text, received_at: Moment, reason: WholeReason }
 
 // A device's latest boot that had a refused entry, and its latest that was refused whole.
-pub data Refusals { of_entries: RefusedBoot?, whole: WholeRefusal? }
+pub data LatestRefusals { of_entries: EntriesRefusal?, whole: WholeRefusal? }
   where of_entries is not none or whole is not none
 
-pub Refusals is store.Row {
+pub LatestRefusals is store.Row {
   version = 2
-  fn upgrade(take old: RefusedBoot) -> Refusals { Refusals { of_entries: old, whole: none } }
+  fn upgrade(take old: EntriesRefusal) -> LatestRefusals {
+    LatestRefusals { of_entries: old, whole: none }
+  }
 }
 
-// The id and the time of whichever arrived later.
-pub fn Refusals.latest(self) -> (Text, Moment) {
+// When a refused boot came. `id` gives its order among refusals and reports, whatever the clock
+// does.
+pub data Arrival { id: Text, received_at: Moment }
+
+pub fn EntriesRefusal.arrival(self) -> Arrival { Arrival { id: @id, received_at: @received_at } }
+pub fn WholeRefusal.arrival(self) -> Arrival { Arrival { id: @id, received_at: @received_at } }
+
+// The arrival of whichever kind came later.
+pub fn LatestRefusals.last_arrival(self) -> Arrival {
   match (@of_entries, @whole) {
-    (some(boot), some(whole)) if whole.id < boot.id => (boot.id, boot.received_at)
-    (_, some(whole)) => (whole.id, whole.received_at)
-    (some(boot), none) => (boot.id, boot.received_at)
+    (some(boot), some(whole)) if whole.id < boot.id => boot.arrival()
+    (_, some(whole)) => whole.arrival()
+    (some(boot), none) => boot.arrival()
     (none, none) => panic("there's one kind or the other")
   }
 }
 
 // The same, of those that may have held a version of this component.
-pub fn Refusals.latest_for(self, component: Str) -> (Text, Moment)? {
-  if @of_entries is some(boot) and boot.has(component) { return @latest() }
-  whole = try @whole
-  (whole.id, whole.received_at)
+pub fn LatestRefusals.last_arrival_for(self, component: Str) -> Arrival? {
+  if @of_entries is some(boot) and boot.has(component) { return @last_arrival() }
+  @whole?.arrival()
 }
 
 pub data RefusalIndexes { arrival: store.Index<Text> }
 
-pub RefusalIndexes is store.Indexes<Text, Refusals> {
-  fn add_keys(edit self, _device: Text, kept: Refusals) {
+pub RefusalIndexes is store.Indexes<Text, LatestRefusals> {
+  fn add_keys(edit self, _device: Text, kept: LatestRefusals) {
     claim gains(
       old @arrival,
       @arrival,
@@ -62,6 +72,6 @@ pub RefusalIndexes is store.Indexes<Text, Refusals> {
       true,
     )
 
-    @arrival.add(kept.latest().0)
+    @arrival.add(kept.last_arrival().id)
   }
 }

@@ -171,7 +171,7 @@ fn Sent.hour(self) -> Text { hour_of(@at) }
 data Refused { name: Name, value: Value, reason: Text }
 
 // `whole` is the reason if the boot was refused whole. `after` is how long the history was by then.
-data RefusedBoot {
+data EntriesRefusal {
   unit: Unit,
   entries: List<Refused> = [],
   whole: Text? = none,
@@ -199,7 +199,7 @@ fn Case.is_closed(self) -> Bool { @actions.any(acted => acted.closes) }
 // `keyed_after` is how long the history was when a device's key was last replaced.
 data Model {
   boots: List<Boot> = [],
-  refused_boots: List<RefusedBoot> = [],
+  refused_boots: List<EntriesRefusal> = [],
   history: List<Sent> = [],
   baselines: Map<Text, Build?> = Map(),
   cases: List<Case> = [],
@@ -293,7 +293,7 @@ fn Model.send(edit self, devices: [TestClient], boot: Boot) {
 
   check_refused(reply, refused)
   if not refused.is_empty() {
-    @refused_boots.push(RefusedBoot { unit, entries: refused, after: @history.size, at })
+    @refused_boots.push(EntriesRefusal { unit, entries: refused, after: @history.size, at })
   }
 
   is_retry = tag is not none and accepted.all(((part, build)) => {
@@ -335,7 +335,7 @@ fn Model.refuse_whole(edit self, unit: Unit, reason: Str, at: Moment) {
     and @history[earlier.after..].all(sent => sent.unit != unit)
 
   if not is_repeat {
-    @refused_boots.push(RefusedBoot { unit, whole: reason, after: @history.size, at })
+    @refused_boots.push(EntriesRefusal { unit, whole: reason, after: @history.size, at })
   }
 }
 
@@ -435,8 +435,8 @@ fn Refused.shown(self) -> Text {
 }
 
 // A device's latest refusal of each kind, whatever it has sent since, in the order that they came.
-fn Model.kept(self, unit: Unit) -> List<RefusedBoot> {
-  var kept = List<RefusedBoot>()
+fn Model.kept(self, unit: Unit) -> List<EntriesRefusal> {
+  var kept = List<EntriesRefusal>()
   for boot in @refused_boots.filter(boot => boot.unit == unit) {
     kept.retain(earlier => (earlier.whole is none) != (boot.whole is none))
     kept.push(boot)
@@ -445,13 +445,13 @@ fn Model.kept(self, unit: Unit) -> List<RefusedBoot> {
   kept
 }
 
-fn check_shown(page: Reply, kept: [RefusedBoot]) {
+fn check_shown(page: Reply, kept: [EntriesRefusal]) {
   expect refused_entries(page) == kept.flat_map(boot => boot.entries.map(entry => entry.shown()))
   expect scenes.whole_refusals(page) == kept.filter_map<Text>(boot => boot.whole)
 }
 
 fn Model.check_refusals(self, staff: TestClient) {
-  var latest = List<RefusedBoot>()
+  var latest = List<EntriesRefusal>()
   for boot in reverse @refused_boots {
     if not latest.any(later => later.unit == boot.unit) { latest.push(boot) }
   }
@@ -668,7 +668,7 @@ fn Model.check_list(self, staff: TestClient, component: Str, status: Str) {
 
 // The last kept refusal that may have hidden a report of this incident's component, if none has
 // been saved since.
-fn Model.warning(self, case: Case) -> RefusedBoot? {
+fn Model.warning(self, case: Case) -> EntriesRefusal? {
   if case.is_closed() { return none }
   @kept(case.unit).last_where(boot => {
     (boot.whole is not none or boot.entries.any(entry => entry.name.written() == case.part))

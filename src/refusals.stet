@@ -4,7 +4,7 @@ import server/http { Request, Response }
 import server/verbs { Verbs }
 import ./access { Staff }
 import ./cells
-import ./kept_refusals { Refusals }
+import ./kept_refusals { Arrival, LatestRefusals }
 import ./layout { Paging }
 import ./state { database }
 
@@ -27,24 +27,24 @@ fn list(_: Staff, request: Request, paging: Paging) -> Response {
   })
 }
 
-fn row(device: Text, kept: Refusals) -> Html {
-  (latest_id, latest_at) = kept.latest()
+fn row(device: Text, kept: LatestRefusals) -> Html {
+  last = kept.last_arrival()
   entries = kept.of_entries.map<Html>(boot => {
-    "{cells.refused_entries(boot)}{own_time(boot.id, boot.received_at, latest_id)}"
+    "{cells.refused_entries(boot)}{own_time(boot.arrival(), last)}"
   })
 
   whole = kept.whole.map<Html>(boot => {
-    "{cells.whole_refusal(boot)}{own_time(boot.id, boot.received_at, latest_id)}"
+    "{cells.whole_refusal(boot)}{own_time(boot.arrival(), last)}"
   })
 
-  "<tr>{cells.time(latest_at)}{cells.device(device)}<td>{entries else ""}</td><td>{whole else ""}</td></tr>"
+  "<tr>{cells.time(last.received_at)}{cells.device(device)}<td>{entries else ""}</td><td>{whole else ""}</td></tr>"
 }
 
 // A row begins with the time of its later refusal, so only the earlier needs its own.
-fn own_time(id: Str, received_at: Moment, latest_id: Str) -> Html {
-  if id == latest_id {
+fn own_time(own: Arrival, last: Arrival) -> Html {
+  if own.id == last.id {
     ""
   } else {
-    "<div class='quiet'>Received {cells.time_text(received_at)}</div>"
+    "<div class='quiet'>Received {cells.time_text(own.received_at)}</div>"
   }
 }

@@ -9,7 +9,7 @@ import ./desk { Desk }
 import ./fleet { Component, Device, Report, ReportIndexes, RetryKey, Standing, StandingIndexes }
 import ./judging
 import ./kept_refusals {
-  RefusalIndexes, Refusals, RefusedBoot, RefusedEntry, WholeReason, WholeRefusal,
+  EntriesRefusal, KeptEntry, LatestRefusals, RefusalIndexes, WholeReason, WholeRefusal,
 }
 import ./names { ComponentName }
 import ./versions { Version }
@@ -26,7 +26,7 @@ pub type State {
   pub readonly reports: store.Table<Text, Report, store.OnDisk, ReportIndexes> = store.Table(),
 
   // By device.
-  pub readonly refusals: store.Table<Text, Refusals, store.InMemory, RefusalIndexes> =
+  pub readonly refusals: store.Table<Text, LatestRefusals, store.InMemory, RefusalIndexes> =
     store.Table(),
 
   pub desk: Desk = Desk(),
@@ -162,20 +162,20 @@ fn State.record(
 }
 
 // Keeps these in place of the device's earlier refused entries.
-pub fn State.record_refusals(
+pub fn State.record_entries_refusal(
   edit self,
   edit tx: Tx,
   device: Str,
-  take refused: List<RefusedEntry>,
+  take refused: List<KeptEntry>,
 ) {
-  boot = RefusedBoot { id: tx.new_id(), received_at: tx.now, entries: refused }
-  @refusals.put(device, Refusals { of_entries: boot, whole: @refusals.get(device)?.whole })
+  boot = EntriesRefusal { id: tx.new_id(), received_at: tx.now, entries: refused }
+  @refusals.put(device, LatestRefusals { of_entries: boot, whole: @refusals.get(device)?.whole })
 }
 
 // Keeps this in place of the device's earlier boot that was refused whole.
 pub fn State.record_whole_refusal(edit self, edit tx: Tx, device: Str, reason: WholeReason) {
   whole = WholeRefusal { id: tx.new_id(), received_at: tx.now, reason }
-  @refusals.put(device, Refusals { of_entries: @refusals.get(device)?.of_entries, whole })
+  @refusals.put(device, LatestRefusals { of_entries: @refusals.get(device)?.of_entries, whole })
 }
 
 // Whether what's kept already tells staff of a boot that's now refused whole. After a report it

@@ -128,7 +128,7 @@ test "a new key's id sorts after its device's reports" {
 }
 
 fn State.refuse_radio(edit self, edit tx: Tx) {
-  @record_refusals(edit tx, "d1", [RefusedEntry("radio", "x", :bad_version)])
+  @record_entries_refusal(edit tx, "d1", [KeptEntry("radio", "x", :bad_version)])
 }
 
 test "only a device's own key has an entry refused for it" {
@@ -149,7 +149,7 @@ test "only new refusals of the same kind replace a device's refusals" {
   loss = each(Loss.all)
   rule = broken_rule("key:k1", (state, tx) => match loss {
     :removed => state.refusals.remove("d1")
-    :emptied => state.record_refusals(edit tx, "d1", [])
+    :emptied => state.record_entries_refusal(edit tx, "d1", [])
     :backdated => expect state.refusals.update("d1", kept => {
       if edit kept.of_entries is some(boot) { boot.received_at -= 1s }
     })

@@ -5,7 +5,7 @@ import server/scenarios { TestClient, anonymous, becomes_true, kill, start, star
 import server/store
 import ./fleet { Component, Device, Report, ReportIndexes, Standing, StandingIndexes }
 import ./judging
-import ./kept_refusals { RefusedBoot, RefusedEntry }
+import ./kept_refusals { EntriesRefusal, KeptEntry }
 import ./main
 import ./scenes { act, as_script, exported, listed_incidents, log_in, report, with_key }
 import ./version_samples { version }
@@ -18,15 +18,15 @@ type OldState {
   components: store.Table<Text, Component> = store.Table(),
   standings: store.Table<(Text, Text), Standing, store.InMemory, StandingIndexes> = store.Table(),
   reports: store.Table<Text, Report, store.OnDisk, ReportIndexes> = store.Table(),
-  refusals: store.Table<Text, RefusedBoot, store.InMemory, OldRefusalIndexes> = store.Table(),
+  refusals: store.Table<Text, EntriesRefusal, store.InMemory, OldRefusalIndexes> = store.Table(),
 }
 
 OldState is store.Tables
 
 data OldRefusalIndexes { arrival: store.Index<Text> }
 
-OldRefusalIndexes is store.Indexes<Text, RefusedBoot> {
-  fn add_keys(edit self, _device: Text, boot: RefusedBoot) { @arrival.add(boot.id) }
+OldRefusalIndexes is store.Indexes<Text, EntriesRefusal> {
+  fn add_keys(edit self, _device: Text, boot: EntriesRefusal) { @arrival.add(boot.id) }
 }
 
 OldState is saved_state.Stored {
@@ -40,8 +40,8 @@ const old_database = saved_state.Database<OldState>.new()
 fn OldState.record(edit self, edit tx: Tx, sent: Str) {
   (device, written) = sent.cut('@')
   if written == "x" {
-    entries = [RefusedEntry("radio", "x", :bad_version)]
-    return @refusals.put(device, RefusedBoot { id: tx.new_id(), received_at: tx.now, entries })
+    entries = [KeptEntry("radio", "x", :bad_version)]
+    return @refusals.put(device, EntriesRefusal { id: tx.new_id(), received_at: tx.now, entries })
   }
 
   (id, reported) = (tx.new_id(), version(written else ""))
