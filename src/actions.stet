@@ -9,7 +9,7 @@ import ./filters { StatusWord }
 import ./fleet { Device }
 import ./names { ComponentName }
 import ./state { database, State }
-import ./triage { Action, Incident, Note, Refusal, Verb }
+import ./triage { Action, Incident, Note, Objection, Verb }
 
 pub fn add_routes(edit router: http.Router<Text>) {
   router.write("POST /incidents/:number/acknowledge", acknowledge)
@@ -46,12 +46,12 @@ fn post(
   form = sent.read()
   database.write(request, staff, (state, tx) => {
     action = Action { verb, seen: form.seen, note: form.note, author: author_of(tx), at: tx.now }
-    if take_action(edit state, number, action) is some(refusal) { fail explain(refusal) }
+    if take_action(edit state, number, action) is some(objection) { fail explain(objection) }
     http.redirect("/incidents/{number}")
   })
 }
 
-fn take_action(edit state: State, number: Int, action: Action) -> Refusal? {
+fn take_action(edit state: State, number: Int, action: Action) -> Objection? {
   claim (old state).desk.incidents.row(number) is some(was)
     and (old state).devices.row(was.device) is some(device)
     and (result is none) == is_allowed(was, device, action)
@@ -87,8 +87,8 @@ spec fn is_allowed(incident: Incident, device: Device, action: Action) -> Bool {
     }
 }
 
-fn explain(refusal: Refusal) -> error.Error {
-  match refusal {
+fn explain(objection: Objection) -> error.Error {
+  match objection {
     :bad_seen => error.bad_request("seen must be from 1 to the incident's count of reports.")
     :no_note => error.bad_request("Closing an incident needs a note.")
     :closed => error.conflict("This incident is already closed.")

@@ -3,7 +3,7 @@
 import server/store
 import ./fleet { Report, ReportIndexes }
 import ./names { ComponentName }
-import ./triage { Action, Incident, Note, Refusal, Status }
+import ./triage { Action, Incident, Note, Objection, Status }
 
 type Reports = store.Table<Text, Report, store.OnDisk, ReportIndexes>
 
@@ -162,9 +162,9 @@ pub fn Desk.file_backlog(edit self, reports: Reports, limit: Size) {
 }
 
 // Returns none if the action was taken.
-pub fn Desk.act(edit self, number: Int, action: Action, is_revoked: Bool) -> Refusal? {
+pub fn Desk.act(edit self, number: Int, action: Action, is_revoked: Bool) -> Objection? {
   var incident = @incidents.get(number) else panic("an incident is never removed")
-  if incident.refusal(action, is_revoked) is some(refusal) { return refusal }
+  if incident.objection_to(action, is_revoked) is some(objection) { return objection }
 
   incident.status = action.verb.outcome
   incident.handler = action.author

@@ -49,7 +49,7 @@ fn row(number: Int, incident: Incident) -> Html {
 }
 
 fn list(_: Staff, request: Request, filter: Filter, paging: Paging) -> Response {
-  saves = saving.status()
+  warning = saving.warning()
   database.read(request, state => {
     (least, most) = filter.urgencies()
     component = filter.exact_component() else ""
@@ -67,7 +67,7 @@ fn list(_: Staff, request: Request, filter: Filter, paging: Paging) -> Response 
       {layout.live_status(paging, "incidents", "/incidents/live")}
       {acknowledge_all_form(state.desk, filter, paging)}
       <div id="incidents">
-      {saves.warning()}
+      {warning.html()}
       {layout.listing(headings, rows.items, "No incidents.")}
       {next}
       </div>
@@ -97,7 +97,7 @@ fn acknowledge_all_form(desk: Desk, filter: Filter, paging: Paging) -> Html {
 // starts.
 fn watch(staff: Staff, edit out: http.Stream, request: Request) {
   updates.notify_on_change(request, staff.id, edit out, () => {
-    some((database.state().desk.revision, saving.status()))
+    some((database.state().desk.revision, saving.warning()))
   })
 }
 

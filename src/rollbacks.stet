@@ -16,7 +16,7 @@ pub fn add_routes(edit router: http.Router<Text>) {
 }
 
 fn dashboard(_: Staff, request: Request, paging: Paging) -> Response {
-  saves = saving.status()
+  warning = saving.warning()
   database.read(request, state => {
     flagged = state.reports.all_by(it => it.rollback).reversed()
     rows =
@@ -27,7 +27,7 @@ fn dashboard(_: Staff, request: Request, paging: Paging) -> Response {
       <p><a href="/rollbacks.csv">Download them all as CSV</a></p>
       {layout.live_status(paging, "rollbacks", "/rollbacks/live")}
       <div id="rollbacks">
-      {saves.warning()}
+      {warning.html()}
       <p><a href="/incidents">New incidents: {state.desk.count_new()}</a></p>
       <p><a href="/refusals">Devices with refused entries: {state.refusals.size()}</a></p>
       {layout.listing(cells.report_headings, rows.items, "No rollbacks have been reported.")}
@@ -44,10 +44,10 @@ fn dashboard(_: Staff, request: Request, paging: Paging) -> Response {
 // whatever came while it was loading or disconnected.
 fn watch(staff: Staff, edit out: http.Stream, request: Request) {
   updates.notify_on_change(request, staff.id, edit out, () => {
-    saves = saving.status()
+    warning = saving.warning()
     some(store.read_state(database.state(), state => {
       latest = state.reports.all_by(it => it.rollback).reversed().limit(1).keys()
-      (latest, state.desk.count_new(), saves)
+      (latest, state.desk.count_new(), warning)
     }))
   })
 }

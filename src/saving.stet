@@ -19,18 +19,18 @@ pub locked port Lost = Losses { add, latest }
 pub fn note_lost_boot() { Lost.add(database.state().reports.size()) }
 
 // It never comes back to an earlier value, so a live page can't miss a change that's soon undone.
-pub data Status { lost_after: Int?, is_failing: Bool }
+pub data Warning { lost_after: Int?, is_shown: Bool }
 
-pub fn status() -> Status {
+pub fn warning() -> Warning {
   lost_after = Lost.latest()
-  Status {
+  Warning {
     lost_after,
-    is_failing: lost_after is some(count) and count == database.state().reports.size(),
+    is_shown: lost_after is some(count) and count == database.state().reports.size(),
   }
 }
 
-pub fn Status.warning(self) -> Html {
-  if not @is_failing { return "" }
+pub fn Warning.html(self) -> Html {
+  if not @is_shown { return "" }
 
   """
     <p class="bad" role="alert">Reports aren't being saved, so rollbacks may be missing here. The server's log says why.</p>

@@ -118,11 +118,11 @@ pub type Note = Text where it.char_count() <= 500, "must have at most 500 charac
 // so that it outlasts their account.
 pub data Action { verb: Verb, seen: Int, note: Note, author: Text, at: Moment }
 
-// In the order that they're tested.
-pub type Refusal = bad_seen | no_note | closed | unseen_alarm | not_over
+// Why a person's action is turned down, in the order that these are tested.
+pub type Objection = bad_seen | no_note | closed | unseen_alarm | not_over
 
 // `is_revoked` is whether the device's key is.
-pub fn Incident.refusal(self, action: Action, is_revoked: Bool) -> Refusal? {
+pub fn Incident.objection_to(self, action: Action, is_revoked: Bool) -> Objection? {
   if not 1 <= action.seen <= @report_count { return :bad_seen }
   if action.verb is :close and action.note.is_blank() { return :no_note }
   if @status is :closed { return :closed }
@@ -142,6 +142,6 @@ pub proof fn no_alarm_is_dismissed_unseen(
 ) {
   require has_joined(was, now, report_id, report), action.seen <= was.report_count
   claim if is_lower(report.version, was.lowest) or was.is_recovered {
-    now.status is :new and now.refusal(action, is_revoked) is not none
+    now.status is :new and now.objection_to(action, is_revoked) is not none
   }
 }
