@@ -16,7 +16,7 @@ fn report(
   device: Str = "d1",
 ) -> Text {
   versions = Map.of_pairs<ComponentName, Version>([(component, version(reported))])
-  state.record_boot(edit tx, device, versions, none)[0].0
+  state.record_reports(edit tx, device, versions, none)[0].0
 }
 
 // ## The backlog

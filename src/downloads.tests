@@ -151,7 +151,7 @@ fn state_with(incidents: [(Part, triage.Verb?)]) -> State {
   for index, (part, verb) in incidents {
     for reported in ["2", "1"] {
       entries = Map.of_pairs<ComponentName, Version>([(part.name, version(reported))])
-      _ = state.record_boot(edit tx, "d{index}", entries, none)
+      _ = state.record_reports(edit tx, "d{index}", entries, none)
     }
 
     action = triage.Action {

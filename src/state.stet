@@ -43,7 +43,7 @@ pub const max_components_per_device = 64
 pub fn State.baseline(self, component: Str) -> Version? { @components.get(component)?.baseline }
 
 // Saves a report for each component, and returns them with their ids.
-pub fn State.record_boot(
+pub fn State.record_reports(
   edit self,
   edit tx: Tx,
   device: Str,
