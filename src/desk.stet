@@ -7,11 +7,14 @@ import ./triage { Action, Incident, Note, Objection, Status }
 
 type Reports = store.Table<Text, Report, store.OnDisk, ReportIndexes>
 
+// `queue` and `group` have each incident under its component, and again under this.
+const all_components = ""
+
 pub data IncidentIndexes {
   // By device and component.
   unclosed: store.Index<(Text, Text)>,
 
-  // By component, urgency and latest alarm. Each is also here under "", for a list of them all.
+  // By component, urgency and latest alarm.
   queue: store.Index<(Text, Int, Text)>,
 
   // The same without the alarm, so that those with one key are in order of number.
@@ -24,9 +27,9 @@ pub IncidentIndexes is store.Indexes<Int, Incident> {
       @unclosed.add_unique((incident.device, incident.component))
     }
 
-    @queue.add(("", incident.status.urgency, incident.latest_alarm.report_id))
+    @queue.add((all_components, incident.status.urgency, incident.latest_alarm.report_id))
     @queue.add((incident.component, incident.status.urgency, incident.latest_alarm.report_id))
-    @group.add(("", incident.status.urgency))
+    @group.add((all_components, incident.status.urgency))
     @group.add((incident.component, incident.status.urgency))
   }
 }
@@ -61,10 +64,58 @@ pub Desk is store.Tables
 
 pub fn Desk.new() -> Desk { Desk {} }
 
-// Without a component, it counts them all.
-pub fn Desk.count_new(self, component: Str = "") -> Int {
-  @incidents.all_by(it => it.queue).under((component, Status.new.urgency)).count()
+// ## Finding incidents
+
+// The incidents whose statuses are from `least_urgent` to `most_urgent`. Here and below, a
+// component of none means all of them.
+pub data Selection { component: Str?, least_urgent: Status, most_urgent: Status }
+
+pub type Queue = store.Iter<Int, Incident, store.InMemory, store.ByIndex<(Text, Int, Text)>>
+
+// Those with the same status go by latest alarm, newest first.
+pub fn Desk.most_urgent_first(self, selection: Selection) -> Queue {
+  name = selection.component else all_components
+  @incidents
+    .all_by(it => it.queue)
+    .from((name, selection.least_urgent.urgency))
+    .through((name, selection.most_urgent.urgency))
+    .reversed()
 }
+
+// The selection's next numbers, in order, up to `limit` of them. It reads no other incident.
+pub fn Desk.numbers_after(self, last_number: Int, selection: Selection, limit: Size) -> List<Int> {
+  name = selection.component else all_components
+  var numbers = List<Int>()
+  for urgency in selection.least_urgent.urgency..=selection.most_urgent.urgency {
+    group = @incidents.all_with_key(it => it.group, (name, urgency))
+    numbers.append(group.after(last_number).limit(limit).keys())
+  }
+
+  numbers.sort()
+  numbers.truncate(limit)
+  numbers
+}
+
+// With their numbers, in order of component.
+pub fn Desk.unclosed_of(self, device: Str) -> List<(Int, Incident)> {
+  @incidents.all_by(it => it.unclosed).under(device).to_list()
+}
+
+pub fn Desk.count_new(self, component: Str? = none) -> Int { @new_incidents(component).count() }
+
+// The report id of the latest alarm among the component's new incidents, if it has any.
+pub fn Desk.latest_new_alarm(self, component: Str) -> Text? {
+  @new_incidents(component).reversed().limit(1).values().first()?.latest_alarm.report_id
+}
+
+// By latest alarm, oldest first. Given a report id, it stops after that alarm.
+fn Desk.new_incidents(self, component: Str?, through_alarm: Str? = none) -> Queue {
+  (name, urgency) = (component else all_components, Status.new.urgency)
+  new = @incidents.all_by(it => it.queue).under((name, urgency))
+  if through_alarm is some(report_id) { new.through((name, urgency, report_id)) } else { new }
+}
+
+// ## Filing reports
 
 // Has to be given every report, flagged or not, once and in the order of arrival.
 pub fn Desk.file(edit self, id: Str, report: Report) {
@@ -161,6 +212,8 @@ pub fn Desk.file_backlog(edit self, reports: Reports, limit: Size) {
   @backlog = if batch.last() is some((id, _)) { :after(id) } else { :done }
 }
 
+// ## Actions
+
 // Returns none if the action was taken.
 pub fn Desk.act(edit self, number: Int, action: Action, is_revoked: Bool) -> Objection? {
   var incident = @incidents.get(number) else panic("an incident is never removed")
@@ -174,12 +227,6 @@ pub fn Desk.act(edit self, number: Int, action: Action, is_revoked: Bool) -> Obj
   none
 }
 
-// The report id of the latest alarm among the component's new incidents, if it has any.
-pub fn Desk.latest_new_alarm(self, component: Str) -> Text? {
-  new = @incidents.all_by(it => it.queue).under((component, Status.new.urgency))
-  new.reversed().limit(1).values().first()?.latest_alarm.report_id
-}
-
 // One press of "Acknowledge all". `seen` is the report id of the latest alarm that its author had
 // been shown.
 pub data Press { component: ComponentName, seen: Text, note: Note, author: Text, at: Moment }
@@ -189,8 +236,7 @@ pub data Press { component: ComponentName, seen: Text, note: Note, author: Text,
 pub fn Desk.acknowledge_all(edit self, press: Press, limit: Size) -> Size {
   claim @follows_press(old self, press)
 
-  new = @incidents.all_by(it => it.queue).under((press.component, Status.new.urgency))
-  batch = new.through((press.component, Status.new.urgency, press.seen)).limit(limit).keys()
+  batch = @new_incidents(press.component, through_alarm: press.seen).limit(limit).keys()
   spec before = self
   for number in batch {
     invariant @follows_press(before, press)

@@ -87,7 +87,7 @@ fn show(_: Staff, request: Request, id: DeviceId) -> Response {
 }
 
 fn incidents_section(state: State, id: Str) -> Html {
-  unclosed = state.desk.incidents.all_by(it => it.unclosed).under(id).to_list()
+  unclosed = state.desk.unclosed_of(id)
   if unclosed.is_empty() { return "" }
 
   links = unclosed.map<Html>(((number, incident)) => {

@@ -120,16 +120,7 @@ fn download_incidents(_: Staff, edit out: http.Stream, request: Request, filter:
 }
 
 fn incidents_after(state: State, last_number: Int, filter: Filter, limit: Size) -> Batch<Int>? {
-  (least, most) = filter.urgencies()
-  component = filter.exact_component() else ""
-  var next = List<Int>()
-  for urgency in least..=most {
-    group = state.desk.incidents.all_with_key(it => it.group, (component, urgency))
-    next.append(group.after(last_number).limit(limit).keys())
-  }
-
-  next.sort()
-  next.truncate(limit)
+  next = state.desk.numbers_after(last_number, filter.selection(), limit)
   var sheet = csv.Writer.for_people(',', IncidentColumn.all.map(column => column.format))
   for number in next {
     incident = state.desk.incidents.get(number) else panic("an incident is never removed")

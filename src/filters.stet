@@ -1,6 +1,7 @@
 // Which incidents staff have asked for.
 import markup
 import server/http
+import ./desk { Selection }
 import ./triage { Status }
 
 // Each choice is a range of the statuses, in order of urgency.
@@ -24,13 +25,12 @@ pub fn Filter.exact_component(self) -> Str? {
   if @component.is_blank() { none } else { @component }
 }
 
-// The least and the most urgency that match.
-pub fn Filter.urgencies(self) -> (Int, Int) {
+pub fn Filter.selection(self) -> Selection {
   choice = choice_for(@status) else panic("a StatusWord is a choice's")
-  (choice.least.urgency, choice.most.urgency)
+  Selection { component: @exact_component(), least_urgent: choice.least, most_urgent: choice.most }
 }
 
-pub fn Filter.includes_new(self) -> Bool { @urgencies().1 == Status.new.urgency }
+pub fn Filter.includes_new(self) -> Bool { @selection().most_urgent is :new }
 
 pub fn Filter.form(self) -> Html {
   options = Choice.all.map<Html>(choice => {

@@ -51,11 +51,11 @@ fn row(number: Int, incident: Incident) -> Html {
 fn list(_: Staff, request: Request, filter: Filter, paging: Paging) -> Response {
   warning = saving.warning()
   database.read(request, state => {
-    (least, most) = filter.urgencies()
-    component = filter.exact_component() else ""
-    queue = state.desk.incidents.all_by(it => it.queue)
-    matching = queue.from((component, least)).through((component, most)).reversed()
+    matching = state.desk.most_urgent_first(filter.selection())
     rows = matching.page<Html>(paging.from, layout.page_size, row)
+
+    // In an address, a blank component means all of them.
+    component = filter.exact_component() else ""
     next: Html = match rows.next {
       some(cursor) => "<p><a rel='next' href='?component={component}&amp;status={filter.status}&amp;from={cursor}'>Next page</a></p>"
       none => ""
