@@ -40,12 +40,7 @@ fn list(_: Staff, request: Request, search: Search) -> Response {
       "<tr>{cells.device(id)}<td>{standings.size}</td>{rolled_back}{cells.time(device.enrolled_at)}</tr>"
     })
 
-    next: Html = match rows.next {
-      some(cursor) =>
-        "<p><a rel='next' href='?starts={search.starts}&amp;from={cursor}'>Next page</a></p>"
-      none => ""
-    }
-
+    next = layout.next_link(rows.next, "?starts={search.starts}")
     content: Html = """
       <form action="/devices">
       <label>Id starts with <input name="starts" value="{search.starts}"></label>

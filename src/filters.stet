@@ -32,6 +32,12 @@ pub fn Filter.selection(self) -> Selection {
 
 pub fn Filter.includes_new(self) -> Bool { @selection().most_urgent is :new }
 
+pub fn Filter.query(self) -> Url { "?component={@exact_component() else ""}&status={@status}" }
+
+pub fn Filter.file_address(self) -> Url {
+  "/incidents.csv?component={@exact_component() else ""}&status={@status}"
+}
+
 pub fn Filter.form(self) -> Html {
   options = Choice.all.map<Html>(choice => {
     "<option selected={choice.word == @status}>{choice.word}</option>"

@@ -53,23 +53,15 @@ fn list(_: Staff, request: Request, filter: Filter, paging: Paging) -> Response 
   database.read(request, state => {
     matching = state.desk.most_urgent_first(filter.selection())
     rows = matching.page<Html>(paging.from, layout.page_size, row)
-
-    // In an address, a blank component means all of them.
-    component = filter.exact_component() else ""
-    next: Html = match rows.next {
-      some(cursor) => "<p><a rel='next' href='?component={component}&amp;status={filter.status}&amp;from={cursor}'>Next page</a></p>"
-      none => ""
-    }
-
     content: Html = """
       {filter.form()}
-      <p><a href="/incidents.csv?component={component}&amp;status={filter.status}">Download these as CSV</a></p>
+      <p><a href="{filter.file_address()}">Download these as CSV</a></p>
       {layout.live_status(paging, "incidents", "/incidents/live")}
       {acknowledge_all_form(state.desk, filter, paging)}
       <div id="incidents">
       {warning.html()}
       {layout.listing(headings, rows.items, "No incidents.")}
-      {next}
+      {layout.next_link(rows.next, filter.query())}
       </div>
       """
 

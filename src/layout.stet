@@ -66,10 +66,12 @@ pub fn listing(headings: [Text], rows: [Html], if_empty: Str) -> Html {
   "<table><thead><tr>{cells}</tr></thead><tbody>{Html.join(rows)}</tbody></table>{note}"
 }
 
-// A link to the rest of a list on the same page, given the cursor for it.
-pub fn next_link(next: Text?) -> Html {
+// A link to the rest of a list on the same page, given the cursor for it. `query` has the list's
+// filters, if any.
+pub fn next_link(next: Text?, query: Url? = none) -> Html {
   cursor = next else return ""
-  "<p><a rel='next' href='?from={cursor}'>Next page</a></p>"
+  address: Url = query?.add_query_param("from", cursor) else "?from={cursor}"
+  "<p><a rel='next' href='{address}'>Next page</a></p>"
 }
 
 // Has the element with the id `list` read again at each event from `stream`. New rows belong on the
