@@ -21,8 +21,8 @@ table Build | written: Str | in_csv: Str | rank: Int {
 }
 
 // In the order that the pages list them.
-type Unit = d1 | d2
-type Part = loader | radio
+type Device = d1 | d2
+type Component = loader | radio
 
 type BadName = capital | empty | markup | too_long
 
@@ -59,13 +59,13 @@ table Junk.shown(self) -> Text {
 }
 
 // `spare` is for filling a device up.
-type Name = part(Part) | bad(BadName) | spare(Spare)
+type Name = component(Component) | bad(BadName) | spare(Spare)
 type Spare = Int where 1 <= it <= 63
 
 table Name.written(self) -> Text {
-  :part(part)    => part.name
-  :bad(name)     => name.written()
-  :spare(number) => "c{number}"
+  :component(component) => component.name
+  :bad(name)            => name.written()
+  :spare(number)        => "c{number}"
 }
 
 type Value = build(Build) | junk(Junk)
@@ -80,7 +80,7 @@ type Tag = a | b
 
 // Each tag is sent in a header of its own. `serial` is a field beside the versions.
 data Boot {
-  unit: Unit,
+  device: Device,
   entries: Map<Name, Value>,
   tag: Tag? = none,
   second_tag: Tag? = none,
@@ -105,17 +105,17 @@ table Garble.written(self) -> List<u8> {
 // before that. `looks` opens a component's list, and `presses` sends the last button that was found
 // there.
 type Step =
-  | reports(Unit, Part, Build, Tag?)
+  | reports(Device, Component, Build, Tag?)
   | boots(Boot)
-  | garbles(Unit, Garble)
-  | fills(Unit)
-  | floods(Unit, Build)
+  | garbles(Device, Garble)
+  | fills(Device)
+  | floods(Device, Build)
   | resends(Back)
-  | rekeys(Unit)
-  | baseline(Part, Build?)
+  | rekeys(Device)
+  | baseline(Component, Build?)
   | acts(Attempt)
-  | looks(Part)
-  | presses(Person, Part, Remark)
+  | looks(Component)
+  | presses(Person, Component, Remark)
   | outage
   | hour_on
   | hour_back
@@ -154,8 +154,8 @@ type Missed = Int where -1 <= it <= 2
 
 data Sent {
   id: Text,
-  unit: Unit,
-  part: Text,
+  device: Device,
+  component: Text,
   build: Build,
   tag: Tag?,
   floor: Build?,
@@ -168,12 +168,12 @@ data Sent {
 fn hour_of(moment: Moment) -> Text { time.format(moment).cut(':').0 }
 fn Sent.hour(self) -> Text { hour_of(@at) }
 
-data Refused { name: Name, value: Value, reason: Text }
+data RefusedEntry { name: Name, value: Value, reason: Text }
 
 // `whole` is the reason if the boot was refused whole. `after` is how long the history was by then.
 data EntriesRefusal {
-  unit: Unit,
-  entries: List<Refused> = [],
+  device: Device,
+  entries: List<RefusedEntry> = [],
   whole: Text? = none,
   after: Int,
   at: Moment,
@@ -186,40 +186,42 @@ data Acted { by: Person, closes: Bool, note: Remark, after: Int, at: Moment }
 data Offer { button: Button, after: Int }
 
 // An incident is just its flagged reports and its actions, oldest first.
-data Case {
+data Incident {
   number: Int,
-  unit: Unit,
-  part: Text,
+  device: Device,
+  component: Text,
   reports: List<Sent> = [],
   actions: List<Acted> = [],
 }
 
-fn Case.is_closed(self) -> Bool { @actions.any(acted => acted.closes) }
+fn Incident.is_closed(self) -> Bool { @actions.any(acted => acted.closes) }
 
 // `keyed_after` is how long the history was when a device's key was last replaced.
 data Model {
   boots: List<Boot> = [],
-  refused_boots: List<EntriesRefusal> = [],
+  refusals: List<EntriesRefusal> = [],
   history: List<Sent> = [],
   baselines: Map<Text, Build?> = Map(),
-  cases: List<Case> = [],
-  offers: Map<Part, Offer> = Map(),
-  keyed_after: Map<Unit, Int> = Map(),
+  incidents: List<Incident> = [],
+  offers: Map<Component, Offer> = Map(),
+  keyed_after: Map<Device, Int> = Map(),
 }
 
-fn Model.baseline(self, part: Str) -> Build? { @baselines.get(part) else none }
+fn Model.baseline(self, component: Str) -> Build? { @baselines.get(component) else none }
 
-fn Model.from(self, unit: Unit, part: Str) -> List<Sent> {
-  @history.filter(sent => sent.unit == unit and sent.part == part)
+fn Model.from(self, device: Device, component: Str) -> List<Sent> {
+  @history.filter(sent => sent.device == device and sent.component == component)
 }
 
-fn Model.parts_of(self, unit: Unit) -> List<Text> {
-  Set.of(@history.filter(sent => sent.unit == unit).map<Text>(sent => sent.part)).keys().sorted()
+fn Model.components_of(self, device: Device) -> List<Text> {
+  Set.of(@history.filter(sent => sent.device == device).map<Text>(sent => sent.component))
+    .keys()
+    .sorted()
 }
 
 // The highest version so far, as it was last written.
-fn Model.floor(self, unit: Unit, part: Str) -> Build? {
-  builds = @from(unit, part).map(sent => sent.build)
+fn Model.floor(self, device: Device, component: Str) -> Build? {
+  builds = @from(device, component).map(sent => sent.build)
   builds.last_where(build => builds.all(other => other.rank <= build.rank))
 }
 
@@ -229,38 +231,44 @@ fn Model.add(edit self, sent: Sent) {
   @history.push(sent)
   if not sent.is_flagged { return }
 
-  (unit, part) = (sent.unit, sent.part)
-  at = @cases.find_where(case => case.unit == unit and case.part == part and not case.is_closed())
-    else @cases.size
-  if at == @cases.size { @cases.push(Case { number: at + 1, unit, part }) }
-  @cases[at].reports.push(sent)
+  (device, component) = (sent.device, sent.component)
+  at = @incidents.find_where(
+    incident => incident.device == device
+      and incident.component == component
+      and not incident.is_closed()
+  ) else @incidents.size
+  if at == @incidents.size {
+    @incidents.push(Incident { number: at + 1, device, component })
+  }
+
+  @incidents[at].reports.push(sent)
 }
 
 // ## Replies
 
-fn Boot.post(self, device: TestClient) -> Reply {
+fn Boot.post(self, client: TestClient) -> Reply {
   entries = @entries.map<Text>((name, value) => "{json.quote(name.written())}:{value.written()}")
   serial = if @serial is some(junk) { `"serial":` + junk.written() + "," } else { "" }
   body = "\{{serial}\"versions\":\{{entries.join(",")}}}"
-  scenes.post_under_keys(device, @tags().map<Str>(tag => tag.name), body)
+  scenes.post_under_keys(client, @tags().map<Str>(tag => tag.name), body)
 }
 
 // Returns a boot's accepted entries and its refused ones, each in the order that they were sent.
-fn Model.sort(self, boot: Boot) -> (List<(Text, Build)>, List<Refused>) {
-  had = @parts_of(boot.unit)
+fn Model.split_entries(self, boot: Boot) -> (List<(Text, Build)>, List<RefusedEntry>) {
+  had = @components_of(boot.device)
   added = boot.entries.count((name, value) => {
     name is not :bad(_) and value is :build(_) and not had.has(name.written())
   })
 
-  var accepted = List<(Text, Build)>(), refused = List<Refused>()
+  var accepted = List<(Text, Build)>(), refused = List<RefusedEntry>()
   for name, value in boot.entries {
     match (name, value) {
-      (:bad(_), _) => refused.push(Refused { name, value, reason: "bad_name" })
-      (_, :junk(_)) => refused.push(Refused { name, value, reason: "bad_version" })
+      (:bad(_), _) => refused.push(RefusedEntry { name, value, reason: "bad_name" })
+      (_, :junk(_)) => refused.push(RefusedEntry { name, value, reason: "bad_version" })
       (_, :build(build)) => if had.has(name.written()) or had.size + added <= 64 {
         accepted.push((name.written(), build))
       } else {
-        refused.push(Refused { name, value, reason: "too_many_components" })
+        refused.push(RefusedEntry { name, value, reason: "too_many_components" })
       }
     }
   }
@@ -272,54 +280,54 @@ fn Model.sort(self, boot: Boot) -> (List<(Text, Build)>, List<Refused>) {
 // it. A boot is left out of the history only if that already ends with each of its accepted
 // entries, under the same key, from the last day and since the device's own key was issued. Several
 // keys count as none.
-fn Model.send(edit self, devices: [TestClient], boot: Boot) {
-  (unit, at) = (boot.unit, Moment.from_ms(checkpoint().at))
+fn Model.send(edit self, clients: [TestClient], boot: Boot) {
+  (device, at) = (boot.device, Moment.from_ms(checkpoint().at))
   tag: Tag? = if boot.tags() is [only] { only } else { none }
-  reply = boot.post(devices[Int(unit)])
+  reply = boot.post(clients[Int(device)])
   @boots.push(boot)
   if not 1 <= boot.entries.size <= 64 {
     expect reply.status() == 400
-    return @refuse_whole(unit, "unreadable", at)
+    return @refuse_whole(device, "unreadable", at)
   }
 
-  (accepted, refused) = @sort(boot)
+  (accepted, refused) = @split_entries(boot)
   if accepted.is_empty() {
     expect reply.status()
       == if refused.all(entry => entry.reason == "too_many_components") { 409 } else { 400 }
   } else {
-    expect reply.status() == 201 and reply.text_at("device") == unit.name
+    expect reply.status() == 201 and reply.text_at("device") == device.name
     expect reply.int_at("reports.size") == accepted.size
   }
 
   check_refused(reply, refused)
   if not refused.is_empty() {
-    @refused_boots.push(EntriesRefusal { unit, entries: refused, after: @history.size, at })
+    @refusals.push(EntriesRefusal { device, entries: refused, after: @history.size, at })
   }
 
-  is_retry = tag is not none and accepted.all(((part, build)) => {
-    @from(unit, part).last() is some(latest)
+  is_retry = tag is not none and accepted.all(((component, build)) => {
+    @from(device, component).last() is some(latest)
       and latest.tag == tag
       and latest.build == build
       and at - latest.at < 24h
-      and @place(latest) >= (@keyed_after.get(unit) else 0)
+      and @place(latest) >= (@keyed_after.get(device) else 0)
   })
 
-  for index, (part, build) in accepted {
-    is_flagged = @from(unit, part).any(earlier => earlier.build.rank > build.rank)
+  for index, (component, build) in accepted {
+    is_flagged = @from(device, component).any(earlier => earlier.build.rank > build.rank)
     if not is_retry {
       id = reply.text_at("reports.{index}.id")
       expect not @history.any(earlier => earlier.id == id)
-      (floor, baseline) = (@floor(unit, part), @baseline(part))
-      @add(Sent { id, unit, part, build, tag, floor, baseline, is_flagged, at })
+      (floor, baseline) = (@floor(device, component), @baseline(component))
+      @add(Sent { id, device, component, build, tag, floor, baseline, is_flagged, at })
     }
 
-    sent = @from(unit, part).pop() else panic("it was just sent")
+    sent = @from(device, component).pop() else panic("it was just sent")
     expect reply.text_at("reports.{index}.id") == sent.id
     fields = ["component", "version", "floor", "rollback", "baseline", "meets_baseline"]
     expect fields.map<Text>(field => reply.json_at("reports.{index}.{field}")) == [
-      "\"{part}\"",
+      "\"{component}\"",
       build_json(build),
-      build_json(@floor(unit, part)),
+      build_json(@floor(device, component)),
       "{is_flagged}",
       build_json(sent.baseline),
       if meets(build, sent.baseline) is some(answer) { "{answer}" } else { "null" },
@@ -328,29 +336,29 @@ fn Model.send(edit self, devices: [TestClient], boot: Boot) {
 }
 
 // The same reason again within a minute is skipped, unless the device has had a report saved since.
-fn Model.refuse_whole(edit self, unit: Unit, reason: Str, at: Moment) {
-  is_repeat = @kept(unit).last_where(boot => boot.whole is not none) is some(earlier)
+fn Model.refuse_whole(edit self, device: Device, reason: Str, at: Moment) {
+  is_repeat = @kept(device).last_where(boot => boot.whole is not none) is some(earlier)
     and earlier.whole == reason
     and earlier.at <= at < earlier.at + 1m
-    and @history[earlier.after..].all(sent => sent.unit != unit)
+    and @history[earlier.after..].all(sent => sent.device != device)
 
   if not is_repeat {
-    @refused_boots.push(EntriesRefusal { unit, whole: reason, after: @history.size, at })
+    @refusals.push(EntriesRefusal { device, whole: reason, after: @history.size, at })
   }
 }
 
-fn Model.garble(edit self, devices: [TestClient], unit: Unit, garble: Garble) {
+fn Model.garble(edit self, clients: [TestClient], device: Device, garble: Garble) {
   at = Moment.from_ms(checkpoint().at)
-  expect devices[Int(unit)].call_with_bytes("POST", "/api/reports", garble.written()).status()
+  expect clients[Int(device)].call_with_bytes("POST", "/api/reports", garble.written()).status()
     == 400
-  @refuse_whole(unit, "unreadable", at)
+  @refuse_whole(device, "unreadable", at)
 }
 
-fn Model.flood(edit self, devices: [TestClient], unit: Unit, build: Build) {
-  entries = Map.of_pairs([(Name.part(:radio), Value.build(build))])
-  @send(devices, Boot { unit, entries, tag: :a })
-  scenes.flood(devices[Int(unit)].with_header("idempotency-key", "a"), "radio", build.written)
-  @refuse_whole(unit, "too_many_boots", Moment.from_ms(checkpoint().at))
+fn Model.flood(edit self, clients: [TestClient], device: Device, build: Build) {
+  entries = Map.of_pairs([(Name.component(:radio), Value.build(build))])
+  @send(clients, Boot { device, entries, tag: :a })
+  scenes.flood(clients[Int(device)].with_header("idempotency-key", "a"), "radio", build.written)
+  @refuse_whole(device, "too_many_boots", Moment.from_ms(checkpoint().at))
   start([])
 }
 
@@ -358,15 +366,15 @@ fn Model.rekey(
   edit self,
   staff: TestClient,
   by: Person,
-  edit devices: List<TestClient>,
-  unit: Unit,
+  edit clients: List<TestClient>,
+  device: Device,
 ) {
-  issued = as_script(staff).post("/devices/{unit.name}/key", "password={by.name}-password", :form)
-  devices[Int(unit)] = with_key(unit.name, issued)
-  @keyed_after[unit] = @history.size
+  issued = as_script(staff).post("/devices/{device.name}/key", "password={by.name}-password", :form)
+  clients[Int(device)] = with_key(device.name, issued)
+  @keyed_after[device] = @history.size
 }
 
-fn check_refused(reply: Reply, refused: [Refused]) {
+fn check_refused(reply: Reply, refused: [RefusedEntry]) {
   if refused.is_empty() {
     expect not reply.contains("refused")
     return
@@ -385,10 +393,15 @@ fn build_json(build: Build?) -> Text {
 
 // ## Pages
 
+// A page's time, such as "2027-03-01 09:30:00", as `hour_of` would give it. Only hours are
+// compared, since the model knows just when a request was sent, and not when it arrived.
+fn hour_shown(time_text: Str) -> Text { time_text.cut(':').0.replace(" ", "T") }
+
 // The rows from all of a list's pages, with each time cut to its hour.
 fn listed(staff: TestClient, path: Str) -> List<Text> {
   scenes.all_rows(staff, path).map(row => {
-    row.split('|').map<Text>(cell => cell.cut(':').0.replace(" ", "T")).join("|")
+    row.split('|').map<Text>(cell => if cell.ends_with(" UTC") { hour_shown(cell) } else { cell })
+      .join("|")
   })
 }
 
@@ -408,23 +421,23 @@ fn checks(sent: Sent, floor: Build?, baseline: Build?) -> Text {
 
 fn Model.report_rows(self, is_listed: fn(Sent) -> Bool) -> List<Text> {
   @history.filter(is_listed).reversed().map(sent => {
-    "{sent.hour()}|{sent.unit.name}|{sent.part}|{checks(sent, sent.floor, sent.baseline)}"
+    "{sent.hour()}|{sent.device.name}|{sent.component}|{checks(sent, sent.floor, sent.baseline)}"
   })
 }
 
-fn Model.standing_row(self, title: Str, unit: Unit, part: Str) -> Text? {
-  history = @from(unit, part)
+fn Model.standing_row(self, title: Str, device: Device, component: Str) -> Text? {
+  history = @from(device, component)
   latest = try history.last()
-  "{title}|{checks(latest, @floor(unit, part), @baseline(part))}|{latest.hour()}"
+  "{title}|{checks(latest, @floor(device, component), @baseline(component))}|{latest.hour()}"
 }
 
 // How many of these have been reported, and how many are rolled back now.
-fn Model.counts(self, pairs: [(Unit, Text)]) -> Text {
-  latest = pairs.filter_map<Sent>(((unit, part)) => @from(unit, part).pop())
+fn Model.counts(self, pairs: [(Device, Text)]) -> Text {
+  latest = pairs.filter_map<Sent>(((device, component)) => @from(device, component).pop())
   "{latest.size}|{latest.count(sent => sent.is_flagged)}"
 }
 
-fn Refused.shown(self) -> Text {
+fn RefusedEntry.shown(self) -> Text {
   name = if @name is :bad(:too_long) { "é".repeat(64) } else { @name.written() }
   value = match @value {
     :build(build) => build.written
@@ -435,9 +448,9 @@ fn Refused.shown(self) -> Text {
 }
 
 // A device's latest refusal of each kind, whatever it has sent since, in the order that they came.
-fn Model.kept(self, unit: Unit) -> List<EntriesRefusal> {
+fn Model.kept(self, device: Device) -> List<EntriesRefusal> {
   var kept = List<EntriesRefusal>()
-  for boot in @refused_boots.filter(boot => boot.unit == unit) {
+  for boot in @refusals.filter(boot => boot.device == device) {
     kept.retain(earlier => (earlier.whole is none) != (boot.whole is none))
     kept.push(boot)
   }
@@ -452,21 +465,21 @@ fn check_shown(page: Reply, kept: [EntriesRefusal]) {
 
 fn Model.check_refusals(self, staff: TestClient) {
   var latest = List<EntriesRefusal>()
-  for boot in reverse @refused_boots {
-    if not latest.any(later => later.unit == boot.unit) { latest.push(boot) }
+  for boot in reverse @refusals {
+    if not latest.any(later => later.device == boot.device) { latest.push(boot) }
   }
 
   expect staff.get("/")
     .contains("<a href=\"/refusals\">Devices with refused entries: {latest.size}<")
   expect listed(staff, "/refusals").map<Text>(row => row.split('|').list()[..2].join("|"))
-    == latest.map<Text>(boot => "{hour_of(boot.at)}|{boot.unit.name}")
+    == latest.map<Text>(boot => "{hour_of(boot.at)}|{boot.device.name}")
 
   list = staff.get("/refusals")
-  check_shown(list, latest.flat_map(boot => @kept(boot.unit)))
-  for unit in Unit.all {
-    page = staff.get("/devices/{unit.name}")
-    check_shown(page, @kept(unit))
-    for boot in @kept(unit) {
+  check_shown(list, latest.flat_map(boot => @kept(boot.device)))
+  for device in Device.all {
+    page = staff.get("/devices/{device.name}")
+    check_shown(page, @kept(device))
+    for boot in @kept(device) {
       hour = hour_of(boot.at).replace("T", " ")
       expect page.contains("Received {hour}:") and list.contains("{hour}:")
     }
@@ -476,26 +489,28 @@ fn Model.check_refusals(self, staff: TestClient) {
 fn Model.check_pages(self, staff: TestClient) {
   expect listed(staff, "/") == @report_rows(sent => sent.is_flagged)
   expect listed(staff, "/reports") == @report_rows(_ => true)
-  expect listed(staff, "/devices") == Unit.all.map<Text>(unit => {
-    "{unit.name}|{@counts(@parts_of(unit).map<(Unit, Text)>(part => (unit, part)))}|2027-03-01T09"
+  expect listed(staff, "/devices") == Device.all.map<Text>(device => {
+    "{device.name}|{@counts(@components_of(device).map<(Device, Text)>(component => (device, component)))}|2027-03-01T09"
   })
 
-  for unit in Unit.all {
-    expect listed(staff, "/devices/{unit.name}")
-      == @parts_of(unit).filter_map(part => @standing_row(part, unit, part))
-    expect listed(staff, "/devices/{unit.name}/reports") == @report_rows(sent => sent.unit == unit)
+  for device in Device.all {
+    expect listed(staff, "/devices/{device.name}")
+      == @components_of(device).filter_map(component => @standing_row(component, device, component))
+    expect listed(staff, "/devices/{device.name}/reports")
+      == @report_rows(sent => sent.device == device)
   }
 
-  known = Set.of(@baselines.keys() + @parts_of(:d1) + @parts_of(:d2)).keys().sorted()
-  expect listed(staff, "/components") == known.map<Text>(part => {
-    "{part}|{shown(@baseline(part))}|{@counts(Unit.all.map<(Unit, Text)>(unit => (unit, part)))}"
+  known = Set.of(@baselines.keys() + @components_of(:d1) + @components_of(:d2)).keys().sorted()
+  expect listed(staff, "/components") == known.map<Text>(component => {
+    "{component}|{shown(@baseline(component))}|{@counts(Device.all.map<(Device, Text)>(device => (device, component)))}"
   })
 
   // There may be many spares, which come first, and their pages are all alike.
-  for part in known.last_items(3) {
-    expect listed(staff, "/components/{part}")
-      == Unit.all.filter_map(unit => @standing_row(unit.name, unit, part))
-    expect listed(staff, "/components/{part}/reports") == @report_rows(sent => sent.part == part)
+  for component in known.last_items(3) {
+    expect listed(staff, "/components/{component}")
+      == Device.all.filter_map(device => @standing_row(device.name, device, component))
+    expect listed(staff, "/components/{component}/reports")
+      == @report_rows(sent => sent.component == component)
   }
 }
 
@@ -511,73 +526,85 @@ fn Model.check_file(self, staff: TestClient) {
       none => ""
     }
 
-    part = if sent.part is "loader" | "radio" { sent.part } else { "'{sent.part}" }
-    cases = @cases.filter(case => case.reports.has(sent)).map(case => "{case.number}").join(",")
-    "{sent.id}|{sent.hour()}|'{sent.unit.name}|{part}|{builds}|{answer}|{cases}"
+    component = if sent.component is "loader" | "radio" {
+      sent.component
+    } else {
+      "'{sent.component}"
+    }
+
+    numbers = @incidents
+      .filter(incident => incident.reports.has(sent))
+      .map(incident => "{incident.number}")
+      .join(",")
+    "{sent.id}|{sent.hour()}|'{sent.device.name}|{component}|{builds}|{answer}|{numbers}"
   })
 }
 
 // ## Incidents
 
 // Whether its device's latest report of its component, among the first `end`, wasn't flagged.
-fn Model.is_recovered(self, case: Case, end: Int) -> Bool {
-  @history[..end].last_where(sent => sent.unit == case.unit and sent.part == case.part)
-      is some(latest)
-    and not latest.is_flagged
+fn Model.is_recovered(self, incident: Incident, end: Int) -> Bool {
+  @history[..end].last_where(
+    sent => sent.device == incident.device and sent.component == incident.component
+  ) is some(latest) and not latest.is_flagged
 }
 
 fn Model.place(self, sent: Sent) -> Int { @history.find(sent) else panic("it was sent") }
 
-fn Model.is_alarm(self, case: Case, at: Int) -> Bool {
-  sent = case.reports[at]
+fn Model.is_alarm(self, incident: Incident, at: Int) -> Bool {
+  sent = incident.reports[at]
   at == 0
-    or case.reports[..at].all(earlier => sent.build.rank < earlier.build.rank)
-    or @is_recovered(case, @place(sent))
+    or incident.reports[..at].all(earlier => sent.build.rank < earlier.build.rank)
+    or @is_recovered(incident, @place(sent))
 }
 
 // Where its latest alarm is in the history.
-fn Model.latest_alarm(self, case: Case) -> Int {
-  for at, sent in reverse case.reports {
-    if @is_alarm(case, at) { return @place(sent) }
+fn Model.latest_alarm(self, incident: Incident) -> Int {
+  for at, sent in reverse incident.reports {
+    if @is_alarm(incident, at) { return @place(sent) }
   }
 
   panic("its first report is an alarm")
 }
 
-fn Model.status(self, case: Case) -> Text {
-  if case.is_closed() { return "closed" }
-  if case.actions.any(acted => acted.after > @latest_alarm(case)) { "acknowledged" } else { "new" }
+fn Model.status(self, incident: Incident) -> Text {
+  if incident.is_closed() { return "closed" }
+  if incident.actions.any(acted => acted.after > @latest_alarm(incident)) {
+    "acknowledged"
+  } else {
+    "new"
+  }
 }
 
-fn Model.answer(self, case: Case, attempt: Attempt, seen: Int) -> Int {
-  if not (1 <= seen <= case.reports.size and attempt.note.is_allowed) { return 400 }
+fn Model.answer(self, incident: Incident, attempt: Attempt, seen: Int) -> Int {
+  if not (1 <= seen <= incident.reports.size and attempt.note.is_allowed) { return 400 }
   if attempt.closes and attempt.note.is_blank { return 400 }
-  for later in seen..case.reports.size {
-    if @is_alarm(case, later) { return 409 }
+  for later in seen..incident.reports.size {
+    if @is_alarm(incident, later) { return 409 }
   }
 
-  is_over = @is_recovered(case, @history.size) or attempt.is_revoked
-  if case.is_closed() or (attempt.closes and not is_over) { 409 } else { 303 }
+  is_over = @is_recovered(incident, @history.size) or attempt.is_revoked
+  if incident.is_closed() or (attempt.closes and not is_over) { 409 } else { 303 }
 }
 
-fn Model.attempt(edit self, staff: TestClient, edit devices: List<TestClient>, attempt: Attempt) {
+fn Model.attempt(edit self, staff: TestClient, edit clients: List<TestClient>, attempt: Attempt) {
   verb = if attempt.closes { "close" } else { "acknowledge" }
-  case = @cases.get(attempt.number - 1) else {
+  incident = @incidents.get(attempt.number - 1) else {
     expect act(staff, verb, attempt.number, 1 - attempt.missed, attempt.note.written()) == 404
     return
   }
 
   if attempt.is_revoked {
-    expect staff.post("/devices/{case.unit.name}/revoke", "", :form).status() == 303
+    expect staff.post("/devices/{incident.device.name}/revoke", "", :form).status() == 303
   }
 
-  (seen, at) = (case.reports.size - attempt.missed, Moment.from_ms(checkpoint().at))
-  status = act(staff, verb, case.number, seen, attempt.note.written())
-  expect status == @answer(case, attempt, seen)
-  if attempt.is_revoked { @rekey(staff, attempt.by, edit devices, case.unit) }
+  (seen, at) = (incident.reports.size - attempt.missed, Moment.from_ms(checkpoint().at))
+  status = act(staff, verb, incident.number, seen, attempt.note.written())
+  expect status == @answer(incident, attempt, seen)
+  if attempt.is_revoked { @rekey(staff, attempt.by, edit clients, incident.device) }
 
   if status == 303 {
-    @cases[attempt.number - 1].actions.push(Acted {
+    @incidents[attempt.number - 1].actions.push(Acted {
       by: attempt.by,
       closes: attempt.closes,
       note: attempt.note,
@@ -587,13 +614,13 @@ fn Model.attempt(edit self, staff: TestClient, edit devices: List<TestClient>, a
   }
 }
 
-fn Model.new_cases(self, part: Str) -> List<Case> {
-  @cases.filter(case => case.part == part and @status(case) == "new")
+fn Model.new_incidents(self, component: Str) -> List<Incident> {
+  @incidents.filter(incident => incident.component == component and @status(incident) == "new")
 }
 
-fn Model.find_button(self, staff: TestClient, part: Str, status: Str) -> Button? {
-  button = find_button(staff.get("/incidents?component={part}&status={status}"))
-  count = @new_cases(part).size
+fn Model.find_button(self, staff: TestClient, component: Str, status: Str) -> Button? {
+  button = find_button(staff.get("/incidents?component={component}&status={status}"))
+  count = @new_incidents(component).size
   if count > 0 and status is "open" | "new" | "all" {
     expect button?.label == "Acknowledge all {count} new"
   } else {
@@ -603,22 +630,22 @@ fn Model.find_button(self, staff: TestClient, part: Str, status: Str) -> Button?
   button
 }
 
-fn Model.look(edit self, staff: TestClient, part: Part) {
-  button = @find_button(staff, part.name, "new") else return
-  @offers[part] = Offer { button, after: @history.size }
+fn Model.look(edit self, staff: TestClient, component: Component) {
+  button = @find_button(staff, component.name, "new") else return
+  @offers[component] = Offer { button, after: @history.size }
 }
 
 // Nobody has seen an alarm that came after the button was shown.
-fn Model.press(edit self, staff: TestClient, by: Person, part: Part, note: Remark) {
-  offer = @offers.get(part) else return
+fn Model.press(edit self, staff: TestClient, by: Person, component: Component, note: Remark) {
+  offer = @offers.get(component) else return
   at = Moment.from_ms(checkpoint().at)
   expect press(staff, offer.button, note.written()).status()
     == if note.is_allowed { 303 } else { 400 }
   if not note.is_allowed { return }
 
-  for case in @new_cases(part.name) {
-    if @latest_alarm(case) >= offer.after { continue }
-    @cases[case.number - 1].actions.push(Acted {
+  for incident in @new_incidents(component.name) {
+    if @latest_alarm(incident) >= offer.after { continue }
+    @incidents[incident.number - 1].actions.push(Acted {
       by,
       closes: false,
       note,
@@ -628,80 +655,85 @@ fn Model.press(edit self, staff: TestClient, by: Person, part: Part, note: Remar
   }
 }
 
-fn Model.incident_row(self, case: Case, is_for_csv: Bool) -> Text {
-  (first, latest) = (case.reports[0], case.reports[case.reports.size - 1])
-  builds = case.reports.map(sent => sent.build)
+fn Model.incident_row(self, incident: Incident, is_for_csv: Bool) -> Text {
+  (first, latest) = (incident.reports[0], incident.reports[incident.reports.size - 1])
+  builds = incident.reports.map(sent => sent.build)
   lowest = builds.first_where(build => builds.all(other => build.rank <= other.rank))
   versions = [lowest, latest.floor].map<Text>(build => {
     if is_for_csv { build?.in_csv else "" } else { shown(build) }
   })
 
-  names = [case.unit.name, case.part[..]].map<Text>(name => {
+  names = [incident.device.name, incident.component[..]].map<Text>(name => {
     if is_for_csv and name.bytes.any(c => c.is_digit()) { "'{name}" } else { name }
   })
 
-  end = case.actions.first_where(acted => acted.closes)?.after else @history.size
-  recovered = if @is_recovered(case, end) { "yes" } else { "no" }
-  handler = if case.actions.last() is some(acted) { acted.by.name } else { "" }
-  "{case.number}|{@status(case)}|{(names + versions).join("|")}|{case.reports.size}|{first.hour()}|{latest.hour()}|{recovered}|{handler}"
+  end = incident.actions.first_where(acted => acted.closes)?.after else @history.size
+  recovered = if @is_recovered(incident, end) { "yes" } else { "no" }
+  handler = if incident.actions.last() is some(acted) { acted.by.name } else { "" }
+  "{incident.number}|{@status(incident)}|{(names + versions).join("|")}|{incident.reports.size}|{first.hour()}|{latest.hour()}|{recovered}|{handler}"
 }
 
 fn Model.check_list(self, staff: TestClient, component: Str, status: Str) {
   query = "?component={component}&status={status}"
-  cases = @cases.filter(case => {
-    (component == "" or case.part == component)
+  incidents = @incidents.filter(incident => {
+    (component == "" or incident.component == component)
       and (status == "all"
-        or status == @status(case)
-        or (status == "open" and not case.is_closed()))
+        or status == @status(incident)
+        or (status == "open" and not incident.is_closed()))
   })
 
-  newest_first = cases.sorted_by(case => -@latest_alarm(case))
+  newest_first = incidents.sorted_by(incident => -@latest_alarm(incident))
   expect listed(staff, "/incidents{query}") == ["new", "acknowledged", "closed"].flat_map(group => {
-    newest_first.filter(case => @status(case) == group).map(case => @incident_row(case, false))
+    newest_first
+      .filter(incident => @status(incident) == group)
+      .map(incident => @incident_row(incident, false))
   })
 
   _ = @find_button(staff, component, status)
   file = exported(staff, "/incidents.csv{query}")
   expect file.map(row => row.map(cell => cell.cut(':').0).join("|"))
-    == cases.map(case => @incident_row(case, true))
+    == incidents.map(incident => @incident_row(incident, true))
 }
 
 // The last kept refusal that may have hidden a report of this incident's component, if none has
 // been saved since.
-fn Model.warning(self, case: Case) -> EntriesRefusal? {
-  if case.is_closed() { return none }
-  @kept(case.unit).last_where(boot => {
-    (boot.whole is not none or boot.entries.any(entry => entry.name.written() == case.part))
-      and not @history[boot.after..].any(sent => sent.unit == case.unit and sent.part == case.part)
+fn Model.warning(self, incident: Incident) -> EntriesRefusal? {
+  if incident.is_closed() { return none }
+  @kept(incident.device).last_where(boot => {
+    (boot.whole is not none
+        or boot.entries.any(entry => entry.name.written() == incident.component))
+      and not @history[boot.after..].any(
+        sent => sent.device == incident.device and sent.component == incident.component
+      )
   })
 }
 
 fn Model.check_incidents(self, staff: TestClient) {
   @check_list(staff, "", "all")
-  expect staff.get("/").contains(">New incidents: {@cases.count(case => @status(case) == "new")}<")
-  if @cases.is_empty() { return }
+  expect staff.get("/")
+    .contains(">New incidents: {@incidents.count(incident => @status(incident) == "new")}<")
+  if @incidents.is_empty() { return }
 
   for status in ["open", "new", "acknowledged", "closed"] { @check_list(staff, "radio", status) }
-  for case in @cases {
-    actions = case.actions.map<Text>(acted => {
+  for incident in @incidents {
+    actions = incident.actions.map<Text>(acted => {
       done = if acted.closes { "closed" } else { "acknowledged" }
-      note = acted.note.written().replace(" ", "T")
-      "{hour_of(acted.at)}|{done}|{acted.by.name}|{note}"
+      "{hour_of(acted.at)}|{done}|{acted.by.name}|{acted.note.written()}"
     })
 
     // Each page of its reports repeats the facts and the actions.
-    reports = @report_rows(sent => case.reports.has(sent))
+    reports = @report_rows(sent => incident.reports.has(sent))
     var expected = List<Text>()
     for page in reports.chunks(50) {
-      expected.append([@incident_row(case, false)] + actions)
+      expected.append([@incident_row(incident, false)] + actions)
       expected.extend(page)
     }
 
-    expect listed(staff, "/incidents/{case.number}") == expected
-    expect scenes.refusal_warning(staff, case.number).map(at => at.cut(':').0.replace(" ", "T"))
-      == @warning(case).map(boot => hour_of(boot.at))
-    expect staff.get("/devices/{case.unit.name}").contains("'/incidents/{case.number}'")
-      == not case.is_closed()
+    expect listed(staff, "/incidents/{incident.number}") == expected
+    expect scenes.refusal_warning(staff, incident.number).map(at => hour_shown(at))
+      == @warning(incident).map(boot => hour_of(boot.at))
+    expect staff.get("/devices/{incident.device.name}").contains("'/incidents/{incident.number}'")
+      == not incident.is_closed()
   }
 }
 
@@ -711,35 +743,35 @@ fn play(steps: [Step]) {
   with_server(() => {
     admin = log_in("admin")
     ann = new_staff(admin, "ann")
-    var devices = Unit.all.map(unit => new_device(admin, unit.name))
+    var clients = Device.all.map(device => new_device(admin, device.name))
     var model = Model {}
     for step in steps {
       match step {
-        :reports(unit, part, build, tag) => model.send(devices, Boot {
-          unit,
-          entries: Map.of_pairs([(Name.part(part), Value.build(build))]),
+        :reports(device, component, build, tag) => model.send(clients, Boot {
+          device,
+          entries: Map.of_pairs([(Name.component(component), Value.build(build))]),
           tag,
         })
-        :boots(boot) => model.send(devices, boot)
-        :garbles(unit, garble) => model.garble(devices, unit, garble)
-        :floods(unit, build) => model.flood(devices, unit, build)
-        :fills(unit) => {
+        :boots(boot) => model.send(clients, boot)
+        :garbles(device, garble) => model.garble(clients, device, garble)
+        :floods(device, build) => model.flood(clients, device, build)
+        :fills(device) => {
           spares = List.filled_by(63, i => (Name.spare(i + 1), Value.build(:two_9)))
-          model.send(devices, Boot { unit, entries: Map.of_pairs(spares) })
+          model.send(clients, Boot { device, entries: Map.of_pairs(spares) })
         }
         :resends(back) => if model.boots.reversed().get(back) is some(boot) {
-          model.send(devices, boot)
+          model.send(clients, boot)
         }
-        :rekeys(unit) => model.rekey(ann, :ann, edit devices, unit)
-        :baseline(part, build) => {
-          set_baseline(admin, part.name, build?.written else "")
-          model.baselines[part.name] = build
+        :rekeys(device) => model.rekey(ann, :ann, edit clients, device)
+        :baseline(component, build) => {
+          set_baseline(admin, component.name, build?.written else "")
+          model.baselines[component.name] = build
         }
         :acts(attempt) =>
-          model.attempt(if attempt.by is :ann { ann } else { admin }, edit devices, attempt)
-        :looks(part) => model.look(ann, part)
-        :presses(by, part, note) =>
-          model.press(if by is :ann { ann } else { admin }, by, part, note)
+          model.attempt(if attempt.by is :ann { ann } else { admin }, edit clients, attempt)
+        :looks(component) => model.look(ann, component)
+        :presses(by, component, note) =>
+          model.press(if by is :ann { ann } else { admin }, by, component, note)
         :outage => {
           power_loss()
           start([])
@@ -803,11 +835,11 @@ test "the server agrees with that list however a device reuses its idempotency k
 // Each run sends a rollback under any two keys, between two tries under just one.
 test "the server agrees with that list however many idempotency keys a boot has" {
   set_time_limit(120s)
-  entries = Map.of_pairs<Name, Value>([(:part(:radio), :build(:two_9))])
+  entries = Map.of_pairs<Name, Value>([(:component(:radio), :build(:two_9))])
   play([
     :reports(:d1, :radio, :two_10, none),
     :reports(:d1, :radio, :two_9, :a),
-    :boots(Boot { unit: :d1, entries, tag: each(Tag.all), second_tag: each(Tag.all) }),
+    :boots(Boot { device: :d1, entries, tag: each(Tag.all), second_tag: each(Tag.all) }),
     :resends(0),
     :reports(:d1, :radio, :two_9, :a),
   ])
@@ -847,11 +879,11 @@ test "the server agrees with that list whatever else a boot with a rollback hold
 ) {
   set_time_limit(120s)
   var entries = copy others
-  entries[:part(:radio)] = :build(:two_9)
+  entries[:component(:radio)] = :build(:two_9)
   play([
     if is_filled { :fills(:d1) } else { :hour_on },
     :reports(:d1, :radio, :two_10, tag),
-    :boots(Boot { unit: :d1, entries, tag, second_tag, serial }),
+    :boots(Boot { device: :d1, entries, tag, second_tag, serial }),
     :resends(0),
   ])
 }
@@ -861,26 +893,29 @@ test "the server agrees with that list for each kind of bad name and value" {
   index = each(0..Junk.all.size)
   junk = Junk.all[index]
   entries = Map.of_pairs<Name, Value>([
-    (:part(:loader), :junk(junk)),
-    (:part(:radio), :build(:two_9)),
+    (:component(:loader), :junk(junk)),
+    (:component(:radio), :build(:two_9)),
     (
       :bad(BadName.all[index % BadName.all.size]),
       if index % 3 == 0 { :junk(junk) } else { :build(:ten) },
     ),
   ])
 
-  play([:reports(:d1, :radio, :two_10, none), :boots(Boot { unit: :d1, entries, serial: junk })])
+  play([:reports(:d1, :radio, :two_10, none), :boots(Boot { device: :d1, entries, serial: junk })])
 }
 
 test "the server agrees with that list through refusals, retries, an outage and a changing clock" {
   set_time_limit(120s)
-  mixed = Map.of_pairs<Name, Value>([(:part(:radio), :build(:two)), (:bad(:capital), :junk(:null))])
-  both_new =
-    Map.of_pairs<Name, Value>([(:part(:radio), :build(:ten)), (:part(:loader), :build(:ten))])
+  mixed =
+    Map.of_pairs<Name, Value>([(:component(:radio), :build(:two)), (:bad(:capital), :junk(:null))])
+  both_new = Map.of_pairs<Name, Value>([
+    (:component(:radio), :build(:ten)),
+    (:component(:loader), :build(:ten)),
+  ])
   steps: List<Step> = [
-    :boots(Boot { unit: :d1, entries: mixed, tag: :a }),
+    :boots(Boot { device: :d1, entries: mixed, tag: :a }),
     :fills(:d2),
-    :boots(Boot { unit: :d2, entries: both_new }),
+    :boots(Boot { device: :d2, entries: both_new }),
     :hour_on,
     :resends(2),
     :reports(:d1, :radio, :ten, none),
@@ -888,7 +923,7 @@ test "the server agrees with that list through refusals, retries, an outage and 
     :hour_back,
     :outage,
     :reports(:d2, :loader, :two, none),
-    :boots(Boot { unit: :d2, entries: mixed }),
+    :boots(Boot { device: :d2, entries: mixed }),
   ]
 
   // The pages show only the latest refusals, so they're compared at several points.
@@ -903,12 +938,12 @@ test "the server agrees with that list for each kind of body that can't be read"
 // that device ends up above the other.
 test "the server agrees with that list on which boots that are refused whole are kept" {
   set_time_limit(120s)
-  bad_entry = Map.of_pairs<Name, Value>([(:part(:radio), :junk(:suffix))])
+  bad_entry = Map.of_pairs<Name, Value>([(:component(:radio), :junk(:suffix))])
   between: List<Step> = [
     :resends(0),
     :reports(:d1, :loader, :two, none),
     :reports(:d2, :radio, :two, none),
-    :boots(Boot { unit: :d1, entries: bad_entry }),
+    :boots(Boot { device: :d1, entries: bad_entry }),
     :floods(:d1, :two_9),
     :outage,
     :hour_on,
@@ -928,8 +963,11 @@ test "the server agrees with that list on which boots that are refused whole are
 // Each run has any two of these follow a recovery, while the clock goes backward.
 test "the server agrees with that list on which refusals an incident's page warns of" {
   set_time_limit(240s)
-  refusals = Part.all.map<Step>(part => {
-    :boots(Boot { unit: :d1, entries: Map.of_pairs<Name, Value>([(:part(part), :junk(:suffix))]) })
+  refusals = Component.all.map<Step>(component => {
+    :boots(Boot {
+      device: :d1,
+      entries: Map.of_pairs<Name, Value>([(:component(component), :junk(:suffix))]),
+    })
   })
 
   others: List<Step> = [
@@ -953,16 +991,16 @@ test "the server agrees with that list on which refusals an incident's page warn
 
 // Each run starts with two incidents, and has a report between any two actions.
 test "the server agrees with that list as reports and actions take turns" (
-  turns: List<(Part, Build, Attempt)>,
+  turns: List<(Component, Build, Attempt)>,
 ) {
   set_time_limit(120s)
   var steps = List<Step>()
   for build in [Build.two_10, Build.two_9] {
-    for part in Part.all { steps.push(:reports(:d1, part, build, none)) }
+    for component in Component.all { steps.push(:reports(:d1, component, build, none)) }
   }
 
-  for (part, build, attempt) in turns {
-    steps.append([:reports(:d1, part, build, none), :acts(attempt)])
+  for (component, build, attempt) in turns {
+    steps.append([:reports(:d1, component, build, none), :acts(attempt)])
   }
 
   play(steps)
@@ -989,20 +1027,20 @@ test "the server agrees with that list on what's an alarm, and on who has missed
 // Each run starts with four incidents, and shows a button before the report or action that each
 // press follows.
 test "the server agrees with that list whatever comes between a button and its press" (
-  turns: List<(Part, Unit, Build, Attempt?, Person, Remark)>,
+  turns: List<(Component, Device, Build, Attempt?, Person, Remark)>,
 ) {
   set_time_limit(120s)
   var steps = List<Step>()
   for build in [Build.two_10, Build.two_9] {
-    for part in Part.all {
-      for unit in Unit.all { steps.push(:reports(unit, part, build, none)) }
+    for component in Component.all {
+      for device in Device.all { steps.push(:reports(device, component, build, none)) }
     }
   }
 
-  for (part, unit, build, attempt, by, note) in turns {
-    steps.append([:looks(part), :reports(unit, part, build, none)])
+  for (component, device, build, attempt, by, note) in turns {
+    steps.append([:looks(component), :reports(device, component, build, none)])
     if attempt is some(made) { steps.push(:acts(made)) }
-    steps.append([:hour_on, :presses(by, part, note)])
+    steps.append([:hour_on, :presses(by, component, note)])
   }
 
   play(steps + [:outage])
