@@ -2,6 +2,7 @@ import server/saved_state { Tx }
 import ./access
 import ./fleet { Device }
 import ./names { ComponentName }
+import ./rule_trials { Trial }
 import ./state { State }
 import ./triage { Verb }
 import ./version_samples { version }
@@ -85,10 +86,9 @@ fn action(verb: Verb, seen: Int) -> Action {
   Action { verb, seen, note: "done", author: "ann", at: Moment.epoch() }
 }
 
-// Returns the rule that refuses this edit, or "" if none does. It's made with d1's key and this
-// role. d1's radio and its loader have fallen from 5 to 4. The radio's incident, 1, is closed, and
-// the loader's, 2, is new.
-fn broken_rule(role: Int = access.staff_role, make_edit: fn(edit State, edit Tx)) -> Text {
+// A change that's made with d1's key and this role. d1's radio and its loader have fallen from 5 to
+// 4. The radio's incident, 1, is closed, and the loader's, 2, is new.
+fn two_incidents(role: Int = access.staff_role) -> Trial {
   var before = State(), tx = saved_state.fake_tx("key:k1", Moment.epoch(), role)
   before.devices.insert("d1", Device { enrolled_at: tx.now, key_id: "k1" })
   for reported in ["5", "4"] {
@@ -97,20 +97,19 @@ fn broken_rule(role: Int = access.staff_role, make_edit: fn(edit State, edit Tx)
   }
 
   expect before.desk.act(1, action(:close, 1), is_revoked: true) is none
-  var after = copy before
-  make_edit(edit after, edit tx)
-  saved_state.run_rules(before, after, edit tx)
-  if tx.broken_rule is some(rule) { "{rule}" } else { "" }
+  Trial { before, tx }
 }
 
 test "an honest report breaks no rule about incidents" {
   component = each<ComponentName>("radio", "loader")
   reported = each("3", "4", "5")
-  expect broken_rule((state, tx) => { _ = report(edit state, edit tx, component, reported) }) == ""
+  expect two_incidents()
+      .broken_rule((state, tx) => { _ = report(edit state, edit tx, component, reported) })
+    == ""
 }
 
 test "a flagged report is put in an incident as it arrives" {
-  rule = broken_rule((state, tx) => {
+  rule = two_incidents().broken_rule((state, tx) => {
     id = report(edit state, edit tx, "loader", "4")
     state.desk.filings.remove(id)
   })
@@ -122,7 +121,7 @@ type Misfiling = dropped | moved | unflagged | nowhere | in_other | in_closed
 
 test "only a flagged report joins an incident, its own unclosed one, and it stays there" {
   misfiling = each(Misfiling.all)
-  rule = broken_rule((state, tx) => {
+  rule = two_incidents().broken_rule((state, tx) => {
     first = state.desk.filings.all().keys()[0]
     (id, number) = match misfiling {
       :dropped => return state.desk.filings.remove(first)
@@ -144,14 +143,14 @@ test "only a flagged report joins an incident, its own unclosed one, and it stay
 
 test "an incident is never removed or moved, and a closed one never changes" {
   rules = [
-    broken_rule((state, _) => state.desk.incidents.remove(2)),
-    broken_rule((state, _) => {
+    two_incidents().broken_rule((state, _) => state.desk.incidents.remove(2)),
+    two_incidents().broken_rule((state, _) => {
       _ = state.desk.incidents.update(2, it => { it.device = "d2" })
     }),
-    broken_rule((state, _) => {
+    two_incidents().broken_rule((state, _) => {
       _ = state.desk.incidents.update(1, it => { it.status = :new })
     }),
-    broken_rule((state, _) => {
+    two_incidents().broken_rule((state, _) => {
       _ = state.desk.incidents.update(1, it => { it.is_recovered = true })
     }),
   ]
@@ -160,7 +159,7 @@ test "an incident is never removed or moved, and a closed one never changes" {
 }
 
 test "open lists are told of each change to an incident" {
-  rule = broken_rule((state, _) => {
+  rule = two_incidents().broken_rule((state, _) => {
     _ = state.desk.incidents.update(2, incident => { incident.is_recovered = true })
   })
 
@@ -170,15 +169,16 @@ test "open lists are told of each change to an incident" {
 test "only staff act on an incident" {
   role = each(0, access.staff_role)
   verb = each(Verb.all)
-  rule = broken_rule(role, (state, _) => { _ = state.desk.act(2, action(verb, 1), true) })
+  rule =
+    two_incidents(role).broken_rule((state, _) => { _ = state.desk.act(2, action(verb, 1), true) })
   expect if role == 0 { rule.contains("only staff") } else { rule == "" }
 }
 
 test "an action is on an unclosed incident, and never changes" {
   key = each((1, 1), (1, 2), (3, 1))
   rules = [
-    broken_rule((state, _) => state.desk.actions.put(key, action(:acknowledge, 1))),
-    broken_rule((state, _) => state.desk.actions.remove((1, 1))),
+    two_incidents().broken_rule((state, _) => state.desk.actions.put(key, action(:acknowledge, 1))),
+    two_incidents().broken_rule((state, _) => state.desk.actions.remove((1, 1))),
   ]
 
   expect rules.all(rule => rule.contains("an action is on an unclosed incident"))
@@ -186,7 +186,7 @@ test "an action is on an unclosed incident, and never changes" {
 
 test "an incident is new until someone who has seen its latest alarm acts on it" {
   taken = each<Action?>(none, action(:acknowledge, 0), action(:acknowledge, 2), action(:close, 1))
-  rule = broken_rule((state, _) => {
+  rule = two_incidents().broken_rule((state, _) => {
     if taken is some(row) { state.desk.actions.put((2, 1), row) }
     _ = state.desk.incidents.update(2, incident => {
       incident.status = :acknowledged
@@ -200,7 +200,7 @@ test "an incident is new until someone who has seen its latest alarm acts on it"
 }
 
 test "an action changes no floor and no report" {
-  rule = broken_rule((state, tx) => {
+  rule = two_incidents().broken_rule((state, tx) => {
     _ = state.desk.act(2, action(:acknowledge, 1), false)
     _ = report(edit state, edit tx, "loader", "6")
   })

@@ -1,19 +1,17 @@
 // These tests break each rule in `State.rules` on purpose. The routes never do, so nothing else
 // would notice if a rule were weakened.
+import ./rule_trials { Trial }
 import ./version_samples { version }
 
-// Returns the rule that refuses this edit by `user_id`, or "" if none does. It starts from one
-// device, d1, whose key is k1, whose radio is at 2.10 and which has had each kind of refusal.
-fn broken_rule(user_id: Str, make_edit: fn(edit State, edit Tx)) -> Text {
+// A change by `user_id`. It starts from one device, d1, whose key is k1, whose radio is at 2.10 and
+// which has had each kind of refusal.
+fn trial_by(user_id: Str) -> Trial {
   var before = State {}, tx = saved_state.fake_tx(user_id, Moment.epoch())
   before.devices.insert("d1", Device { enrolled_at: tx.now, key_id: "k1" })
   _ = before.record(edit tx, "d1", "radio", version("2.10"))
   before.refuse_radio(edit tx)
   before.record_whole_refusal(edit tx, "d1", :too_many_boots)
-  var after = copy before
-  make_edit(edit after, edit tx)
-  saved_state.run_rules(before, after, edit tx)
-  if tx.broken_rule is some(rule) { "{rule}" } else { "" }
+  Trial { before, tx }
 }
 
 // Records a radio at `reported`, and then tampers with the floor.
@@ -28,30 +26,35 @@ fn State.set_floor(edit self, floor: Str) {
 
 test "an honest report breaks no rule" {
   reported = version(each("2.9", "2.10", "3"))
-  expect broken_rule("key:k1", (state, tx) => {
-    _ = state.record(edit tx, "d1", "radio", reported)
-  }) == ""
+  expect trial_by("key:k1")
+      .broken_rule((state, tx) => { _ = state.record(edit tx, "d1", "radio", reported) })
+    == ""
 }
 
 test "a device is never removed" {
-  expect broken_rule("ann", (state, _) => state.devices.remove("d1")).contains("never removed")
+  expect trial_by("ann")
+    .broken_rule((state, _) => state.devices.remove("d1"))
+    .contains("never removed")
 }
 
 test "a component is never removed" {
-  expect broken_rule("ann", (state, _) => state.components.remove("radio"))
+  expect trial_by("ann")
+    .broken_rule((state, _) => state.components.remove("radio"))
     .contains("component is never removed")
 }
 
 test "a floor never goes down, and is never forgotten" {
-  expect broken_rule("key:k1", (state, tx) => state.report_and_set_floor(edit tx, "2.9", "2.9"))
+  expect trial_by("key:k1")
+    .broken_rule((state, tx) => state.report_and_set_floor(edit tx, "2.9", "2.9"))
     .contains("never goes down")
-  expect broken_rule("key:k1", (state, _) => state.standings.remove(("d1", "radio")))
+  expect trial_by("key:k1")
+    .broken_rule((state, _) => state.standings.remove(("d1", "radio")))
     .contains("never forgotten")
 }
 
 test "a report is never changed or removed" {
   should_remove = each(true, false)
-  rule = broken_rule("key:k1", (state, _) => {
+  rule = trial_by("key:k1").broken_rule((state, _) => {
     id = state.reports.all().keys()[0]
     if should_remove {
       state.reports.remove(id)
@@ -64,11 +67,12 @@ test "a report is never changed or removed" {
 }
 
 test "a report is judged by its device's floor, and sets it unless it's below" {
-  expect broken_rule("key:k1", (state, tx) => state.report_and_set_floor(edit tx, "3", "2.10"))
+  expect trial_by("key:k1")
+    .broken_rule((state, tx) => state.report_and_set_floor(edit tx, "3", "2.10"))
     .contains("is judged by")
 
   // This one hides a rollback, by judging it against some other floor.
-  rule = broken_rule("key:k1", (state, tx) => {
+  rule = trial_by("key:k1").broken_rule((state, tx) => {
     var (id, report) = state.record(edit tx, "d1", "radio", version("2.10"))
     report.floor = none
     state.reports.put(id, report)
@@ -78,14 +82,16 @@ test "a report is judged by its device's floor, and sets it unless it's below" {
 }
 
 test "only a new report moves a floor" {
-  expect broken_rule("key:k1", (state, _) => state.set_floor("3")).contains("only a new report")
+  expect trial_by("key:k1")
+    .broken_rule((state, _) => state.set_floor("3"))
+    .contains("only a new report")
 }
 
 type Stale = report_id | version | reported_at | whole_row
 
 test "a standing shows its latest report" {
   stale = each(Stale.all)
-  rule = broken_rule("key:k1", (state, tx) => {
+  rule = trial_by("key:k1").broken_rule((state, tx) => {
     earlier = state.standings.get(("d1", "radio")) else panic("d1 has reported its radio")
     _ = state.record(edit tx, "d1", "radio", version("2.9"))
     expect state.standings.update(("d1", "radio"), standing => match stale {
@@ -100,7 +106,7 @@ test "a standing shows its latest report" {
 }
 
 test "a report has the time of its arrival" {
-  rule = broken_rule("key:k1", (state, tx) => {
+  rule = trial_by("key:k1").broken_rule((state, tx) => {
     (id, _) = state.record(edit tx, "d1", "radio", version("3"))
     expect state.reports.update(id, report => { report.received_at -= 1s })
     expect state.standings.update(("d1", "radio"), standing => { standing.reported_at -= 1s })
@@ -110,16 +116,15 @@ test "a report has the time of its arrival" {
 }
 
 test "only a device's own key reports for it" {
-  rule = broken_rule(each("key:k2", "ann", ""), (state, tx) => {
-    _ = state.record(edit tx, "d1", "radio", version("3"))
-  })
+  rule = trial_by(each("key:k2", "ann", ""))
+    .broken_rule((state, tx) => { _ = state.record(edit tx, "d1", "radio", version("3")) })
 
   expect rule.contains("own key")
 }
 
 test "a new key's id sorts after its device's reports" {
   is_made_later = each(true, false)
-  rule = broken_rule("ann", (state, tx) => {
+  rule = trial_by("ann").broken_rule((state, tx) => {
     key_id = if is_made_later { tx.new_id() } else { "" }
     expect state.devices.update("d1", device => { device.key_id = key_id })
   })
@@ -133,13 +138,14 @@ fn State.refuse_radio(edit self, edit tx: Tx) {
 
 test "only a device's own key has an entry refused for it" {
   user_id = each("key:k1", "key:k2", "ann", "")
-  rule = broken_rule(user_id, (state, tx) => state.refuse_radio(edit tx))
+  rule = trial_by(user_id).broken_rule((state, tx) => state.refuse_radio(edit tx))
   expect if user_id == "key:k1" { rule == "" } else { rule.contains("own key") }
 }
 
 test "only a device's own key has a boot refused whole for it" {
   user_id = each("key:k1", "key:k2", "ann", "")
-  rule = broken_rule(user_id, (state, tx) => state.record_whole_refusal(edit tx, "d1", :unreadable))
+  rule = trial_by(user_id)
+    .broken_rule((state, tx) => state.record_whole_refusal(edit tx, "d1", :unreadable))
   expect if user_id == "key:k1" { rule == "" } else { rule.contains("own key") }
 }
 
@@ -147,7 +153,7 @@ type Loss = removed | emptied | backdated | whole_backdated | entries_dropped | 
 
 test "only new refusals of the same kind replace a device's refusals" {
   loss = each(Loss.all)
-  rule = broken_rule("key:k1", (state, tx) => match loss {
+  rule = trial_by("key:k1").broken_rule((state, tx) => match loss {
     :removed => state.refusals.remove("d1")
     :emptied => state.record_entries_refusal(edit tx, "d1", [])
     :backdated => expect state.refusals.update("d1", kept => {
@@ -170,7 +176,7 @@ test "only new refusals of the same kind replace a device's refusals" {
 }
 
 test "a boot that's refused whole changes no floor, report or incident" {
-  rule = broken_rule("key:k1", (state, tx) => {
+  rule = trial_by("key:k1").broken_rule((state, tx) => {
     state.record_whole_refusal(edit tx, "d1", :unreadable)
     _ = state.record(edit tx, "d1", "radio", version("2.9"))
   })
@@ -179,7 +185,7 @@ test "a boot that's refused whole changes no floor, report or incident" {
 }
 
 test "a report is judged by its component's baseline" {
-  rule = broken_rule("key:k1", (state, tx) => {
+  rule = trial_by("key:k1").broken_rule((state, tx) => {
     var (id, report) = state.record(edit tx, "d1", "radio", version("3"))
     report.baseline = version("1")
     state.reports.put(id, report)
@@ -190,13 +196,14 @@ test "a report is judged by its component's baseline" {
 
 test "only staff change a baseline" {
   radio = Component { baseline: version("1") }
-  expect broken_rule("key:k1", (state, _) => state.components.put("radio", radio))
+  expect trial_by("key:k1")
+    .broken_rule((state, _) => state.components.put("radio", radio))
     .contains("only staff")
 }
 
 test "a device has at most 64 components" {
   added = each(63, 64)
-  rule = broken_rule("key:k1", (state, tx) => {
+  rule = trial_by("key:k1").broken_rule((state, tx) => {
     for n in 0..added { _ = state.record(edit tx, "d1", "c{n}", version("1")) }
   })
 
