@@ -1,23 +1,16 @@
 import tasks
 import server/scenarios { TestClient, move_clock }
 import ./scenes {
-  act, as_script, Button, button_on, press, removal_address, listed_actions, listed_incidents,
-  log_in, new_device, new_staff, report, with_key, with_server,
+  act, Button, button_on, listed_actions, listed_incidents, log_in, new_device, new_staff, press,
+  removal_address, replace_key, report, rolled_back_device, with_server,
 }
 
 with scenarios
 
-// Returns a device whose radio has reported these.
-fn device_at(admin: TestClient, versions: [Str]) -> TestClient {
-  device = new_device(admin, "d1")
-  for version in versions { _ = report(device, "radio", version) }
-  device
-}
-
 test "the forms on an incident's page send its count of reports, and go once it's closed" {
   with_server(() => {
     admin = log_in("admin")
-    _ = device_at(admin, ["5", "4", "4", "5"])
+    _ = rolled_back_device(admin, "d1", later: ["4", "5"])
     for verb in ["acknowledge", "close"] {
       expect admin.get("/incidents/1").body
         .contains("action=\"/incidents/1/{verb}\"><input type='hidden' name='seen' value='2'>")
@@ -32,7 +25,7 @@ test "the forms on an incident's page send its count of reports, and go once it'
 test "404 comes before 400, and 400 before 409, and a refused action changes nothing" {
   with_server(() => {
     admin = log_in("admin")
-    _ = device_at(admin, ["5", "4", "3", "5"])
+    _ = rolled_back_device(admin, "d1", later: ["3", "5"])
     if each(false, true) { expect act(admin, "close", 1, 2, "fine") == 303 }
     page = admin.get("/incidents/1").body
     long = "é".repeat(501).percent_encode()
@@ -65,7 +58,7 @@ test "404 comes before 400, and 400 before 409, and a refused action changes not
 test "a note may have 500 characters of any size, and an acknowledgment needs none" {
   with_server(() => {
     admin = log_in("admin")
-    _ = device_at(admin, ["5", "4"])
+    _ = rolled_back_device(admin, "d1")
     note = "\u{1f4e1}".repeat(500)
     expect act(admin, "acknowledge", 1, 1, note) == 303
     expect admin.post("/incidents/1/acknowledge", "seen=1", :form).status() == 303
@@ -76,7 +69,7 @@ test "a note may have 500 characters of any size, and an acknowledgment needs no
 test "someone who has missed an alarm is told to look again" {
   with_server(() => {
     admin = log_in("admin")
-    _ = device_at(admin, ["5", "4", "3"])
+    _ = rolled_back_device(admin, "d1", later: ["3"])
     reply = admin.post("/incidents/1/{each("acknowledge", "close")}", "seen=1&note=a", :form)
     expect reply.status() == 409 and reply.contains("look again")
   })
@@ -85,14 +78,14 @@ test "someone who has missed an alarm is told to look again" {
 test "a new key takes away the right to close, and doesn't reopen what was closed without one" {
   with_server(() => {
     admin = log_in("admin")
-    _ = device_at(admin, ["5", "4"])
+    _ = rolled_back_device(admin, "d1")
     _ = admin.post("/devices/d1/revoke", "", :form)
-    _ = admin.post("/devices/d1/key", "", :form)
+    _ = replace_key(admin, "d1")
     expect act(admin, "close", 1, 1, "scrapped") == 409
     _ = admin.post("/devices/d1/revoke", "", :form)
     expect act(admin, "close", 1, 1, "scrapped") == 303
 
-    device = with_key("d1", as_script(admin).post("/devices/d1/key", "", :form))
+    device = replace_key(admin, "d1")
     for version in ["4", "5"] { _ = report(device, "radio", version) }
     expect listed_incidents(admin, "?status=all")
       == ["2|new|d1|radio|4|5|1|yes|", "1|closed|d1|radio|4|5|1|no|admin"]
@@ -103,7 +96,7 @@ test "an alarm that races with two people's actions is never left unseen" {
   with_server(() => {
     admin = log_in("admin")
     ann = new_staff(admin, "ann")
-    device = device_at(admin, ["5", "4", "5"])
+    device = rolled_back_device(admin, "d1", later: ["5"])
     statuses = simulate(only: [], () => tasks.map_index(3, i => match i {
       0 => act(admin, "close", 1, 1, "fine")
       1 => act(ann, "acknowledge", 1, 1)
@@ -122,19 +115,10 @@ test "an alarm that races with two people's actions is never left unseen" {
 
 // ## Acknowledge all
 
-// Returns devices d1, d2 and so on, each with a new incident of that number for its radio.
-fn bad_build(admin: TestClient, count: Size) -> List<TestClient> {
-  List.filled_by(count, i => {
-    device = new_device(admin, "d{i + 1}")
-    for version in ["5", "4"] { _ = report(device, "radio", version) }
-    device
-  })
-}
-
 test "a press leaves new whatever had an alarm after its button was shown, and takes the rest" {
   with_server(() => {
     admin = log_in("admin")
-    devices = bad_build(admin, 5)
+    devices = List.filled_by(5, i => rolled_back_device(admin, "d{i + 1}"))
     expect act(admin, "acknowledge", 4, 1) == 303
     button = button_on(admin, "?component=radio")
 
@@ -144,8 +128,7 @@ test "a press leaves new whatever had an alarm after its button was shown, and t
       _ = report(devices[at], "radio", version)
     }
 
-    late = new_device(admin, "d6")
-    for version in ["5", "4"] { _ = report(late, "radio", version) }
+    _ = rolled_back_device(admin, "d6")
     expect press(admin, button).status() == 303
     expect listed_incidents(admin).map<Text>(row => row.cut_text("|d").0)
       == ["6|new", "4|new", "2|new", "1|new", "5|acknowledged", "3|acknowledged"]
@@ -176,7 +159,7 @@ test "a press leaves alone the components whose names begin with its own" {
 test "a form that no button would send gets 400, and changes nothing" {
   with_server(() => {
     admin = log_in("admin")
-    device = bad_build(admin, 1)[0]
+    device = rolled_back_device(admin, "d1")
     for version in ["5", "4"] { _ = report(device, "loader", version) }
     button = button_on(admin, "?component=loader")
     for (part, wrong) in [
@@ -202,7 +185,7 @@ test "two presses that race with an alarm take each incident once, and never tha
   with_server(() => {
     admin = log_in("admin")
     ann = new_staff(admin, "ann")
-    devices = bad_build(admin, 2)
+    devices = ["d1", "d2"].map(id => rolled_back_device(admin, id))
     button = button_on(admin, "?component=radio")
     statuses = simulate(only: [], () => tasks.map_index(3, i => match i {
       0 => press(admin, button).status()
@@ -220,7 +203,7 @@ test "two presses that race with an alarm take each incident once, and never tha
 test "whatever fails, an incident that a press acknowledged has its action, and has it once" {
   with_server(() => {
     admin = log_in("admin")
-    _ = bad_build(admin, 2)
+    for id in ["d1", "d2"] { _ = rolled_back_device(admin, id) }
 
     // This reads only files, since stet checks that a full disk changes no page that the scene
     // read.

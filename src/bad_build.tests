@@ -2,8 +2,8 @@
 // on one server.
 import server/scenarios { Reply, TestClient, anonymous, kill, start }
 import ./scenes {
-  act, boot, Button, button_on, exported, find_button, listed_actions, listed_incidents, log_in,
-  new_device, new_staff, next_page, press, report, with_server,
+  act, boot, Button, button_on, counts_new, exported, find_button, listed_actions, listed_incidents,
+  log_in, new_device, new_staff, next_page, press, report, with_server,
 }
 
 with scenarios
@@ -22,10 +22,6 @@ fn Cast.list(self, query: Str) -> List<Text> {
 }
 
 fn Cast.actions(self) -> List<List<Text>> { List.filled_by(5, i => listed_actions(@ann, i + 1)) }
-
-fn Cast.counts_new(self, count: Int) -> Bool {
-  @ann.get("/").body.contains("<a href=\"/incidents\">New incidents: {count}<")
-}
 
 fn Cast.has_no_button(self, query: Str) -> Bool {
   not @ann.get("/incidents{query}").body.contains("Acknowledge all")
@@ -64,7 +60,7 @@ fn Cast.a_press_takes_just_those(self, button: Button) {
   expect @has_no_button(all_radios)
   by_ann = "acknowledged|ann|&lt;b&gt;bad build&lt;/b&gt;"
   expect @actions() == [[by_ann], ["acknowledged|bob|"], [by_ann], ["closed|bob|reflashed"], []]
-  expect @list("?status=new") == ["5|new|no|"] and @counts_new(1)
+  expect @list("?status=new") == ["5|new|no|"] and counts_new(@ann, 1)
 }
 
 fn Cast.a_repeat_changes_nothing(self, button: Button) {
@@ -93,7 +89,7 @@ fn Cast.whoever_got_there_first_stays_the_handler(self) {
   expect act(@bob, "acknowledge", 5, 1) == 303 and press(@ann, button).status() == 303
   expect @list("?component=main-image") == ["6|acknowledged|no|ann", "5|acknowledged|no|bob"]
   expect listed_actions(@ann, 5) == ["acknowledged|bob|"]
-  expect listed_actions(@ann, 6) == ["acknowledged|ann|"] and @counts_new(0)
+  expect listed_actions(@ann, 6) == ["acknowledged|ann|"] and counts_new(@ann, 0)
 }
 
 test "the desk acknowledges four devices' incidents, a component at a time" {

@@ -1,8 +1,8 @@
 // The incident desk at work, in six cases that run in order on one server.
 import server/scenarios { TestClient, anonymous, kill, start }
 import ./scenes {
-  act, boot, exported, is_flagged, listed_actions, listed_incidents, listed_reports, log_in,
-  new_device, new_staff, removal_address, report, with_server,
+  act, boot, counts_new, exported, is_flagged, listed_actions, listed_incidents, listed_reports,
+  log_in, new_device, new_staff, removal_address, report, with_server,
 }
 
 with scenarios
@@ -23,10 +23,6 @@ fn Cast.incident_1(self) -> Text {
   listed_incidents(@admin, "?status=all").first_where(row => row.starts_with("1|")) else ""
 }
 
-fn Cast.counts_new(self, count: Int) -> Bool {
-  @admin.get("/").body.contains("<a href=\"/incidents\">New incidents: {count}<")
-}
-
 fn Cast.repeated_boots_make_one_incident(self) {
   for _ in 0..2 { _ = report(@sn_1, "radio", "2.9") }
   for _ in 0..2 {
@@ -36,7 +32,7 @@ fn Cast.repeated_boots_make_one_incident(self) {
   for version in ["2.9", "2.10"] { _ = report(@sn_2, "radio", version) }
   expect listed_incidents(@ann)
     == ["2|new|SN-2|radio|2.9|2.10|1|yes|", "1|new|SN-1|radio|2.9|2.10|3|no|"]
-  expect listed_reports(@ann, "/").size == 4 and @counts_new(2)
+  expect listed_reports(@ann, "/").size == 4 and counts_new(@admin, 2)
   expect exported(@ann).map<Text>(row => row[8]) == ["1", "1", "1", "2"]
 }
 
@@ -46,7 +42,7 @@ fn Cast.more_of_the_same_is_no_alarm(self) {
   _ = report(@sn_1, "radio", "2.9")
   expect @incident_1() == "1|acknowledged|SN-1|radio|2.9|2.10|5|no|ann"
   expect @ann.get("/incidents/1").body.contains("&lt;b&gt;asked the depot&lt;/b&gt;")
-  expect act(@ann, "close", 1, 5, "done") == 409 and @counts_new(1)
+  expect act(@ann, "close", 1, 5, "done") == 409 and counts_new(@admin, 1)
 }
 
 fn Cast.a_lower_version_is_an_alarm(self) {

@@ -1,7 +1,7 @@
 import server/scenarios { Reply, TestClient, move_clock, wait }
 import ./scenes {
-  all_rows, boot, listed_incidents, log_in, new_device, next_page, refusal_warning, report, rows_of,
-  with_server,
+  all_rows, boot, counts_new, listed_incidents, log_in, new_device, next_page, refusal_warning,
+  report, rolled_back_device, rows_of, with_server,
 }
 
 with scenarios
@@ -9,13 +9,6 @@ with scenarios
 // The numbers of the incidents on all of a list's pages.
 fn numbers(staff: TestClient, query: Str) -> List<Int> {
   all_rows(staff, "/incidents{query}").map(row => row.cut('|').0.to_int() else panic("a number"))
-}
-
-// Boots these components at 5 and then at 4, which opens an incident for each.
-fn roll_back(device: TestClient, components: [Text]) {
-  for version in ["5", "4"] {
-    expect boot(device, components.map(name => (name[..], version[..]))).status() == 201
-  }
 }
 
 // The incidents that a page links to.
@@ -26,8 +19,7 @@ fn links(page: Reply) -> List<Text> {
 test "an incident's row and its page have its facts, and the page has just its flagged reports" {
   with_server(() => {
     admin = log_in("admin")
-    device = new_device(admin, "d1")
-    roll_back(device, ["radio", "loader"])
+    device = rolled_back_device(admin, "d1", ["radio", "loader"])
     for version in ["4.0", "7", "6"] {
       move_clock(1h)
       _ = report(device, "radio", version)
@@ -46,8 +38,7 @@ test "an incident's row and its page have its facts, and the page has just its f
 test "only an alarm moves an incident to the top, even after the clock is set back" {
   with_server(() => {
     admin = log_in("admin")
-    device = new_device(admin, "d1")
-    roll_back(device, ["radio", "loader"])
+    device = rolled_back_device(admin, "d1", ["radio", "loader"])
     move_clock(-1h)
     for (component, version, expected) in [
       ("radio", "4.0", [2, 1]),
@@ -65,7 +56,7 @@ test "only an alarm moves an incident to the top, even after the clock is set ba
 test "the list's pages keep its filters" {
   with_server(() => {
     admin = log_in("admin")
-    for n in 0..51 { roll_back(new_device(admin, "d{n}"), ["a:b", "a:b2"]) }
+    for n in 0..51 { _ = rolled_back_device(admin, "d{n}", ["a:b", "a:b2"]) }
     expect numbers(admin, "") == List.filled_by(102, i => 102 - i)
     expect numbers(admin, "?component=a:b&status=new") == List.filled_by(51, i => 101 - 2 * i)
     next = next_page(admin.get("/incidents?status=all")) else panic("there's more than a page")
@@ -86,7 +77,7 @@ test "an incident's reports come a page at a time" {
 test "a component filter is exact or blank, and a status has to be one of the five" {
   with_server(() => {
     admin = log_in("admin")
-    roll_back(new_device(admin, "d1"), ["radio"])
+    _ = rolled_back_device(admin, "d1")
     for query in ["component=", "component=+", "component=radio", "status=open", "status=all"] {
       expect numbers(admin, "?{query}") == [1]
     }
@@ -109,10 +100,10 @@ test "a component filter is exact or blank, and a status has to be one of the fi
 test "the dashboard counts the new incidents, and a device's page links to its own" {
   with_server(() => {
     admin = log_in("admin")
-    expect admin.get("/").body.contains(`<a href="/incidents">New incidents: 0<`)
-    roll_back(new_device(admin, "d1"), ["loader", "radio"])
-    roll_back(new_device(admin, "d10"), ["radio"])
-    expect admin.get("/").body.contains(`<a href="/incidents">New incidents: 3<`)
+    expect counts_new(admin, 0)
+    _ = rolled_back_device(admin, "d1", ["loader", "radio"])
+    _ = rolled_back_device(admin, "d10")
+    expect counts_new(admin, 3)
     expect links(admin.get("/devices/d1")) == ["1", "2"]
     expect links(admin.get("/devices/d10")) == ["3"]
   })

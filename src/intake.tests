@@ -1,8 +1,8 @@
 import tasks
 import server/scenarios { anonymous, move_clock, power_loss, set_disk_fault, start, wait }
 import ./scenes {
-  as_script, boot, booted_device, is_flagged, listed_incidents, log_in, new_device, report,
-  post_under_keys, with_key, with_server,
+  as_script, boot, booted_device, is_flagged, listed_incidents, log_in, new_device, post_under_keys,
+  replace_key, report, with_server,
 }
 
 with scenarios
@@ -134,7 +134,7 @@ test "only a device's current key reports, and a new key keeps the floors" {
     admin = log_in("admin")
     first_key = new_device(admin, "d1")
     _ = report(first_key, "radio", "5")
-    second_key = with_key("d1", as_script(admin).post("/devices/d1/key", "", :form))
+    second_key = replace_key(admin, "d1")
     for stranger in [first_key, admin, anonymous()] {
       expect report(stranger, "radio", "9").status() == 401
     }
@@ -259,8 +259,7 @@ test "a retry is known after a restart, but not after a day or under a new devic
         start([])
       }
       :next_day => move_clock(25h)
-      :new_device_key =>
-        device = with_key("d1", as_script(admin).post("/devices/d1/key", "", :form))
+      :new_device_key => device = replace_key(admin, "d1")
     }
 
     again = report(device.with_header("idempotency-key", "boot-1"), "radio", "3")
@@ -275,10 +274,9 @@ test "a device that's still rolled back under a new key gets a new incident" {
     old_id = report(first_key, "radio", "2.8").text_at("reports.0.id")
     expect admin.post("/devices/SN-1/revoke", "", :form).status() == 303
     expect scenes.act(admin, "close", 1, 1, "revoked") == 303
-    issued = as_script(admin).post("/devices/SN-1/key", "", :form)
+    second_key = replace_key(admin, "SN-1").with_header("idempotency-key", "B")
     start([])
 
-    second_key = with_key("SN-1", issued).with_header("idempotency-key", "B")
     reply = report(second_key, "radio", "2.8")
     new_id = reply.text_at("reports.0.id")
     expect is_flagged(reply) and new_id != old_id

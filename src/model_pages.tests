@@ -2,7 +2,7 @@
 import server/scenarios { Reply, TestClient }
 import ./model_history { hour_of, Incident, meets, Model, Refusal, RefusedEntry, Sent }
 import ./model_samples { Build, Device }
-import ./scenes { Button, exported, find_button, refused_entries }
+import ./scenes { Button, counts_new, exported, find_button, refused_entries }
 
 pub fn check_everything(model: Model, staff: TestClient) {
   model.check_pages(staff)
@@ -206,8 +206,7 @@ fn Model.check_list(self, staff: TestClient, component: Str, status: Str) {
 
 fn Model.check_incidents(self, staff: TestClient) {
   @check_list(staff, "", "all")
-  expect staff.get("/")
-    .contains(">New incidents: {@incidents.count(incident => @status(incident) == "new")}<")
+  expect counts_new(staff, @incidents.count(incident => @status(incident) == "new"))
   if @incidents.is_empty() { return }
 
   for status in ["open", "new", "acknowledged", "closed"] { @check_list(staff, "radio", status) }

@@ -7,7 +7,7 @@ import ./model_samples {
   Attempt, Boot, Build, Component, Device, Garble, Name, Person, Remark, Step, Tag, Value,
 }
 import ./scenes {
-  act, as_script, log_in, new_device, new_staff, press, set_baseline, with_key, with_server,
+  act, log_in, new_device, new_staff, press, replace_key, set_baseline, with_server,
 }
 
 // Runs these on a fresh server, and then compares all that it shows.
@@ -166,8 +166,7 @@ fn Model.rekey(
   edit clients: List<TestClient>,
   device: Device,
 ) {
-  issued = as_script(staff).post("/devices/{device.name}/key", "password={by.name}-password", :form)
-  clients[Int(device)] = with_key(device.name, issued)
+  clients[Int(device)] = replace_key(staff, device.name, "{by.name}-password")
   @keyed_after[device] = @history.size
 }
 

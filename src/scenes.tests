@@ -29,6 +29,34 @@ pub fn booted_device(staff: TestClient, id: Str) -> TestClient {
   device
 }
 
+// The same, for one that has booted these components at 5 and then at 4, which opens an incident
+// for each. After that it has booted them at each of the `later` versions.
+pub fn rolled_back_device(
+  staff: TestClient,
+  id: Str,
+  components: [Str] = ["radio"],
+  later: [Str] = [],
+) -> TestClient {
+  device = new_device(staff, id)
+  var versions: List<Str> = ["5", "4"]
+  versions.extend(later)
+  for version in versions {
+    expect boot(device, components.map(name => (name, version))).status() == 201
+  }
+
+  device
+}
+
+// Returns a client that holds the device's new key.
+pub fn replace_key(staff: TestClient, id: Str, password: Str? = none) -> TestClient {
+  form = if password is some(own) { "password={own}" } else { "" }
+  with_key(id, as_script(staff).post("/devices/{id}/key", form, :form))
+}
+
+fn with_key(name: Str, issued: Reply) -> TestClient {
+  as_user(name).with_header("authorization", "Bearer {issued.text_at("key")}")
+}
+
 // Sends a boot with an Idempotency-Key header for each of `keys`.
 pub fn post_under_keys(device: TestClient, keys: [Str], body: Str) -> Reply {
   length: List<Text> = ["Content-Length: {body.size}"]
@@ -44,10 +72,6 @@ pub fn post_by_hand(device: TestClient, more_headers: [Text], body: Str) -> Repl
   (head, rest) = raw.body.cut_text("\r\n\r\n")
   status = head.words().get(1)?.to_int() else panic("a reply begins with its status")
   Reply { end: :status(status), header_text: head, body: rest else "" }
-}
-
-pub fn with_key(name: Str, issued: Reply) -> TestClient {
-  as_user(name).with_header("authorization", "Bearer {issued.text_at("key")}")
 }
 
 // The address of the page after this one, from its query on.
@@ -139,6 +163,11 @@ pub fn button_on(staff: TestClient, query: Str) -> Button {
 
 pub fn press(staff: TestClient, button: Button, note: Str = "") -> Reply {
   staff.post(button.action, "{button.fields}&note={note.percent_encode()}", :form)
+}
+
+// Whether the dashboard gives this as its count of new incidents.
+pub fn counts_new(staff: TestClient, count: Int) -> Bool {
+  staff.get("/").body.contains("<a href=\"/incidents\">New incidents: {count}<")
 }
 
 // The rows of a list of incidents, without their times.

@@ -7,7 +7,7 @@ import ./fleet { Component, Device, Report, ReportIndexes, Standing, StandingInd
 import ./judging
 import ./kept_refusals { EntriesRefusal, KeptEntry }
 import ./main
-import ./scenes { act, as_script, exported, listed_incidents, log_in, report, with_key }
+import ./scenes { act, exported, listed_incidents, log_in, replace_key, report }
 import ./version_samples { version }
 
 with scenarios
@@ -104,7 +104,7 @@ test "old data gets the incidents that the rules would have made, and a restart 
     expect act(admin, "acknowledge", 1, 1) == 409 and act(admin, "acknowledge", 2, 1) == 303
 
     // A new report joins the old incident.
-    device = with_key("SN-8", as_script(admin).post("/devices/SN-8/key", "", :form))
+    device = replace_key(admin, "SN-8")
     _ = report(device, "radio", "3")
     files = (exported(admin), exported(admin, "/incidents.csv"))
     kill()
@@ -129,7 +129,7 @@ test "old refused entries keep their order, and a boot that's refused whole join
   with_old_data("SN-8@5 SN-9@5 SN-9@x SN-8@x", () => {
     start([])
     admin = log_in("admin")
-    device = with_key("SN-9", as_script(admin).post("/devices/SN-9/key", "", :form))
+    device = replace_key(admin, "SN-9")
     expect scenes.listed_reports(admin, "/refusals")
       == ["SN-8|radio = x bad_version|", "SN-9|radio = x bad_version|"]
 
