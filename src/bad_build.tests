@@ -1,5 +1,5 @@
-// The desk acknowledges a bad build's incidents with one button. The first five cases run in order
-// on one server.
+// The desk acknowledges a bad build's incidents with one button. The first test's five steps run in
+// order on one server.
 import server/scenarios { Reply, TestClient, anonymous, kill, start }
 import ./scenes {
   act, boot, Button, button_on, counts_new, exported, find_button, listed_actions, listed_incidents,

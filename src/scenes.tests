@@ -117,7 +117,12 @@ pub fn all_rows(staff: TestClient, address: Str) -> List<Text> {
 }
 
 // The rows of a list of reports, without their times.
-pub fn listed_reports(staff: TestClient, path: Str) -> List<Text> {
+pub fn listed_reports(staff: TestClient, path: Str) -> List<Text> { untimed_rows(staff, path) }
+
+// The rows of the list of refusals, without the time that each begins with.
+pub fn listed_refusals(staff: TestClient) -> List<Text> { untimed_rows(staff, "/refusals") }
+
+fn untimed_rows(staff: TestClient, path: Str) -> List<Text> {
   all_rows(staff, path).map<Text>(row => row.cut('|').1 else "")
 }
 

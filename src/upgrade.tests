@@ -7,12 +7,12 @@ import ./fleet { Component, Device, Report, ReportIndexes, Standing, StandingInd
 import ./judging
 import ./kept_refusals { EntriesRefusal, KeptEntry }
 import ./main
-import ./scenes { act, exported, listed_incidents, log_in, replace_key, report }
+import ./scenes { act, exported, listed_incidents, listed_refusals, log_in, replace_key, report }
 import ./version_samples { version }
 
 with scenarios
 
-// The tables of the last release.
+// The tables as they were before there were incidents.
 type OldState {
   devices: store.Table<Text, Device> = store.Table(),
   components: store.Table<Text, Component> = store.Table(),
@@ -65,7 +65,7 @@ fn OldState.record(edit self, edit tx: Tx, sent: Str) {
   })
 }
 
-fn save_as_last_release(sent: [Text]) {
+fn save_as_old_release(sent: [Text]) {
   with saved_state.Store = saved_state_disk.open(old_database) {
     old_database.change(rules.no_caller(), (state, tx) => {
       for one in sent { state.record(edit tx, one) }
@@ -77,7 +77,7 @@ fn save_as_last_release(sent: [Text]) {
 fn either_release() -> u8 {
   sent = Env.args().map<Text>(arg => "{arg}")
   if sent.is_empty() { return main.main() }
-  save_as_last_release(sent) catch _ { return 1 }
+  save_as_old_release(sent) catch _ { return 1 }
   0
 }
 
@@ -89,18 +89,19 @@ fn with_old_data(sent: Str, scene: fn()) {
   })
 }
 
-const case_7 = "SN-8@5 SN-9@5 SN-8@4 SN-9@4 SN-8@5 SN-8@4 SN-9@4 SN-9@5"
+// SN-8 rolls back, recovers and relapses. SN-9 boots twice rolled back, and then recovers.
+const old_reports = "SN-8@5 SN-9@5 SN-8@4 SN-9@4 SN-8@5 SN-8@4 SN-9@4 SN-9@5"
 
-fn check_case_7(admin: TestClient) {
+fn check_old_reports_are_filed(admin: TestClient) {
   expect listed_incidents(admin) == ["1|new|SN-8|radio|4|5|2|no|", "2|new|SN-9|radio|4|5|2|yes|"]
   expect exported(admin).map<Text>(row => row[8]) == ["1", "2", "1", "2"]
 }
 
 test "old data gets the incidents that the rules would have made, and a restart changes nothing" {
-  with_old_data(case_7, () => {
+  with_old_data(old_reports, () => {
     start([])
     admin = log_in("admin")
-    check_case_7(admin)
+    check_old_reports_are_filed(admin)
     expect act(admin, "acknowledge", 1, 1) == 409 and act(admin, "acknowledge", 2, 1) == 303
 
     // A new report joins the old incident.
@@ -116,12 +117,12 @@ test "old data gets the incidents that the rules would have made, and a restart 
 }
 
 test "whatever fails during the upgrade, each old report is filed once" {
-  with_old_data(case_7, () => {
+  with_old_data(old_reports, () => {
     simulate(() => start([]))
 
     // With its tasks in another order, `start` may return before the server has begun to run.
     expect becomes_true(2s, () => anonymous().get("/healthz").end is :status(200))
-    check_case_7(log_in("admin"))
+    check_old_reports_are_filed(log_in("admin"))
   })
 }
 
@@ -130,12 +131,11 @@ test "old refused entries keep their order, and a boot that's refused whole join
     start([])
     admin = log_in("admin")
     device = replace_key(admin, "SN-9")
-    expect scenes.listed_reports(admin, "/refusals")
-      == ["SN-8|radio = x bad_version|", "SN-9|radio = x bad_version|"]
+    expect listed_refusals(admin) == ["SN-8|radio = x bad_version|", "SN-9|radio = x bad_version|"]
 
     expect device.post("/api/reports", "").status() == 400
     start([])
-    first = scenes.listed_reports(admin, "/refusals")[0]
+    first = listed_refusals(admin)[0]
     expect first.starts_with("SN-9|radio = x bad_version") and first.ends_with("|unreadable")
   })
 }

@@ -1,4 +1,4 @@
-// The incident desk at work, in six cases that run in order on one server.
+// The incident desk at work, in six steps that run in order on one server.
 import server/scenarios { TestClient, anonymous, kill, start }
 import ./scenes {
   act, boot, counts_new, exported, is_flagged, listed_actions, listed_incidents, listed_reports,
