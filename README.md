@@ -1,19 +1,63 @@
 # Rollback Floor Tracker
 
-Devices report the security version of each firmware component after every boot. This service
-remembers the highest that each device has reported for each component, its *floor*, and flags any
-lower report as a rollback, even when it meets the fleet baseline. Staff browse the fleet, see
-rollbacks arrive live, set baselines, work through the incidents that rollbacks make, and download
-both.
+This service tells a fleet team when a device has gone back to older firmware. After every boot, a
+device reports the security version of each of its components. The service remembers the highest that
+the device has reported for each, which is its *floor*, and flags any lower report as a *rollback*, even
+when it meets the *baseline* that staff have set for the fleet. A rollback opens an *incident*, which
+staff see arrive live, work through, and download for the incident desk.
+
+## A first rollback
+
+Run these in one shell, from the top of a fresh checkout. They need `stet`, `curl` and a free port 8080.
+First build and start the server, and log in as its admin:
+
+    stet build
+    mkdir tmp/demo
+    DATA=tmp/demo/data ADMIN_NAME=admin ADMIN_PASSWORD=a-long-password tmp/main > tmp/demo/log 2>&1 &
+    curl -s --retry 10 --retry-connrefused -c tmp/demo/cookies 127.0.0.1:8080/login \
+      -d 'name=admin&password=a-long-password'
+
+Set the radio's baseline to 2.5, and enroll the device SN-1, which gets a key:
+
+    curl -s -b tmp/demo/cookies 127.0.0.1:8080/baselines -d 'component=radio&baseline=2.5'
+    KEY=$(curl -s -b tmp/demo/cookies 127.0.0.1:8080/devices -d id=SN-1 \
+      -H 'Accept: application/json' | cut -d'"' -f8)
+
+The device boots with radio 2.10, and then with 2.9:
+
+    curl -s 127.0.0.1:8080/api/reports -H "Authorization: Bearer $KEY" --json '{"versions": {"radio": "2.10"}}'
+    curl -s 127.0.0.1:8080/api/reports -H "Authorization: Bearer $KEY" --json '{"versions": {"radio": "2.9"}}'
+
+The second reply says that 2.9 meets the baseline, and is still a rollback:
+
+```json
+{"device":"SN-1","reports":[{"id":"…","component":"radio","version":"2.9","floor":"2.10",
+  "rollback":true,"baseline":"2.5","meets_baseline":true}]}
+```
+
+That has opened incident 1. Acknowledge it, having seen its one report, and download the desk's file:
+
+    curl -s -b tmp/demo/cookies 127.0.0.1:8080/incidents/1/acknowledge -d 'seen=1&note=asked+the+depot'
+    curl -s -b tmp/demo/cookies 127.0.0.1:8080/incidents.csv
+
+Each `'` in it stops a spreadsheet from changing a cell, such as 2.10 to 2.1:
+
+```csv
+incident,status,device,component,lowest_version,floor,reports,first_at,last_at,recovered,handler
+1,acknowledged,"'SN-1","radio","'2.9","'2.10","1","…","…","no","admin"
+```
+
+To see the pages, log in at http://127.0.0.1:8080 with the same name and password. When you're done,
+stop the server and remove the example's data:
+
+    kill $! && wait $!
+    rm -r tmp/demo
 
 ## Running it
 
-    stet build
-    ADMIN_NAME=admin ADMIN_PASSWORD=a-long-password tmp/main
-
-Then log in at http://127.0.0.1:8080. `HOST` and `PORT` say where it listens, and `DATA` is the
-folder for its data, `data` by default. When you deploy it, list its names in `HOSTS`, put it behind
-a proxy that does TLS, and set `STET_BEHIND_PROXY=https`.
+`HOST` and `PORT` say where the server listens, and `DATA` is the folder for its data, which is `data`
+by default. When you deploy it, list its names in `HOSTS`, put it behind a proxy that does TLS, and set
+`STET_BEHIND_PROXY=https`. Staff have these pages:
 
 | Page | What's there |
 |-|-|
@@ -39,26 +83,20 @@ An earlier release may not open the data once this one has used it, so back it u
 
 ## Reporting
 
-A device gets its key when it's enrolled, on the Devices page or by a script:
+A device gets its key when it's enrolled, on the Devices page or by a script like the one above. The key
+outlasts whoever issued it, whether staff or admin, and others may have copied it too. Removing a person
+doesn't shut a copy out. Only replacing or revoking the key does, on the device's page.
 
-    curl -c cookies 127.0.0.1:8080/login -d 'name=admin&password=a-long-password'
-    KEY=$(curl -s -b cookies 127.0.0.1:8080/devices -d id=SN-1 -H 'Accept: application/json' | cut -d'"' -f8)
-    curl -b cookies 127.0.0.1:8080/baselines -d 'component=radio&baseline=2.5'
+Issuing a key needs your password, unless you logged in during the last ten minutes. Revoking one needs
+no password, so that it's quick in an emergency.
 
-The key outlasts whoever issued it, and others may have copied it too. Removing a person doesn't shut
-a copy out. Only replacing or revoking the key does, on the device's page.
+After each boot, a device posts its components' versions, as strings, to `/api/reports`:
 
-A device sends its versions, as strings, after each boot:
+```json
+{"versions": {"boot-loader": "1.4", "radio": "2.10", "main-image": "7"}}
+```
 
-    curl 127.0.0.1:8080/api/reports -H "Authorization: Bearer $KEY" \
-      --json '{"versions": {"boot-loader": "1.4", "radio": "2.10", "main-image": "7"}}'
-    curl 127.0.0.1:8080/api/reports -H "Authorization: Bearer $KEY" --json '{"versions": {"radio": "2.9"}}'
-
-The reply is a 201 with a report for each component. The second one above meets the baseline, and is
-still a rollback:
-
-    {"device":"SN-1","reports":[{"id":"…","component":"radio","version":"2.9","floor":"2.10",
-      "rollback":true,"baseline":"2.5","meets_baseline":true}]}
+A component may have any valid name. The reply is a 201 with a report for each.
 
 ### Refused entries
 
@@ -68,7 +106,7 @@ for the first of these that applies. It then makes no report or component, and m
 | Reason | When |
 |-|-|
 | `bad_name` | Its name isn't 1 to 64 lower-case letters, digits or any of `-_.:`, starting with a letter or a digit |
-| `bad_version` | Its value isn't a string of 1 to 16 whole numbers with dots between them |
+| `bad_version` | Its value isn't a string of 1 to 16 whole numbers below 2^64, with dots between them. A JSON number is refused, since it can't tell 2.10 from 2.1 |
 | `too_many_components` | It's new to the device, and the boot's valid new components would take that past 64 |
 
 The other entries are judged and saved, and the reply is still a 201. If none is accepted, it's 400,
@@ -143,9 +181,7 @@ for all. `status` is one of the three, `all`, or by default `open`, which means 
 gets 400.
 
 An incident's page posts to `/incidents/N/acknowledge` or `/incidents/N/close`. `seen` is how many
-flagged reports it had when the page was shown:
-
-    curl -b cookies 127.0.0.1:8080/incidents/1/acknowledge -d 'seen=1&note=asked+the+depot'
+flagged reports it had when the page was shown.
 
 Success is a 303 back to that page, and makes the caller its *handler*. The action is kept with its
 time, note and author's name, even after that person is removed. Otherwise nothing changes, and the
@@ -174,40 +210,126 @@ was last updated stays new,** since you haven't seen that, and the list then has
 Either way you get a 303 back to the list, with the same filters. A note of over 500 characters gets
 400, and nothing changes. Closing is done one incident at a time.
 
-## What's proved, and what's tested
+## Limits to know about
 
-The proofs are about how versions are judged and what's saved. They take Stet's storage and server
-libraries on trust. **For every rule, these parts are only tested:**
-- Reading a request or a form, and passing on the right device, person and values.
-- That a valid request is accepted, and which status an invalid one gets.
-- All that's sent back: the replies to devices, the pages, both CSV files and the live streams.
-- That what's saved survives a restart, a crash, a power loss or a full disk.
+- "Acknowledge all" also takes a lower version that's on a later page. An alarm counts as seen once
+  it's in the button's number, even if its row was never on the screen.
+- A press on hundreds of thousands of incidents can end in a 500. If it does, or a crash or the server's
+  time limit cuts it short, the rest stay new, and pressing again takes them.
+- A late retry of a healthy boot counts as a recovery. If it arrives after a rollback, the incident can
+  be closed though the device is still running the older build.
+- The ten minutes for passwords and the day for retries go by the server's clock, so setting it back
+  stretches them.
+- A report's id in `/rollbacks.csv` can have a `'` before it too, as names and versions do, if it
+  happens to look like a number. Strip that before you match ids with devices' replies.
 
-The numbers below are those of the rules in NOTES.md.
+## What's proved, and what's only tested
 
-| Rule | Proved | Only tested, besides the parts above |
-|-|-|-|
-| 1. A floor never goes down | No request can lower a floor or forget one. Only a new report of that device and component moves it | |
-| 2. A report below the floor is a rollback | A report is flagged exactly when it's below its device's floor, and otherwise it sets the floor. So it's flagged exactly when the device once reported a higher version. A boot is taken for a retry only if its accepted versions are already the device's latest | The rest of what makes a retry, such as the limit of a day |
-| 3. Versions compare as numbers | A version is 1 to 16 whole numbers below 2^64, with dots between them. They compare part by part, with a missing part as zero. A version reads back the same from its text | |
-| 4. The floor and the baseline are separate | Only the floor decides whether a report is flagged. Only the baseline at the time decides whether it meets the baseline | |
-| 5. No report is lost or changed | A report is saved with the server's time. No request can change it, or remove it, its device or its component. Just the flagged ones go in the list that the dashboard and the CSV read | That reports stay in order if the clock is set back. That a busy server saves one whose device has hung up |
-| 6. Only staff see the fleet | Every route needs a member of staff, except logging in, the stylesheet, the script and the health check, which are public, and `POST /api/reports`, which needs a credential | Who counts as staff, and that the credential has to be a device's key. That no reply tells a guest or another device that a device exists or has rolled back |
-| 7. Pages show the latest report | What's stored for a device's component has the version and the time of its latest report | |
-| 8. Giving access needs a password | Issuing a key, making someone staff or removing an admin needs a password, or a login in the last ten minutes | That it's the caller's own |
-| 9. No bad entry or new key hides a rollback | A valid entry below its floor is saved and flagged, whatever the other entries are, unless its boot is refused whole or it repeats the latest report under the same `Idempotency-Key`. If a component's latest report has an id from before the device's key, a valid version below its floor is saved as a new, flagged report, unless its boot is refused whole | Which entries count as valid, and which boots are refused whole. That the ids show which came first. This is also checked whenever a key is issued |
-| 10. Refusals reach staff, and move nothing | Unless its boot is refused whole, each entry becomes its component's latest version, or is kept as refused, with the server's time. A refused entry moves no floor. Only later refused entries can replace a device's refused entries. Keeping a boot that's refused whole changes no floor, report or incident, and leaves the device's refused entries alone. It has the server's time, and only a later one replaces it. A boot that reaches the route's handler is never answered without a try at saving something, unless it's skipped as a repeat | Which entries are refused, and why. That they're still saved when the reply is a 400 or a 409. Which boots are refused whole, and with what reason. Which count as repeats. When an incident's page warns of a refusal |
-| 12. An incident is new until its alarm is seen | An alarm makes its incident new, and no other report changes its status. Only a saved action takes it out of `new`. An action from its own page is taken exactly when it's unclosed and `seen` is from its latest alarm to its count of reports. Closing also needs a note, and a recovery or a revoked key. A refused action changes nothing | **That the person was really shown that alarm.** That depends on what their page sends, both for one incident and for "Acknowledge all" |
-| 13. Each rollback is in one incident | Each flagged report goes in an unclosed incident of its device and component, and stays there. No other report goes in one. No incident is removed, and no action or closed incident changes | That each report from an earlier release gets its incident, in order, even if that start is cut short |
-| 14. Staff's actions leave the fleet alone | Saving an action changes no floor and no report | |
-| 15. "Acknowledge all" takes only its own, and leaves a record | This is checked on every press. Before an incident is changed, it has to be new, of the button's component, and without an alarm since the latest that the button counted. Each incident that it changes is acknowledged, and gains just one action, with the press's author, time and note. That author becomes its handler, and nothing else about it changes | That the press finds all of those. That those are the caller's name, the server's time and the note that was typed |
-| 16. A file has just its filter's incidents | Nothing | All of it. slow/many_incidents.sh tries it with 1,600,001 incidents, and is run by hand |
+You can rely on these, since they're proved of what the server saves:
+- A floor never goes down, and no report is changed or removed.
+- A report is flagged exactly when it's below its device's floor, whatever the baseline is.
+- Each flagged report goes in one incident as it arrives, and stays there.
+- Acknowledging or closing an incident changes no floor and no report.
 
-**Checked on every write, and tested, but not proved:**
-- Only a device's own key reports for it, and only staff change a baseline or act on an incident.
-- A device has at most 64 components.
-- One admin always remains (rule 11). The check is that an admin is still one after their own change.
-  That only an admin can remove one is tested, as are two admins removing each other at once.
+The proofs take Stet's storage and server libraries on trust, and **the rest of a request's path is
+only tested:**
+- Only tests check that a request or a form is read rightly, and that the right device, person and
+  values are passed on.
+- Only tests check that a valid request is accepted, and which status an invalid one gets.
+- Only tests check what's sent back, in replies, pages, both CSV files and the live streams.
+- Only tests check that what's saved survives a restart, a crash, a power loss or a full disk.
+
+`stet prove` checks the proofs, and `stet test --scripts` runs the tests.
+
+### Rule by rule
+
+The numbers are those of the rules in NOTES.md. What's only tested above is only tested for each of
+these too.
+
+1. **A floor never goes down.**
+   - It's proved that no request can lower a floor or forget one, and that only a new report of that
+     device and component moves it.
+2. **A report below the floor is a rollback.**
+   - It's proved that a report is flagged exactly when it's below its device's floor, and otherwise sets
+     the floor. So it's flagged exactly when the device once reported a higher version.
+   - It's proved that a boot is taken for a retry only if its accepted versions are already the device's
+     latest. The rest of what makes a retry, such as the limit of a day, is only tested.
+3. **Versions compare as numbers.**
+   - It's proved that a version is 1 to 16 whole numbers below 2^64, with dots between them, and reads
+     back the same from its text.
+   - It's proved that versions compare part by part, with a missing part as zero.
+4. **The floor and the baseline are separate.**
+   - It's proved that only the floor decides whether a report is flagged, and that only the baseline at
+     the time decides whether it meets the baseline.
+5. **No report is lost or changed.**
+   - It's proved that no request can change a report, or remove it, its device or its component.
+   - It's proved that just the flagged reports go in the list that the dashboard and the CSV read.
+   - It's only tested that reports stay in order if the clock is set back, and that a busy server saves
+     one whose device has hung up.
+6. **Only staff see the fleet.**
+   - It's proved that `POST /api/reports` needs a credential, and that every other route needs a member
+     of staff, except logging in, the stylesheet, the script and the health check.
+   - Every write checks that only a device's own key reports for it, and that only staff change a
+     baseline or act on an incident. That's tested, but isn't proved.
+   - It's only tested who counts as staff, that the credential has to be a device's key, and that no
+     reply tells a guest or another device that a device exists or has rolled back.
+7. **Pages show the latest report.**
+   - It's proved that a report is saved with the server's time, and that what's stored for a device's
+     component has the version and the time of its latest report.
+8. **Giving access needs a password.**
+   - It's proved that issuing a key, making someone staff or removing an admin needs a password, or a
+     login in the last ten minutes.
+   - It's only tested that this has to be the caller's own.
+9. **No bad entry or new key hides a rollback.** This leaves out a boot that's refused whole.
+   - It's proved that a valid entry below its floor is saved and flagged, whatever the other entries are,
+     unless it repeats the latest report under the same `Idempotency-Key`.
+   - It's proved that even such a repeat is saved and flagged, if that report has an id from before the
+     device's key. That ids show which came first is tested, and checked whenever a key is issued.
+   - It's only tested which entries count as valid, and which boots are refused whole.
+10. **Refusals reach staff, and move nothing.**
+    - It's proved that unless its boot is refused whole, each entry becomes its component's latest
+      version or is kept as refused, and that a refused entry moves no floor.
+    - It's proved that keeping a boot that's refused whole changes no floor, report or incident.
+    - It's proved that a kept refusal has the server's time, and that only a later one of the same kind
+      replaces it.
+    - It's proved that a boot that reaches the route's handler is never answered without a try at saving
+      something, unless it's skipped as a repeat.
+    - It's only tested what's refused and why, what counts as a repeat, when an incident's page warns of
+      a refusal, and that refused entries are still saved when the reply is a 400 or a 409.
+11. **One admin always remains.**
+    - Every write checks that an admin is still one after their own change. That's tested, but isn't
+      proved.
+    - It's only tested that nobody but an admin can remove one, and that one remains when two remove each
+      other at once.
+12. **An incident is new until its alarm is seen.**
+    - It's proved that an alarm makes its incident new, that no other report changes its status, and that
+      only a saved action takes it out of `new`.
+    - It's proved that an action from its own page is taken exactly when it's unclosed and `seen` is from
+      its latest alarm to its count of reports, except that closing also needs a note, and a recovery or
+      a revoked key. It's proved that any other action changes nothing.
+    - **It's only tested that the person was really shown that alarm.** That depends on what their page
+      sends, both for one incident and for "Acknowledge all".
+13. **Each rollback is in one incident.**
+    - It's proved that each flagged report goes in an unclosed incident of its device and component, and
+      stays there, and that no other report goes in one.
+    - It's proved that no incident is removed, and that no action or closed incident changes.
+    - It's only tested that each report from an earlier release gets its incident, in order, even if that
+      start is cut short.
+14. **Staff's actions leave the fleet alone.**
+    - It's proved that saving an action changes no floor and no report.
+15. **"Acknowledge all" takes only its own, and leaves a record.**
+    - Every press checks, before it changes an incident, that it's new, is of the button's component, and
+      has had no alarm since the latest that the button counted.
+    - It's proved that each incident that a press changes is acknowledged, gains just one action with the
+      press's author, time and note, gets that author as its handler, and is otherwise as it was.
+    - It's only tested that the press finds all of its incidents, and that it has the caller's name, the
+      server's time and the note that was typed.
+16. **A file has just its filter's incidents.**
+    - This is only tested. slow/many_incidents.sh tries it with 1,600,001 incidents, and is run by hand.
+
+### The other checks
+
+Every write checks that a device has at most 64 components. That's tested, but isn't proved.
 
 **The script that keeps the dashboard and the incidents live is never run by a test.** src/live.tests
 checks that the addresses, the element ids and the event's name that it uses match the server's, and
