@@ -3,6 +3,9 @@
 // A check for one of NOTES.md's numbered rules is marked with it, so search for "Rule 5" to find
 // that one's. Each runs on every change. Those with `keeps_rule` are also proved for every route,
 // and those with `guard_rule` aren't.
+//
+// Some rules are mainly checked elsewhere. Rule 3 has claims in versions.stet, Rule 6 and Rule 8 in
+// main.stet, Rule 9 in boots.stet and Rule 15 in desk.stet. Rule 16 has tests in downloads.tests.
 part of state
 
 pub State is saved_state.Stored {
